@@ -1,0 +1,11 @@
+#!/bin/sh
+# Tests the built program, $PROGRAM, in an empty folder.
+set -eu
+
+"$PROGRAM" --help | grep -q usage
+
+echo '{"incident": "x", "crews": [], "roster": []}' > plan.json
+code=0
+"$PROGRAM" plan.json 2> err || code=$?
+test "$code" = 2
+grep -q 'there are no crews' err
