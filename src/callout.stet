@@ -1,0 +1,158 @@
+// The state of a callout, and the rules that no change to it can break. Other modules choose whom
+// to call and seat, and can only act through the methods here.
+import ./contact { Contact, Reply }
+import ./plan { Crew, Plan, Responder, Role }
+
+// People and crews are known by their positions in the plan.
+pub type Callout {
+  pub readonly plan: Plan,
+  pub readonly crews: List<CrewState>,
+  pub readonly contacts: List<Contact>,
+  pub readonly orders: List<Order?>,
+}
+  claim @crews.size == @plan.crews.size
+  claim @contacts.size == @plan.roster.size and @orders.size == @plan.roster.size
+  // A dispatched crew is complete. Each member had accepted, is qualified, could get there in time,
+  // and has that very seat as their one order.
+  claim every crew, state in @crews {
+    if state is :dispatched(list) {
+      list.members.size == @plan.crews[crew].barrier_handlers + 2
+        and every seat, person in list.members {
+          person < @orders.size
+            and @contacts[person].has_ever_accepted()
+            and suits(@plan.roster[person], @plan.crews[crew], seat, list.at)
+            and @orders[person] is some(:assignment(to_crew, to_seat))
+            and to_crew == crew
+            and to_seat == seat
+        }
+    }
+  }
+  // Nobody has an assignment that isn't on a crew list.
+  claim every person, order in @orders {
+    if order is some(:assignment(crew, seat)) {
+      crew < @crews.size
+        and @crews[crew] is :dispatched(list)
+        and seat < list.members.size
+        and list.members[seat] == person
+    }
+  }
+  // A dispatched crew never changes, and nor does an order.
+  claim every method {
+    @crews.size == old @crews.size
+      and @orders.size == old @orders.size
+      and identical(@plan, old @plan)
+      and (every crew, state in old @crews { state is :open(_) or @crews[crew] == state })
+      and (every person, order in old @orders { order is none or @orders[person] == order })
+  }
+
+// Each list of roles has one for each seat that can't be filled.
+pub type CrewState =
+  | open(missing: List<Role>)
+  | dispatched(CrewList)
+  | given_up(missing: List<Role>)
+
+// `members` has the person in each seat.
+pub data CrewList { at: Moment, members: List<Size> }
+
+pub type Order = assignment(crew: Size, seat: Size) | stand_down
+
+// This restates the spec for the claims, so it mustn't call the plan's own tests.
+spec fn suits(responder: Responder, crew: Crew, seat: Int, at: Moment) -> Bool {
+  (if seat == 0 { responder.skills.has(:pilot) })
+    and (if 1 <= seat <= crew.barrier_handlers { responder.skills.has(:barrier) })
+    and (if seat > crew.barrier_handlers { responder.languages.has(crew.language) })
+    and responder.travel_minutes.get(crew.jetty) is some(minutes)
+    and at + 1m + 1m * Int(minutes) <= crew.departs.at
+}
+
+pub proof fn nobody_fills_two_seats(callout: Callout) {
+  claim every crew, state in callout.crews {
+    every other_crew, other_state in callout.crews {
+      if state is :dispatched(list) and other_state is :dispatched(other_list) {
+        every seat, person in list.members {
+          every other_seat, other in other_list.members {
+            if person == other { crew == other_crew and seat == other_seat }
+          }
+        }
+      }
+    }
+  }
+}
+
+pub fn Callout.new(take wanted: Plan) -> Callout {
+  Callout {
+    crews: List.filled(wanted.crews.size, CrewState.open([])),
+    contacts: List.filled(wanted.roster.size, Contact {}),
+    orders: List<Order?>.filled(wanted.roster.size, none),
+    plan: wanted,
+  }
+}
+
+pub fn Callout.is_open(self, crew: Size) -> Bool { @crews[crew] is :open(_) }
+pub fn Callout.has_open_crew(self) -> Bool { @crews.any(state => state is :open(_)) }
+
+// Whether they've said yes, and are waiting to hear where to go.
+pub fn Callout.is_standing_by(self, person: Size) -> Bool {
+  @contacts[person].answer is :accepted and @orders[person] is none
+}
+
+// Whether some open crew has a seat that they could still take.
+pub fn Callout.has_use_for(self, person: Size, now: Moment) -> Bool {
+  claim if result { @has_open_crew() }
+
+  responder = @plan.roster[person]
+  for crew, wanted in @plan.crews {
+    if @is_open(crew) and Role.all.any(role => responder.can_fill(wanted, role, now)) {
+      return true
+    }
+  }
+
+  false
+}
+
+pub fn Callout.hear(edit self, person: Size, reply: Reply) { @contacts[person].hear(reply) }
+
+// The seating that proposes a crew isn't proved, so its proposal is checked here.
+pub fn Callout.dispatch(edit self, crew: Size, members: [Size], now: Moment) {
+  require @is_open(crew) and members.size == @plan.crews[crew].seat_count()
+  require every seat, person in members {
+    @is_standing_by(person)
+      and @plan.roster[person].can_fill(@plan.crews[crew], @plan.crews[crew].role_of(seat), now)
+      and every earlier in 0..seat { members[earlier] != person }
+  }
+
+  claim @crews[crew] is :dispatched(list) and list.at == now and list.members == members
+
+  for seat, person in members { @orders[person] = :assignment(crew, seat) }
+  @crews[crew] = :dispatched(CrewList { at: now, members })
+}
+
+pub fn Callout.note_missing(edit self, crew: Size, take missing: List<Role>) {
+  require @is_open(crew)
+
+  @crews[crew] = :open(missing)
+}
+
+pub fn Callout.give_up(edit self, crew: Size, take missing: List<Role>) {
+  require @is_open(crew)
+
+  @crews[crew] = :given_up(missing)
+}
+
+// Those who accepted are kept in reserve for as long as an open crew could use them.
+pub fn Callout.stand_down_extras(edit self, now: Moment) {
+  // Once every crew is settled, nobody who ever accepted is left without an order.
+  claim if not @has_open_crew() {
+    every person, contact in @contacts {
+      if contact.has_ever_accepted() { @orders[person] is not none }
+    }
+  }
+
+  for person in 0..@orders.size {
+    if @orders[person] is none
+        and @contacts[person].has_ever_accepted()
+        and not @has_use_for(person, now) {
+      @orders[person] = :stand_down
+    }
+  }
+}
