@@ -41,15 +41,19 @@ pub type Callout {
     @crews.size == old @crews.size
       and @orders.size == old @orders.size
       and identical(@plan, old @plan)
-      and (every crew, state in old @crews { state is :open(_) or @crews[crew] == state })
+      and (every crew, state in old @crews { state is :open or @crews[crew] == state })
       and (every person, order in old @orders { order is none or @orders[person] == order })
   }
 
-// Each list of roles has one for each seat that can't be filled.
-pub type CrewState =
-  | open(missing: List<Role>)
-  | dispatched(CrewList)
-  | given_up(missing: List<Role>)
+pub type CrewState = open | dispatched(CrewList) | given_up(Shortage)
+
+// Each list has a role for each seat.
+pub data Shortage {
+  // The seats that those who had accepted couldn't fill.
+  missing: List<Role>,
+  // The seats that nobody at all could still get to in time.
+  out_of_reach: List<Role>,
+}
 
 // `members` has the person in each seat.
 pub data CrewList { at: Moment, members: List<Size> }
@@ -81,15 +85,34 @@ pub proof fn nobody_fills_two_seats(callout: Callout) {
 
 pub fn Callout.new(take wanted: Plan) -> Callout {
   Callout {
-    crews: List.filled(wanted.crews.size, CrewState.open([])),
+    crews: List.filled(wanted.crews.size, CrewState.open),
     contacts: List.filled(wanted.roster.size, Contact {}),
     orders: List<Order?>.filled(wanted.roster.size, none),
     plan: wanted,
   }
 }
 
-pub fn Callout.is_open(self, crew: Size) -> Bool { @crews[crew] is :open(_) }
-pub fn Callout.has_open_crew(self) -> Bool { @crews.any(state => state is :open(_)) }
+pub fn Callout.is_open(self, crew: Size) -> Bool { @crews[crew] is :open }
+pub fn Callout.has_open_crew(self) -> Bool { @crews.any(state => state is :open) }
+
+// The crews that come first are the ones that get someone whom two of them need.
+pub fn Callout.open_crews(self) -> List<Size> {
+  var open = List<Size>()
+  for crew in 0..@crews.size {
+    if @is_open(crew) { open.push(crew) }
+  }
+
+  open.sorted_by(crew => @plan.crews[crew].departs.at)
+}
+
+pub fn Callout.people_where(self, test: fn(Size) -> Bool) -> List<Size> {
+  var people = List<Size>()
+  for person in 0..@contacts.size {
+    if test(person) { people.push(person) }
+  }
+
+  people
+}
 
 // Whether they've said yes, and are waiting to hear where to go.
 pub fn Callout.is_standing_by(self, person: Size) -> Bool {
@@ -127,16 +150,10 @@ pub fn Callout.dispatch(edit self, crew: Size, members: [Size], now: Moment) {
   @crews[crew] = :dispatched(CrewList { at: now, members })
 }
 
-pub fn Callout.note_missing(edit self, crew: Size, take missing: List<Role>) {
+pub fn Callout.give_up(edit self, crew: Size, take shortage: Shortage) {
   require @is_open(crew)
 
-  @crews[crew] = :open(missing)
-}
-
-pub fn Callout.give_up(edit self, crew: Size, take missing: List<Role>) {
-  require @is_open(crew)
-
-  @crews[crew] = :given_up(missing)
+  @crews[crew] = :given_up(shortage)
 }
 
 // Those who accepted are kept in reserve for as long as an open crew could use them.

@@ -49,7 +49,7 @@ test "an extra is kept until no open crew could use them" {
   callout.stand_down_extras(start + 30m)
   expect callout.orders == [none, none, :stand_down, none, none]
 
-  callout.give_up(0, [:pilot])
+  callout.give_up(0, Shortage { missing: [:pilot], out_of_reach: [:pilot] })
   callout.stand_down_extras(start + 30m)
   expect callout.orders == [none, none, :stand_down, :stand_down, none]
 }
@@ -58,7 +58,7 @@ test "someone who withdrew, or who accepts too late, is stood down too" {
   var callout = two_crews()
   callout.hear(3, :no)
   callout.dispatch(0, [0, 1, 2], start)
-  callout.give_up(1, [:pilot])
+  callout.give_up(1, Shortage { missing: [:pilot], out_of_reach: [:pilot] })
   callout.hear(4, :yes)
   callout.stand_down_extras(start)
   expect callout.orders[3] == :stand_down and callout.orders[4] == :stand_down

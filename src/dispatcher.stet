@@ -1,0 +1,47 @@
+// Decides when a crew is dispatched, and when it's given up.
+import ./callout { Callout, Shortage }
+import ./lineup { Lineup }
+
+// A crew that's being held goes this long before it would lose a member to the clock.
+pub const margin = 1m
+
+// A complete crew goes at once, unless a crew that's still short might come to need one of its
+// members. Then it's held, since it can't be reshuffled afterward, but only while that's safe.
+pub fn dispatch_ready_crews(edit state: Callout, now: Moment) {
+  loop {
+    current = lineup.of_volunteers(state, now)
+    complete = state.open_crews().filter_map(crew => (crew, try current.members(crew)))
+    if complete.is_empty() { return }
+
+    later = lineup.of_volunteers(state, now + margin)
+    needed = Set.of(current.gaps().flat_map(posts => posts.map(post => post.crew)))
+    ready = complete.filter(((crew, _)) => not needed.has(crew) or later.members(crew) is none)
+    if ready.is_empty() { return }
+
+    // These may take someone whom a held crew was counting on, so the rest are looked at again.
+    for (crew, members) in ready { state.dispatch(crew, members, now) }
+  }
+}
+
+// Gives up each crew that couldn't be completed even if everyone without an order said yes. Those
+// who said no count too, since they may change their minds and this can't be undone.
+pub fn give_up_hopeless_crews(edit state: Callout, now: Moment) {
+  free = state.people_where(person => state.orders[person] is none)
+  hopeless = state.open_crews().filter_map(crew => {
+    out_of_reach = Lineup.new(state.plan, [crew], free, now).missing(crew)
+    if out_of_reach.is_empty() { none } else { (crew, out_of_reach) }
+  })
+
+  if hopeless.is_empty() { return }
+
+  // The clock may have only just ruled out people who were ready to go, and it would mislead the
+  // coordinator to call their skills missing.
+  willing = state.people_where(person => {
+    state.contacts[person].answer is :accepted and state.orders[person] is none | some(:stand_down)
+  })
+
+  recent = Lineup.new(state.plan, state.open_crews(), willing, now - margin)
+  for (crew, out_of_reach) in hopeless {
+    state.give_up(crew, Shortage { missing: recent.missing(crew), out_of_reach })
+  }
+}

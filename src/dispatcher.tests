@@ -1,0 +1,100 @@
+import ./examples { crew, plan_of, start }
+
+// Only Ann could be Bravo's speaker, and she's also a pilot.
+fn contested(accepted: [Size]) -> Callout {
+  var state = Callout.new(
+    plan_of(
+      [crew("Alpha", 1h), crew("Bravo", 2h, "Polish")],
+      [
+        "Ann pilot Polish 10",
+        "Bo barrier 20",
+        "Cy Gaelic 10",
+        "Di pilot 15",
+        "Eve pilot 15",
+        "Fay barrier 25",
+      ],
+    )
+  )
+  for person in accepted { state.hear(person, :yes) }
+  state
+}
+
+fn settle(edit state: Callout, after: Duration) {
+  dispatch_ready_crews(edit state, start + after)
+  give_up_hopeless_crews(edit state, start + after)
+  state.stand_down_extras(start + after)
+}
+
+fn names(state: Callout, of_crew: Size) -> Text {
+  :dispatched(list) = state.crews[of_crew] else return "not dispatched"
+  list.members.map(person => state.plan.roster[person].name).join(" ")
+}
+
+test "a complete crew is held while another may need its members, and is then reshuffled" {
+  var state = contested([0, 1, 2])
+  settle(edit state, 1m)
+  expect state.open_crews() == [0, 1]
+
+  for person in [Size(3), 4, 5] { state.hear(person, :yes) }
+  settle(edit state, 2m)
+  expect names(state, 0) == "Eve Bo Cy" and names(state, 1) == "Di Fay Ann"
+}
+
+test "a held crew goes before it would lose a member to the clock" {
+  var state = contested([0, 1, 2])
+  settle(edit state, 38m)
+  expect state.is_open(0)
+
+  settle(edit state, 38m + 1s)
+  expect names(state, 0) == "Ann Bo Cy"
+  expect state.crews[1] is :given_up(shortage) and shortage.out_of_reach == [:speaker]
+}
+
+test "a crew whose members nobody else needs goes at once" {
+  var state = contested([0, 1, 2, 3, 5])
+  state.hear(0, :no)
+  state.hear(4, :yes)
+  settle(edit state, 1m)
+  expect names(state, 0) == "Di Bo Cy" and state.is_open(1)
+}
+
+test "someone who withdraws is replaced" {
+  var state = contested([0, 1, 2])
+  settle(edit state, 1m)
+  state.hear(0, :no)
+  state.hear(3, :yes)
+  settle(edit state, 38m + 1s)
+  expect names(state, 0) == "Di Bo Cy"
+}
+
+test "the crew that departs first gets someone whom both need, wherever it's listed" {
+  var state = Callout.new(
+    plan_of(
+      [crew("Late", 2h), crew("Early", 1h)],
+      ["Ann pilot 10", "Bo barrier 10", "Cy Gaelic 10"],
+    )
+  )
+  for person in 0..3 { state.hear(person, :yes) }
+  settle(edit state, 48m + 1s)
+  expect names(state, 1) == "Ann Bo Cy" and state.crews[0] is :given_up(_)
+}
+
+test "a crew stays open while someone who said no could still save it" {
+  var state =
+    Callout.new(plan_of([crew("Alpha", 1h)], ["Ann pilot 10", "Bo barrier 10", "Cy Gaelic 10"]))
+  state.hear(0, :no)
+  state.hear(1, :yes)
+  state.hear(2, :yes)
+  settle(edit state, 49m)
+  expect state.is_open(0)
+
+  settle(edit state, 49m + 1s)
+  expect state.crews[0] is :given_up(shortage) and shortage.missing == [:pilot]
+  expect state.orders == [none, :stand_down, :stand_down]
+}
+
+test "a crew that the roster can't supply is given up at once" {
+  var state = Callout.new(plan_of([crew("Alpha", 1h)], ["Ann pilot Gaelic 10", "Bo barrier 10"]))
+  settle(edit state, 0s)
+  expect state.crews[0] is :given_up(shortage) and shortage.out_of_reach == [:speaker]
+}
