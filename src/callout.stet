@@ -135,6 +135,10 @@ pub fn Callout.has_use_for(self, person: Size, now: Moment) -> Bool {
 
 pub fn Callout.hear(edit self, person: Size, reply: Reply) { @contacts[person].hear(reply) }
 
+pub fn Callout.start_call(edit self, person: Size, now: Moment) {
+  @contacts[person].start_call(now)
+}
+
 // The seating that proposes a crew isn't proved, so its proposal is checked here.
 pub fn Callout.dispatch(edit self, crew: Size, members: [Size], now: Moment) {
   require @is_open(crew) and members.size == @plan.crews[crew].seat_count()

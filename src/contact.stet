@@ -5,7 +5,17 @@ pub type Reply = yes | no | unanswered
 // Where their latest yes or no leaves them. `withdrew` is a no after a yes.
 pub type Answer = silent | accepted | declined | withdrew
 
-pub data Contact { answer: Answer = :silent }
+pub data Contact { answer: Answer = :silent, last_call: Call? = none }
+
+// A call is `placing` until the gateway confirms it.
+pub data Call { number: CallNumber, at: Moment, progress: Progress }
+pub type Progress = placing | ringing | ended
+pub type CallNumber = Int where 1 <= it <= max_calls
+
+// How long the search counts on an answer to a call.
+pub const answer_wait = 2m
+const redial_after = 5m
+const max_calls = 3
 
 pub fn Contact.has_ever_accepted(self) -> Bool { @answer is :accepted | :withdrew }
 
@@ -17,6 +27,29 @@ pub fn Contact.hear(edit self, reply: Reply) {
   match reply {
     :yes => @answer = :accepted
     :no => @answer = if @has_ever_accepted() { :withdrew } else { :declined }
-    :unanswered => {}
+    :unanswered => if edit @last_call is some(call) { call.progress = :ended }
   }
+}
+
+pub fn Contact.is_expected_to_answer(self, now: Moment) -> Bool {
+  @answer is :silent
+    and @last_call is some(call)
+    and call.progress is not :ended
+    and now < call.at + answer_wait
+}
+
+// The number of the call that they could be given now, if any.
+pub fn Contact.next_call(self, now: Moment) -> CallNumber? {
+  if @answer is not :silent or @is_expected_to_answer(now) { return none }
+  call = @last_call else return 1
+
+  // A call that was never confirmed keeps its number, so that an outage doesn't use up their calls,
+  // and the gateway can tell if it's a repeat.
+  if call.progress is :placing { return call.number }
+  if now < call.at + redial_after { none } else { CallNumber.of(call.number + 1) }
+}
+
+pub fn Contact.start_call(edit self, now: Moment) {
+  number = @next_call(now) else panic("the search only picks people who can be called")
+  @last_call = Call { number, at: now, progress: :placing }
 }

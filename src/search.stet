@@ -1,0 +1,81 @@
+// Decides whom to call.
+import ./callout { Callout }
+import ./contact
+import ./dispatcher
+import ./lineup { Post }
+
+// How many calls are kept going for each empty seat. None means everyone who could help.
+pub fn breadth(time_left: Duration) -> Size? {
+  if time_left > 1h { return 2 }
+  if time_left > 30m { return 4 }
+  if time_left > 15m { return 8 }
+  none
+}
+
+// Someone who'll be out of reach this soon is called whatever the breadth, since by the time that
+// the search widened to them, it would be too late.
+const last_chance = contact.answer_wait + dispatcher.margin
+
+// The people who could fill a post, nearest first.
+data Prospects {
+  // Those who have been called, and may be about to answer.
+  awaited: List<Size>,
+  // Those who have never been called come before those who didn't pick up.
+  callable: List<Size>,
+}
+
+pub fn call_for_gaps(edit state: Callout, now: Moment) {
+  gaps = lineup.of_volunteers(state, now).gaps()
+  by_post = find_prospects(state, gaps, now)
+
+  // Each call counts toward only one gap, since each person can fill only one.
+  var counted = Set<Size>(), to_call = Set<Size>()
+  for posts in gaps {
+    time_left = state.plan.crews[posts[0].crew].departs.at - now
+    var room: Size = breadth(time_left) else state.contacts.size
+    for post in posts { _ = pick(by_post[post].awaited, edit room, edit counted) }
+    for post in posts {
+      to_call.extend(pick(by_post[post].callable, edit room, edit counted))
+    }
+  }
+
+  for post, prospects in by_post {
+    crew = state.plan.crews[post.crew]
+    for person in prospects.callable {
+      if not state.plan.roster[person].can_reach(crew, now + last_chance) { to_call.add(person) }
+    }
+  }
+
+  for person in to_call { state.start_call(person, now) }
+}
+
+fn find_prospects(state: Callout, gaps: [List<Post>], now: Moment) -> Map<Post, Prospects> {
+  free = state.people_where(person => state.orders[person] is none)
+  awaited = free.filter(person => state.contacts[person].is_expected_to_answer(now))
+  callable = free.filter(person => state.contacts[person].next_call(now) is not none)
+  Map.of(
+    Set.of(gaps.flat_map(posts => posts)).keys(),
+    post => (
+      post,
+      Prospects {
+        awaited: lineup.candidates(state.plan, post, awaited, now),
+        callable: lineup.candidates(state.plan, post, callable, now)
+          .sorted_by(person => state.contacts[person].last_call?.number else 0),
+      },
+    ),
+  )
+}
+
+// Takes the first people who haven't been counted yet, for as long as there's room.
+fn pick(people: [Size], edit room: Size, edit counted: Set<Size>) -> List<Size> {
+  var picked = List<Size>()
+  for person in people {
+    if room == 0 { break }
+    if counted.add(person) {
+      picked.push(person)
+      room -= 1
+    }
+  }
+
+  picked
+}
