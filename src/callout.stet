@@ -139,6 +139,12 @@ pub fn Callout.start_call(edit self, person: Size, now: Moment) {
   @contacts[person].start_call(now)
 }
 
+pub fn Callout.note_call(edit self, person: Size, number: Int, progress: contact.Progress) {
+  @contacts[person].note_call(number, progress)
+}
+
+pub fn Callout.note_told(edit self, person: Size, at: Moment) { @contacts[person].told_at = at }
+
 // The seating that proposes a crew isn't proved, so its proposal is checked here.
 pub fn Callout.dispatch(edit self, crew: Size, members: [Size], now: Moment) {
   require @is_open(crew) and members.size == @plan.crews[crew].seat_count()

@@ -5,7 +5,12 @@ pub type Reply = yes | no | unanswered
 // Where their latest yes or no leaves them. `withdrew` is a no after a yes.
 pub type Answer = silent | accepted | declined | withdrew
 
-pub data Contact { answer: Answer = :silent, last_call: Call? = none }
+pub data Contact {
+  answer: Answer = :silent,
+  last_call: Call? = none,
+  // When the gateway confirmed their assignment or stand-down.
+  told_at: Moment? = none,
+}
 
 // A call is `placing` until the gateway confirms it.
 pub data Call { number: CallNumber, at: Moment, progress: Progress }
@@ -52,4 +57,11 @@ pub fn Contact.next_call(self, now: Moment) -> CallNumber? {
 pub fn Contact.start_call(edit self, now: Moment) {
   number = @next_call(now) else panic("the search only picks people who can be called")
   @last_call = Call { number, at: now, progress: :placing }
+}
+
+// The gateway's word on a call can come after the call has ended, or after the next has begun.
+pub fn Contact.note_call(edit self, number: Int, progress: Progress) {
+  if edit @last_call is some(call) and call.number == number and call.progress is :placing {
+    call.progress = progress
+  }
 }

@@ -1,0 +1,68 @@
+// What responders are sent. Messages are worked out from the state, so one that's lost on the way
+// comes up again until the gateway confirms it.
+import ./callout { Callout, Order }
+
+pub type Kind = call | assignment | stand_down
+
+pub data Message {
+  person: Size,
+  kind: Kind,
+  // Which of their calls this is. Nobody gets a second order, so an order's is always 1.
+  number: Int = 1,
+  to: Text,
+  text: Text,
+}
+
+// A message has the same key each time that it's sent, and no other in the callout has that key.
+pub fn Message.key(self) -> Text { "{@person}-{@kind.name}-{@number}" }
+
+// There's at most one for each person.
+pub fn unsent(state: Callout, now: Moment) -> List<Message> {
+  state.people_where(_ => true).filter_map(person => unsent_to(state, person, now))
+}
+
+pub fn unsent_to(state: Callout, person: Size, now: Moment) -> Message? {
+  // An order is due until it's confirmed, and then nothing more is. Nobody is sent an assignment or
+  // a stand-down that isn't their order.
+  claim if state.orders[person] is not none {
+    (result is none) == (state.contacts[person].told_at is not none)
+  }
+
+  claim if result is some(message) {
+    message.person == person
+      and message.to == state.plan.roster[person].phone
+      and (message.kind is :assignment) == (state.orders[person] is some(:assignment(_, _)))
+      and (message.kind is :stand_down) == (state.orders[person] is some(:stand_down))
+  }
+
+  contact = state.contacts[person]
+  to = state.plan.roster[person].phone
+  if state.orders[person] is some(order) {
+    if contact.told_at is not none { return none }
+    kind: Kind = if order is :stand_down { :stand_down } else { :assignment }
+    return Message { person, kind, to, text: order_text(state, order) }
+  }
+
+  call = try contact.last_call
+  if call.progress is :placing
+      and contact.is_expected_to_answer(now)
+      and state.has_use_for(person, now) {
+    return Message { person, kind: :call, number: call.number, to, text: call_text(state) }
+  }
+
+  none
+}
+
+fn call_text(state: Callout) -> Text {
+  "{state.plan.incident}: can you join a boat crew? Answer yes or no. If yes, be ready to leave, "
+    + "but wait for an assignment or a stand-down."
+}
+
+fn order_text(state: Callout, order: Order) -> Text {
+  :assignment(index, seat) =
+    order else return "{state.plan.incident}: stand down. You aren't needed. Thank you."
+
+  crew = state.plan.crews[index]
+  "{state.plan.incident}: set off now for {crew.jetty}. You're in crew {crew.name}, as "
+    + "{crew.title_of(crew.role_of(seat))}. The boat leaves at {crew.departs.local_time()}."
+}
