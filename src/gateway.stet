@@ -1,0 +1,46 @@
+// The phone gateway's HTTP interface, which README.md describes.
+import error
+import json { Json }
+import web
+import ./messages { Message }
+
+pub type Gateway { api: web.Client, callout_id: Text }
+
+pub fn client_from_env() -> web.Client {
+  web.Client { ..web.from_env(url: "CALLOUT_URL", bearer: "CALLOUT_TOKEN"), timeout: 10s }
+}
+
+pub fn Gateway.new(take api: web.Client, callout_id: Str) -> Gateway { Gateway { api, callout_id } }
+
+// A message that's `refused` is at fault itself, as with a bad number, so it's no use repeating.
+// One that `failed` may or may not have gone out.
+pub type Outcome = sent | refused(Text) | failed(Text)
+
+data Body is Json { kind: messages.Kind, to: Text, text: Text }
+
+pub fn Gateway.send(self, message: Message) -> Outcome {
+  body = json.encode(Body { kind: message.kind, to: message.to, text: message.text })
+  key = "{@callout_id}-{message.key()}"
+  request = web.Request { method: "POST", headers: [("idempotency-key", key)], body: :json(body) }
+  _ = @api.request("/callouts/{@callout_id}/messages", request) catch e {
+    reason = e.operator_message()
+    return if e.code == "400" or e.code == "422" { :refused(reason) } else { :failed(reason) }
+  }
+
+  :sent
+}
+
+// `from` and `reply` are read loosely, so that one odd reply can't block all those after it.
+pub data Heard { number: Int, from: Text, reply: Text }
+
+// Returns the replies whose numbers are above `after`, oldest first.
+pub fn Gateway.replies(self, after: Int) -> List<Heard> fails error.Error | json.Error {
+  page = json.parse(@api.get("/callouts/{@callout_id}/replies?after={after}").full_body())
+  heard = page.at("replies").list(entry => Heard {
+    number: entry.at("number").int(min: 1),
+    from: entry.at("from").as_text() else "",
+    reply: entry.at("reply").as_text() else "",
+  })
+
+  heard.filter(each => each.number > after).sorted_by(each => each.number)
+}
