@@ -1,0 +1,72 @@
+// Sends many messages at once, in the background, so that a slow one never holds up a decision.
+import tasks
+import ./gateway { Outcome }
+import ./messages { Kind, Message }
+
+// Each kind of message has its own senders, so an assignment never waits behind a flood of calls.
+const senders_per_kind = 16
+
+// A sender rests for this long after a failure, to go easy on a gateway that's in trouble.
+const rest = 2s
+
+pub data Receipt { message: Message, outcome: Outcome, at: Moment }
+
+pub shared port Outbox = Trays { offer, take_receipts, next, finish }
+
+pub type Trays {
+  // By kind, oldest first.
+  waiting: List<Deque<Message>> = List.filled(Kind.all.size, Deque<Message>()),
+  // Those with a message on its way, or a receipt that hasn't been taken. They're sent nothing else
+  // meanwhile, so that a stand-down doesn't overtake a call.
+  busy: Set<Size> = Set(),
+  receipts: List<Receipt> = [],
+}
+
+pub fn Trays.new() -> Trays { Trays {} }
+
+const offered = tasks.Notify.new()
+
+// Makes `due` the messages that are waiting. Those that were already waiting keep their places, so
+// one that failed goes to the back.
+fn Trays.offer(edit self, due: [Message]) {
+  keys = Set.of(due.map(message => message.key()))
+  var kept = Set<Size>()
+  for edit tray in @waiting {
+    tray.retain(message => keys.has(message.key()))
+    for message in tray { kept.add(message.person) }
+  }
+
+  for message in due {
+    if not kept.has(message.person) and not @busy.has(message.person) {
+      @waiting[Int(message.kind)].push_back(message)
+    }
+  }
+
+  offered.wake_all()
+}
+
+fn Trays.next(edit self, kind: Kind) -> Message? {
+  message = try @waiting[Int(kind)].pop_front()
+  @busy.add(message.person)
+  message
+}
+
+fn Trays.finish(edit self, take receipt: Receipt) { @receipts.push(receipt) }
+
+fn Trays.take_receipts(edit self) -> List<Receipt> {
+  for receipt in @receipts { @busy.swap_remove(receipt.message.person) }
+  replace(edit @receipts, [])
+}
+
+// Sends what's offered, until the task is canceled.
+pub fn deliver(send: concurrent fn(Message) -> Outcome) {
+  tasks.each_index(Kind.all.size * senders_per_kind, sender => {
+    kind = Kind.all[sender / senders_per_kind]
+    while offered.wait_for_item(() => Outbox.next(kind)) is :ok(message) {
+      outcome = send(message)
+      has_failed = outcome is :failed(_)
+      Outbox.finish(Receipt { message, outcome, at: Clock.now() })
+      if has_failed { _ = tasks.sleep(rest) }
+    }
+  })
+}
