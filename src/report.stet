@@ -1,0 +1,84 @@
+// What the coordinator reads.
+import ./callout { Callout, CrewList, Shortage }
+import ./lineup
+import ./plan { Crew, Role }
+
+// Describes each crew, in the plan's order.
+pub fn crews(state: Callout, now: Moment) -> List<Text> {
+  current = lineup.of_volunteers(state, now)
+  List.filled_by(state.crews.size, index => {
+    crew = state.plan.crews[index]
+    match state.crews[index] {
+      :open => open_crew(crew, current.missing(index))
+      :dispatched(list) => crew_list(state, crew, list, now)
+      :given_up(shortage) => lost_crew(crew, shortage)
+    }
+  })
+}
+
+fn lost_crew(crew: Crew, shortage: Shortage) -> Text {
+  var text = "{crew.name} CAN'T SAIL."
+  if not shortage.missing.is_empty() { text += "\n  Missing: {skills(crew, shortage.missing)}" }
+  if not shortage.out_of_reach.is_empty() {
+    text += "\n  Nobody left could get there in time as: {skills(crew, shortage.out_of_reach)}"
+  }
+
+  text
+}
+
+fn open_crew(crew: Crew, missing: [Role]) -> Text {
+  if missing.is_empty() { return "{crew.name} is complete, but is being held." }
+  "{crew.name} is missing: {skills(crew, missing)}"
+}
+
+fn crew_list(state: Callout, crew: Crew, list: CrewList, now: Moment) -> Text {
+  var text = "{crew.name} is DISPATCHED, to leave {crew.jetty} at {crew.departs.local_time()}."
+  var lost = List<Role>()
+  for seat, member in list.members {
+    text += "\n  {crew.title_of(crew.role_of(seat))}: {person(state, member)}"
+    if trouble_with(state, crew, member, now) is some(trouble) {
+      text += " {trouble}"
+      lost.push(crew.role_of(seat))
+    }
+  }
+
+  if lost.is_empty() { text } else { "{text}\n  Now missing: {skills(crew, lost)}" }
+}
+
+// Why a dispatched member can no longer be counted on.
+fn trouble_with(state: Callout, crew: Crew, member: Size, now: Moment) -> Str? {
+  contact = state.contacts[member]
+  if contact.answer is :withdrew { return "WITHDREW" }
+  travel = state.plan.roster[member].travel_time(crew) else panic("a member can reach the jetty")
+  if (contact.told_at else now) + travel > crew.departs.at { "MAY BE LATE" } else { none }
+}
+
+// How many crews were dispatched and can still count on all their members.
+pub fn sound_crews(state: Callout, now: Moment) -> Int {
+  var count = 0
+  for index, crew in state.plan.crews {
+    if state.crews[index] is :dispatched(list)
+        and list.members.all(member => trouble_with(state, crew, member, now) is none) {
+      count += 1
+    }
+  }
+
+  count
+}
+
+// As in "pilot, 2 barrier handlers".
+fn skills(crew: Crew, roles: [Role]) -> Text {
+  var parts = List<Text>()
+  for role in Role.all {
+    count = roles.count(each => each == role)
+    if count == 1 { parts.push(crew.title_of(role)) }
+    if count > 1 { parts.push("{count} {crew.title_of(role)}s") }
+  }
+
+  parts.join(", ")
+}
+
+pub fn person(state: Callout, index: Size) -> Text {
+  responder = state.plan.roster[index]
+  "{responder.name} ({responder.phone})"
+}
