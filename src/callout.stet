@@ -183,3 +183,26 @@ pub fn Callout.stand_down_extras(edit self, now: Moment) {
     }
   }
 }
+
+// Whether every crew is settled, and every boat that has a crew has left.
+pub fn Callout.is_over(self, now: Moment) -> Bool {
+  claim if result { not @has_open_crew() }
+
+  every crew, state in @crews {
+    state is :given_up(_) or (state is :dispatched(_) and @plan.crews[crew].departs.at <= now)
+  }
+}
+
+// Someone who was called might yet say yes, when nobody is listening any more.
+pub fn Callout.stand_down_the_rest(edit self) {
+  require not @has_open_crew()
+  claim every person, contact in @contacts {
+    if contact.last_call is not none or contact.has_ever_accepted() { @orders[person] is not none }
+  }
+
+  for person, contact in @contacts {
+    if @orders[person] is none and (contact.last_call is not none or contact.has_ever_accepted()) {
+      @orders[person] = :stand_down
+    }
+  }
+}

@@ -1,0 +1,21 @@
+// One round of decisions, made on the replies so far.
+import ./callout { Callout }
+import ./dispatcher
+import ./search
+
+// If the latest replies couldn't be read, nobody is dispatched, since they may have withdrawn, and
+// nobody is called, since their answer wouldn't be heard.
+pub fn decide(edit state: Callout, now: Moment, has_latest_replies: Bool) {
+  // Once every crew is settled, nobody who ever accepted is left without an order.
+  claim if not state.has_open_crew() {
+    every person, contact in state.contacts {
+      if contact.has_ever_accepted() { state.orders[person] is not none }
+    }
+  }
+
+  if has_latest_replies { dispatcher.dispatch_ready_crews(edit state, now) }
+  dispatcher.give_up_hopeless_crews(edit state, now)
+  if has_latest_replies { search.call_for_gaps(edit state, now) }
+  state.stand_down_extras(now)
+  if state.is_over(now) { state.stand_down_the_rest() }
+}

@@ -1,0 +1,170 @@
+// Plays whole callouts on generated rosters and replies, and checks NOTES.md's rules in the test's
+// own terms.
+import random
+import ./contact { Reply }
+import ./examples { start }
+import ./plan { Crew, Departure, Plan, Responder }
+
+type Minutes = near | middling | far | unreachable
+
+table minutes_of(minutes: Minutes) -> Int? {
+  :near        => 2
+  :middling    => 9
+  :far         => 17
+  :unreachable => none
+}
+
+data Person { pilots: Bool, handles: Bool, speaks: [Bool; 2], to_jetty: [Minutes; 2] }
+type Choice = Int where 0 <= it <= 1
+data Boat { jetty: Choice, language: Choice, extra_handlers: Choice, is_late: Bool }
+type Boats = List<Boat> where 1 <= it.size <= 3
+
+// Generated lists are too short and too unskilled to fill several boats, so a seed makes these.
+fn people_from(edit rng: random.Rng) -> List<Person> {
+  List.filled_by(4 + rng.below(9), _ => Person {
+    pilots: rng.below(2) == 0,
+    handles: rng.below(3) > 0,
+    speaks: [rng.below(2) == 0, rng.below(2) == 0],
+    to_jetty: [Minutes.all[rng.below(4)], Minutes.all[rng.below(3)]],
+  })
+}
+
+fn Boat.departs(self) -> Moment {
+  start + if @is_late { 30m } else { 20m }
+}
+
+fn Boat.size(self) -> Int { 3 + @extra_handlers }
+
+fn plan_from(boats: [Boat], people: [Person]) -> Plan {
+  crews = List.filled_by(boats.size, i => Crew {
+    name: "crew {i}",
+    jetty: "jetty {boats[i].jetty}",
+    departs: Departure { at: boats[i].departs() },
+    barrier_handlers: u8(boats[i].size() - 2),
+    language: "language {boats[i].language}",
+  })
+
+  var roster = List<Responder>()
+  for i, person in people {
+    var responder = Responder { name: "person {i}", phone: "+{i}", travel_minutes: Map() }
+    if person.pilots { responder.skills.push(:pilot) }
+    if person.handles { responder.skills.push(:barrier) }
+    for n in 0..2 {
+      if person.speaks[n] { responder.languages.push("language {n}") }
+      if minutes_of(person.to_jetty[n]) is some(m) {
+        responder.travel_minutes["jetty {n}"] = u16(m)
+      }
+    }
+
+    roster.push(responder)
+  }
+
+  Plan { incident: "spill", crews, roster }
+}
+
+fn fits(person: Person, boat: Boat, seat: Int, now: Moment) -> Bool {
+  minutes = minutes_of(person.to_jetty[boat.jetty]) else return false
+  if boat.departs() - now < 1m * (minutes + 1) { return false }
+  if seat == 0 { return person.pilots }
+  if seat == boat.size() - 1 { person.speaks[boat.language] } else { person.handles }
+}
+
+// Tries every way to fill the boat from `seat` on.
+fn can_crew(boat: Boat, people: [Person], now: Moment, seat: Int = 0) -> Bool {
+  if seat == boat.size() { return true }
+  for i, person in people {
+    if fits(person, boat, seat, now)
+        and can_crew(boat, copy people[..i] + people[i + 1..], now, seat + 1) {
+      return true
+    }
+  }
+
+  false
+}
+
+test "the rules hold, whoever answers what and when" (boats: Boats, seed: u32) {
+  var rng = random.new(Int(seed))
+  people = people_from(edit rng)
+  var state = Callout.new(plan_from(boats, people))
+  var willing = Set<Size>(), ever_willing = Set<Size>(), seated = Set<Size>()
+  for minute in 0..=30 {
+    now = start + 1m * minute
+    for person in state.people_where(person => state.contacts[person].last_call is not none) {
+      reply: Reply = match rng.below(if willing.has(person) { 30 } else { 8 }) {
+        0 => :no
+        1 => :unanswered
+        2..=5 => :yes
+        else => continue
+      }
+
+      state.hear(person, reply)
+      if reply is :no { willing.swap_remove(person) }
+      if reply is :yes {
+        willing.add(person)
+        ever_willing.add(person)
+      }
+    }
+
+    before = copy state
+    decide(edit state, now, true)
+
+    for crew, was in before.crews {
+      if was is not :open { expect state.crews[crew] == was }
+      if was is :open and state.crews[crew] is :dispatched(list) {
+        expect list.members.size == boats[crew].size()
+        for seat, member in list.members {
+          expect willing.has(member) and fits(people[member], boats[crew], seat, now)
+          expect seated.add(member) and before.orders[member] is none
+        }
+      }
+    }
+
+    // No crew is lost that the willing could have crewed, even if they've since been stood down.
+    spare = willing.keys().filter(person => not seated.has(person)).map(person => people[person])
+    for crew, boat in boats {
+      if state.crews[crew] is :given_up(_) { expect not can_crew(boat, spare, now) }
+    }
+
+    // Nor does the next crew to leave ever let its last chance go by.
+    if state.open_crews().first() is some(next) and can_crew(boats[next], spare, now) {
+      expect can_crew(boats[next], spare, now + 1m)
+    }
+  }
+
+  expect state.is_over(start + 30m)
+  for person in ever_willing {
+    expect state.orders[person] is some(order) and (order is :stand_down) != seated.has(person)
+  }
+}
+
+test "if everyone says yes, a crew that the roster can supply sails" (boat: Boat, seed: u32) {
+  var rng = random.new(Int(seed))
+  people = people_from(edit rng)
+  var state = Callout.new(plan_from([boat], people))
+  for step in 0..20 {
+    decide(edit state, start + 10s * step, true)
+    for person in state.people_where(person => state.contacts[person].last_call is not none) {
+      state.hear(person, :yes)
+    }
+  }
+
+  expect (state.crews[0] is :dispatched(_)) == can_crew(boat, people, start)
+}
+
+test "without the latest replies, nobody is called or dispatched" {
+  var state = Callout.new(
+    examples.plan_of(
+      [examples.crew("Alpha", 1h)],
+      ["Ann pilot 10", "Bo barrier 10", "Cy Gaelic 10"],
+    )
+  )
+  decide(edit state, start, false)
+  expect state.contacts.all(contact => contact.last_call is none)
+
+  for person in 0..3 { state.hear(person, :yes) }
+  decide(edit state, start, false)
+  expect state.is_open(0)
+
+  decide(edit state, start + 50m, false)
+  expect state.orders.all(order => order == :stand_down)
+}
