@@ -9,6 +9,8 @@ pub type Callout {
   pub readonly crews: List<CrewState>,
   pub readonly contacts: List<Contact>,
   pub readonly orders: List<Order?>,
+  // The number of the last reply that was read from the gateway.
+  pub last_reply: Int = 0,
 }
   claim @crews.size == @plan.crews.size
   claim @contacts.size == @plan.roster.size and @orders.size == @plan.roster.size

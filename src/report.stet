@@ -1,6 +1,8 @@
 // What the coordinator reads.
+import zone
 import ./callout { Callout, CrewList, Shortage }
 import ./lineup
+import ./messages
 import ./plan { Crew, Role }
 
 // Describes each crew, in the plan's order.
@@ -81,4 +83,15 @@ fn skills(crew: Crew, roles: [Role]) -> Text {
 pub fn person(state: Callout, index: Size) -> Text {
   responder = state.plan.roster[index]
   "{responder.name} ({responder.phone})"
+}
+
+pub table message_name(kind: messages.Kind) -> Str {
+  :call       => "a call"
+  :assignment => "an assignment"
+  :stand_down => "a stand-down"
+}
+
+// The time of day, with the same offset from UTC as the first crew's departure.
+pub fn clock(state: Callout, now: Moment) -> Text {
+  zone.format("%T", now + 1m * (state.plan.crews.first()?.departs.offset else 0))
 }

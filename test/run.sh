@@ -1,6 +1,7 @@
 #!/bin/sh
 # Tests the built program, $PROGRAM, in an empty folder.
 set -eu
+export CALLOUT_URL=$URL CALLOUT_TOKEN=placeholder-token
 
 "$PROGRAM" --help | grep -q usage
 

@@ -1,0 +1,214 @@
+// These tests run the real main against a fake gateway, on a simulated disk, network and clock.
+import json
+import server/scenarios {
+  Behavior, CommandResult, FakeResponse, PeerRequest, Peers, peer_address, run_command, set_peer,
+  set_peer_behavior, start_command, wait,
+}
+import ./examples { crew, plan_of, start }
+import ./plan { Plan }
+
+with scenarios
+
+// ## The fake gateway
+
+// What the person with that phone says, and how long after each call.
+data Line { phone: Text, after: Duration, reply: Text }
+data Said { at: Moment, phone: Text, reply: Text }
+data Sent { at: Moment, kind: Text, to: Text, text: Text }
+
+shared type Phones {
+  script: List<Line> = [],
+  bad_numbers: List<Text> = [],
+  sent: Map<Text, Sent> = Map(),
+  upcoming: List<Said> = [],
+  replies: List<Said> = [],
+}
+
+Phones is Peers {
+  fn respond(edit self, request: PeerRequest) -> FakeResponse {
+    expect request.header("authorization") == "Bearer placeholder-token"
+    match request.route {
+      ["POST", "callouts", _, "messages"] => @take_message(request)
+      ["GET", "callouts", _, "replies"] => @list_replies(request)
+      else => FakeResponse { status: 404 }
+    }
+  }
+}
+
+fn Phones.take_message(edit self, request: PeerRequest) -> FakeResponse {
+  key = request.header("idempotency-key") else panic("every message has a key")
+  (kind, to, text) = (request.text_at("kind"), request.text_at("to"), request.text_at("text"))
+  if @bad_numbers.has(to) { return FakeResponse { status: 422 } }
+  if @sent.get(key) is some(first) {
+    expect first.to == to and first.text == text  // A repeat says just the same.
+    return FakeResponse { status: 202 }
+  }
+
+  if kind == "call" {
+    for line in @script.filter(line => line.phone == to) {
+      @upcoming.push(Said { at: request.at + line.after, phone: to, reply: line.reply })
+    }
+  } else {
+    // Nobody gets two orders, and no two people get the same seat. Each crew here has one of each.
+    expect not @sent.any((_, other) => other.kind != "call" and other.to == to)
+    expect kind == "stand_down" or not @sent.any((_, other) => other.text == text)
+  }
+
+  @sent[key] = Sent { at: request.at, kind, to, text }
+  FakeResponse { status: 202 }
+}
+
+fn Phones.list_replies(edit self, request: PeerRequest) -> FakeResponse {
+  @replies += @upcoming.filter(said => said.at <= request.at).sorted_by(said => said.at)
+  @upcoming.retain(said => said.at > request.at)
+  after = request.query.get("after")?.to_int() else panic("`after` is a number")
+  var entries = List<Text>()
+  for at, said in @replies {
+    entry = json.object().put("number", at + 1).put("from", said.phone).put("reply", said.reply)
+    if at >= after { entries.push(entry.finish()) }
+  }
+
+  FakeResponse { body: json.object().raw_list("replies", entries).finish() }
+}
+
+with Peers = Phones {}
+
+fn says(person: Int, reply: Str, after: Duration) {
+  Peers.script.push(Line { phone: "+{person}", after, reply })
+}
+
+// What they were told, as "Alpha pilot", "stand down" or "nothing".
+fn order_of(person: Int) -> Text {
+  sent = Peers.sent.values()
+  order =
+    sent.first_where(each => each.to == "+{person}" and each.kind != "call") else return "nothing"
+  if order.kind == "stand_down" { return "stand down" }
+  seat = order.text.cut_text("in crew ").1 else panic("an assignment names its crew")
+  seat.cut('.').0.replace(", as", "")
+}
+
+fn orders(count: Size) -> Text { List.filled_by(count, person => order_of(person)).join(", ") }
+
+// ## Running the command
+
+fn with_plan(wanted: Plan, story: fn()) {
+  variables: [Str] = ["CALLOUT_URL={peer_address("phones")}", "CALLOUT_TOKEN=placeholder-token"]
+  source = json.encode(wanted)
+  scenarios.run(main, autostart: false, settings: variables, files: [("plan", source.bytes)], story)
+}
+
+const command = "plan"
+
+fn run_callout() -> CommandResult {
+  process = start_command(command)
+  code = process.wait_for_exit(1h) else panic("a callout ends by itself")
+  CommandResult { exit_code: code, stdout: process.stdout(), stderr: process.stderr() }
+}
+
+// Only Ann could be Bravo's speaker, and she's also the nearest pilot.
+fn two_crews() -> Plan {
+  plan_of(
+    [crew("Alpha", 8m), crew("Bravo", 9m, "Polish")],
+    [
+      "Ann pilot Polish 1", "Bo barrier 2", "Cy Gaelic 2", "Di pilot 2", "Eve pilot 3",
+      "Fay barrier 3", "Gus barrier 3", "Hal Gaelic 3",
+    ],
+  )
+}
+
+fn one_crew() -> Plan {
+  plan_of([crew("Alpha", 4m)], ["Ann pilot 1", "Bo barrier 1", "Cy Gaelic 1", "Di pilot 1"])
+}
+
+fn first_three_accept() {
+  for person in 0..3 { says(person, "yes", 2s) }
+}
+
+// ## Tests
+
+test "it reshuffles as answers arrive, dispatches both crews and stands down the rest" {
+  with_plan(two_crews(), () => {
+    for person in [0, 1, 2, 6] { says(person, "yes", 5s) }
+    says(6, "no", 10s)
+    for person in [3, 4, 5] { says(person, "yes", 30s) }
+    says(7, "yes", 3m)
+
+    run = run_callout()
+    expect orders(8)
+      == "Bravo Polish speaker, Alpha barrier handler, Alpha Gaelic speaker, "
+        + "Bravo pilot, Alpha pilot, Bravo barrier handler, stand down, stand down"
+    expect run.exit_code == 0 and run.stderr == ""
+    expect run.stdout.contains("Alpha is complete, but is being held.")
+    expect run.stdout.contains("Gus (+6) withdrew.")
+    expect run.stdout.contains("Crews ready: 2 of 2.\nAlpha is DISPATCHED")
+  })
+}
+
+test "a crew that stays short is named with what it lacked, and its volunteers go home" {
+  with_plan(one_crew(), () => {
+    says(0, "no", 2s)
+    says(1, "yes", 2s)
+    says(2, "yes", 2s)
+
+    run = run_callout()
+    expect run.exit_code == 1 and run.stdout.contains("Alpha CAN'T SAIL.\n  Missing: pilot\n")
+    expect orders(4) == "stand down, stand down, stand down, stand down"
+  })
+}
+
+test "a withdrawal after dispatch is reported, and the crew isn't reshuffled" {
+  with_plan(one_crew(), () => {
+    first_three_accept()
+    says(3, "yes", 20s)
+    says(0, "no", 20s)
+
+    run = run_callout()
+    expect run.exit_code == 1 and run.stdout.contains("pilot: Ann (+0) WITHDREW")
+    expect orders(4) == "Alpha pilot, Alpha barrier handler, Alpha Gaelic speaker, stand down"
+  })
+}
+
+test "a bad number, a stranger and an odd reply don't stop the callout" {
+  with_plan(one_crew(), () => {
+    Peers.bad_numbers.push("+3")
+    Peers.upcoming.push(Said { at: start, phone: "+99", reply: "yes" })
+    says(0, "perhaps", 1s)
+    first_three_accept()
+
+    run = run_callout()
+    expect run.exit_code == 0
+    expect run.stdout.contains("the gateway refused a call to Di (+3)")
+    expect run.stdout.contains("reply 1 isn't from anyone on the roster")
+    expect run.stdout.contains("from Ann (+0), is neither a yes nor a no")
+  })
+}
+
+test "if the gateway goes down for good, the coordinator is told whom to phone" {
+  with_plan(one_crew(), () => {
+    says(0, "yes", 2s)
+    process = start_command(command)
+    wait(10s)
+    set_peer("phones", :down)
+    expect process.wait_for_exit(10m) == 3
+    expect process.stdout().count("can't read replies") == 1
+    expect process.stdout().contains("NOT SENT, so please tell Ann (+0): Kyle spill: stand down.")
+  })
+}
+
+test "the callout goes on when its output is lost" {
+  with_plan(one_crew(), () => {
+    first_three_accept()
+    process = start_command(command)
+    process.close_output()
+    expect process.wait_for_exit(10m) == 3 and process.stderr().contains("output was lost")
+    expect order_of(0) == "Alpha pilot"
+  })
+}
+
+test "a bad plan is refused before anyone is called" {
+  with_plan(Plan { ..one_crew(), crews: [] }, () => {
+    expect run_command(command)
+      == CommandResult { exit_code: 2, stderr: "callout: there are no crews\n" }
+    expect Peers.sent.is_empty()
+  })
+}

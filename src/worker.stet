@@ -1,0 +1,150 @@
+// The loop that owns the state. Each round, it reads the replies, decides, and hands messages to
+// the senders, which work alongside it.
+import tasks
+import ./callout { Callout }
+import ./contact { Reply }
+import ./display { Display }
+import ./gateway { Gateway, Heard }
+import ./messages
+import ./outbox { Outbox, Receipt }
+import ./report
+import ./round
+
+// This has to be well under the dispatcher's margin, and so does the gateway's timeout.
+const pause = 1s
+
+// How long it keeps trying a failing gateway once the callout is over.
+const patience = 5m
+
+pub type Ending = all_crewed | short | unconfirmed | interrupted
+
+type Worker {
+  state: Callout,
+  by_phone: Map<Text, Size>,
+  // The keys of the messages that the gateway has refused, and of those that have failed.
+  refused: Set<Text> = Set(),
+  failed: Set<Text> = Set(),
+  has_latest_replies: Bool = true,
+  shown_crews: List<Text> = [],
+}
+
+pub fn run(take state: Callout, phones: Gateway) -> Ending {
+  by_phone = Map.of(state.people_where(_ => true), person => {
+    (Text(state.plan.roster[person].phone), person)
+  })
+
+  var worker = Worker { state, by_phone }
+  with Outbox = outbox.Trays.new() {
+    tasks.cancel_when(() => worker.work(phones), () => outbox.deliver(due => phones.send(due)))
+  }
+}
+
+fn Worker.work(edit self, phones: Gateway) -> Ending {
+  var last_busy = Clock.monotonic()
+  loop {
+    @listen(phones)
+    if tasks.is_canceled() { return :interrupted }
+    for receipt in Outbox.take_receipts() {
+      if receipt.outcome is :sent { last_busy = Clock.monotonic() }
+      @note_receipt(receipt)
+    }
+
+    now = Clock.now()
+    round.decide(edit @state, now, @has_latest_replies)
+    due = messages.unsent(@state, now).filter(message => not @refused.has(message.key()))
+    Outbox.offer(due)
+    @show_crews(now)
+
+    if not @state.is_over(now) {
+      last_busy = Clock.monotonic()
+    } else if (due.is_empty() and @has_latest_replies) or Clock.monotonic() - last_busy > patience {
+      return @conclude(now)
+    }
+
+    if tasks.sleep(pause) is not :woke { return :interrupted }
+  }
+}
+
+fn Worker.listen(edit self, phones: Gateway) {
+  replies = phones.replies(@state.last_reply) catch e {
+    if @has_latest_replies and not tasks.is_canceled() {
+      @say("WARNING: can't read replies, so nobody can be called or dispatched: {e}")
+    }
+
+    @has_latest_replies = false
+    return
+  }
+
+  if not @has_latest_replies { @say("Replies can be read again.") }
+  @has_latest_replies = true
+  for heard in replies { @hear(heard) }
+}
+
+fn Worker.hear(edit self, heard: Heard) {
+  @state.last_reply = heard.number
+  person = copy @by_phone.get(heard.from)
+    else return @say("WARNING: reply {heard.number} isn't from anyone on the roster.")
+
+  name = report.person(@state, person)
+  reply = Reply.from_name(heard.reply)
+    else return @say("WARNING: reply {heard.number}, from {name}, is neither a yes nor a no.")
+
+  @state.hear(person, reply)
+  @say(match reply {
+    :yes => "{name} accepted."
+    :no if @state.contacts[person].has_ever_accepted() => "{name} withdrew."
+    :no => "{name} declined."
+    :unanswered => "{name} didn't pick up."
+  })
+}
+
+fn Worker.note_receipt(edit self, receipt: Receipt) {
+  message = receipt.message
+  what = "{report.message_name(message.kind)} to {report.person(@state, message.person)}"
+  match receipt.outcome {
+    :sent => {
+      if message.kind is :call {
+        @state.note_call(message.person, message.number, :ringing)
+      } else {
+        @state.note_told(message.person, receipt.at)
+      }
+
+      @say("Sent {what}.")
+    }
+    :refused(reason) => {
+      if message.kind is :call { @state.note_call(message.person, message.number, :ended) }
+      @refused.add(message.key())
+      @say("WARNING: the gateway refused {what}: {reason}")
+    }
+    :failed(reason) => if @failed.add(message.key()) {
+      @say("WARNING: still trying to send {what}: {reason}")
+    }
+  }
+}
+
+fn Worker.show_crews(edit self, now: Moment) {
+  crews = report.crews(@state, now)
+  for index, text in crews {
+    if @shown_crews.get(index) != text { @say(text) }
+  }
+
+  @shown_crews = crews
+}
+
+fn Worker.conclude(self, now: Moment) -> Ending {
+  sound = report.sound_crews(@state, now)
+  Display.add("\nCrews ready: {sound} of {@state.crews.size}.")
+  for text in @shown_crews { Display.add(text) }
+
+  untold = messages.unsent(@state, now)
+    .filter(message => @state.contacts[message.person].has_ever_accepted())
+  for message in untold {
+    Display.add("NOT SENT, so please tell {report.person(@state, message.person)}: {message.text}")
+  }
+
+  if not @has_latest_replies { Display.add("The last replies couldn't be read.") }
+  if not untold.is_empty() or not @has_latest_replies { return :unconfirmed }
+  if sound == @state.crews.size { :all_crewed } else { :short }
+}
+
+fn Worker.say(self, text: Str) { Display.add("{report.clock(@state, Clock.now())} {text}") }
