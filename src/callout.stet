@@ -1,10 +1,13 @@
 // The state of a callout, and the rules that no change to it can break. Other modules choose whom
 // to call and seat, and can only act through the methods here.
+import json { Json }
 import ./contact { Contact, Reply }
 import ./plan { Crew, Plan, Responder, Role }
 
 // People and crews are known by their positions in the plan.
 pub type Callout {
+  // The gateway keeps each callout's messages and replies apart by this.
+  pub readonly id: Text,
   pub readonly plan: Plan,
   pub readonly crews: List<CrewState>,
   pub readonly contacts: List<Contact>,
@@ -47,6 +50,8 @@ pub type Callout {
       and (every person, order in old @orders { order is none or @orders[person] == order })
   }
 
+pub Callout is Json { is_saved = true }
+
 pub type CrewState = open | dispatched(CrewList) | given_up(Shortage)
 
 // Each list has a role for each seat.
@@ -85,8 +90,9 @@ pub proof fn nobody_fills_two_seats(callout: Callout) {
   }
 }
 
-pub fn Callout.new(take wanted: Plan) -> Callout {
+pub fn Callout.new(id: Str, take wanted: Plan) -> Callout {
   Callout {
+    id,
     crews: List.filled(wanted.crews.size, CrewState.open),
     contacts: List.filled(wanted.roster.size, Contact {}),
     orders: List<Order?>.filled(wanted.roster.size, none),

@@ -5,10 +5,11 @@ import ./examples { crew, plan_of, start }
 // Everyone but Eve has accepted.
 fn two_crews() -> Callout {
   var callout = Callout.new(
+    "test",
     plan_of(
       [crew("Alpha", 1h), crew("Bravo", 2h, "Polish")],
       ["Ann pilot barrier 10", "Bo barrier 10", "Cy Gaelic 30", "Di Gaelic 10", "Eve pilot 10"],
-    )
+    ),
   )
   for person in 0..4 { callout.hear(person, :yes) }
   callout

@@ -3,6 +3,7 @@ import ./examples { crew, plan_of, start }
 // Only Ann could be Bravo's speaker, and she's also a pilot.
 fn contested(accepted: [Size]) -> Callout {
   var state = Callout.new(
+    "test",
     plan_of(
       [crew("Alpha", 1h), crew("Bravo", 2h, "Polish")],
       [
@@ -13,7 +14,7 @@ fn contested(accepted: [Size]) -> Callout {
         "Eve pilot 15",
         "Fay barrier 25",
       ],
-    )
+    ),
   )
   for person in accepted { state.hear(person, :yes) }
   state
@@ -69,10 +70,11 @@ test "someone who withdraws is replaced" {
 
 test "the crew that departs first gets someone whom both need, wherever it's listed" {
   var state = Callout.new(
+    "test",
     plan_of(
       [crew("Late", 2h), crew("Early", 1h)],
       ["Ann pilot 10", "Bo barrier 10", "Cy Gaelic 10"],
-    )
+    ),
   )
   for person in 0..3 { state.hear(person, :yes) }
   settle(edit state, 48m + 1s)
@@ -80,8 +82,10 @@ test "the crew that departs first gets someone whom both need, wherever it's lis
 }
 
 test "a crew stays open while someone who said no could still save it" {
-  var state =
-    Callout.new(plan_of([crew("Alpha", 1h)], ["Ann pilot 10", "Bo barrier 10", "Cy Gaelic 10"]))
+  var state = Callout.new(
+    "test",
+    plan_of([crew("Alpha", 1h)], ["Ann pilot 10", "Bo barrier 10", "Cy Gaelic 10"]),
+  )
   state.hear(0, :no)
   state.hear(1, :yes)
   state.hear(2, :yes)
@@ -94,7 +98,8 @@ test "a crew stays open while someone who said no could still save it" {
 }
 
 test "a crew that the roster can't supply is given up at once" {
-  var state = Callout.new(plan_of([crew("Alpha", 1h)], ["Ann pilot Gaelic 10", "Bo barrier 10"]))
+  var state =
+    Callout.new("test", plan_of([crew("Alpha", 1h)], ["Ann pilot Gaelic 10", "Bo barrier 10"]))
   settle(edit state, 0s)
   expect state.crews[0] is :given_up(shortage) and shortage.out_of_reach == [:speaker]
 }

@@ -1,51 +1,89 @@
-// callout PLAN
+// callout [PLAN] --state FOLDER
 //
 // CALLOUT_URL says where the phone gateway is, and CALLOUT_TOKEN is its token.
 import cli
 import client
 import io
+import sockets
 import system
 import tasks
 import uuid
 import ./callout { Callout }
 import ./display { Display }
+import ./folder { Folder }
 import ./gateway { Gateway }
-import ./plan
+import ./plan { Plan }
 import ./worker { Ending }
+import ./outbox
+
+// The outbox is only filled by the function that saves first.
+claim never uses outbox.Outbox.offer except [worker.Worker.save_and_send]
 
 // Calls responders until every boat crew is complete.
-data Options { plan: cli.File }
-
-Options is cli.Cli { plan as "PLAN" }
-
-table exit_code(ending: Ending) -> u8 {
-  :all_crewed                  => 0
-  :short                       => 1
-  :unconfirmed or :interrupted => 3
+data Options {
+  plan: cli.File?,  // the crews and the roster, which can be left out to resume
+  state: cli.File,  // where this callout is saved
 }
+
+Options is cli.Cli { plan as "PLAN", state as "--state FOLDER" }
+
+data CannotStart { reason: Text }
 
 fn complain(code: u8, message: Str) -> u8 {
   io.report(code, "callout: {system.unquoted_line(message)}")
 }
 
+fn read_plan(file: cli.File) -> Plan {
+  source = io.read(file.path()) catch e { fail CannotStart { reason: "{e}" } }
+  plan.parse(source) catch e { fail CannotStart { reason: "{file}: {e}" } }
+}
+
+fn start_or_resume(options: Options) -> (Callout, Folder) {
+  wanted = if options.plan is some(file) { read_plan(file) } else { none }
+  store = folder.open(options.state.path()) catch e { fail CannotStart { reason: "{e}" } }
+  saved = store.load() catch e {
+    fail CannotStart { reason: "can't read the callout in {options.state}: {e}" }
+  }
+
+  state = saved else Callout.new("{uuid.v4(Random.bytes(16))}", wanted
+    else fail CannotStart { reason: "{options.state} has no callout to resume" })
+  if wanted is some(given) and given != state.plan {
+    fail CannotStart { reason: "{options.state} has a callout with another plan" }
+  }
+
+  (state, store)
+}
+
+const unfinished = "People may be waiting, so run it again with the same --state."
+
 fn run(options: Options) -> u8 {
   api = gateway.client_from_env() catch e { return complain(2, "{e}") }
-  wanted = plan.parse(io.read(options.plan.path())) catch e { return complain(2, "{e}") }
-  phones = Gateway.new(api, "{uuid.v4(Random.bytes(16))}")
+  var (state, store) = start_or_resume(options) catch e { return complain(2, e.reason) }
+  phones = Gateway.new(api, state.id)
 
   // The worker reports the gateway's failures itself.
   with Http = client.new_pool(quiet: true), Display = display.Backlog.new() {
     (ending, was_printed) = tasks.all(() => {
-      result = worker.run(Callout.new(wanted), phones)
+      result = worker.run(state, edit store, phones)
       Display.close()
       result
     }, display.print_all)
 
-    if was_printed { exit_code(ending) } else { complain(3, "some of the output was lost") }
+    code: u8 = match ending {
+      :all_crewed => 0
+      :short => 1
+      :unconfirmed => 3
+      :interrupted => return complain(3, "stopped. {unfinished}")
+      :cannot_save(reason) => complain(3, "can't save: {reason}. {unfinished}")
+    }
+
+    if was_printed { code } else { complain(3, "some of the output was lost") }
   }
 }
 
 fn main() -> u8 {
   options = cli.read<Options>("callout") catch e { return cli.report(e) }
-  run(options)
+  (code, received) = sockets.until_signal([:int, :term, :hup], 5s, () => run(options))
+  if received is some(signal) { Signals.exit_with_signal(signal) }
+  code
 }

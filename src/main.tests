@@ -1,8 +1,9 @@
 // These tests run the real main against a fake gateway, on a simulated disk, network and clock.
 import json
+import tasks
 import server/scenarios {
   Behavior, CommandResult, FakeResponse, PeerRequest, Peers, peer_address, run_command, set_peer,
-  set_peer_behavior, start_command, wait,
+  power_loss, read_file, set_peer_behavior, start_command, wait, write_file,
 }
 import ./examples { crew, plan_of, start }
 import ./plan { Plan }
@@ -97,7 +98,7 @@ fn with_plan(wanted: Plan, story: fn()) {
   scenarios.run(main, autostart: false, settings: variables, files: [("plan", source.bytes)], story)
 }
 
-const command = "plan"
+const command = "plan --state state"
 
 fn run_callout() -> CommandResult {
   process = start_command(command)
@@ -116,9 +117,9 @@ fn two_crews() -> Plan {
   )
 }
 
-fn one_crew() -> Plan {
-  plan_of([crew("Alpha", 4m)], ["Ann pilot 1", "Bo barrier 1", "Cy Gaelic 1", "Di pilot 1"])
-}
+const one_crew_roster: [Str] = ["Ann pilot 1", "Bo barrier 1", "Cy Gaelic 1", "Di pilot 1"]
+
+fn one_crew() -> Plan { plan_of([crew("Alpha", 4m)], one_crew_roster) }
 
 fn first_three_accept() {
   for person in 0..3 { says(person, "yes", 2s) }
@@ -208,7 +209,110 @@ test "the callout goes on when its output is lost" {
 test "a bad plan is refused before anyone is called" {
   with_plan(Plan { ..one_crew(), crews: [] }, () => {
     expect run_command(command)
-      == CommandResult { exit_code: 2, stderr: "callout: there are no crews\n" }
+      == CommandResult { exit_code: 2, stderr: "callout: plan: there are no crews\n" }
     expect Peers.sent.is_empty()
+  })
+}
+
+test "a refused assignment is handed to the coordinator, and is sent by a later run" {
+  with_plan(one_crew(), () => {
+    first_three_accept()
+    process = start_command(command)
+    wait(1s)
+    Peers.bad_numbers.push("+1")
+    wait(10s)
+    expect process.stdout().contains("please tell Bo (+1): Kyle spill: set off now for Quay.")
+    expect process.wait_for_exit(10m) == 3
+
+    Peers.bad_numbers.clear()
+    run = run_callout()
+    expect run.exit_code == 1 and run.stdout.contains("Bo (+1) MAY BE LATE")
+    expect order_of(1) == "Alpha barrier handler"
+  })
+}
+
+test "a resumed callout keeps its crew, though other answers have come since" {
+  with_plan(one_crew(), () => {
+    first_three_accept()
+    says(0, "no", 20s)
+    says(3, "yes", 20s)
+    process = start_command(command)
+    wait(10s)
+    power_loss()
+    wait(20s)
+
+    expect run_command("--state state").stdout.contains("pilot: Ann (+0) WITHDREW")
+    expect order_of(3) == "stand down" and process.stdout().contains("DISPATCHED")
+  })
+}
+
+test "someone who withdrew while it was stopped isn't dispatched" {
+  with_plan(one_crew(), () => {
+    says(0, "yes", 2s)
+    says(0, "no", 20s)
+    for person in 1..4 { says(person, "yes", 15s) }
+    process = start_command(command)
+    wait(10s)
+    process.signal(:int)
+    expect process.wait_for_exit(1s) == 130 and process.stderr().contains("--state")
+    wait(20s)
+
+    expect run_callout().exit_code == 0
+    expect orders(4) == "stand down, Alpha barrier handler, Alpha Gaelic speaker, Alpha pilot"
+  })
+}
+
+test "of two runs at once, one does the callout and the other is refused" {
+  with_plan(one_crew(), () => {
+    first_three_accept()
+    runs = tasks.map_index(2, _ => run_callout())
+    expect runs.map(run => run.exit_code).sorted() == [0, 2]
+    expect runs.any(run => run.stderr.contains("another run is using that folder"))
+  })
+}
+
+test "it won't resume with another plan, or from a state that breaks the rules" {
+  with_plan(one_crew(), () => {
+    first_three_accept()
+    expect run_command("--state state").stderr.contains("has no callout to resume")
+    expect run_callout().exit_code == 0
+
+    write_file("other", json.encode(two_crews()))
+    expect run_command("other --state state").stderr.contains("has a callout with another plan")
+
+    saved = read_file("state/callout.json") else panic("it was saved")
+    write_file("state/callout.json", saved.replace(`"members":[0,1,2]`, `"members":[0,0,2]`))
+    expect run_callout().exit_code == 2
+  })
+}
+
+test "whatever fails, everyone who accepted gets one order, and the printed list agrees" {
+  with_plan(plan_of([crew("Alpha", 3m)], one_crew_roster), () => {
+    first_three_accept()
+    says(3, "yes", 3s)
+    says(0, "no", 3s)
+    simulate(() => {
+      process = start_command(command)
+      wait(6s)
+      process.signal(:kill)
+    })
+
+    // The fake checks that no order contradicts another.
+    run = run_callout()
+    expect run.exit_code <= 1
+    for person, name in ["Ann", "Bo", "Cy", "Di"] {
+      was_called = Peers.sent.any((_, sent) => sent.to == "+{person}")
+      expect not was_called or order_of(person) != "nothing"
+      expect order_of(person).starts_with("Alpha") == run.stdout.contains(": {name} (+{person})")
+    }
+  })
+}
+
+test "a gateway that often fails still gets the crews out" {
+  with_plan(two_crews(), () => {
+    for person in 0..8 { says(person, "yes", 5s) }
+    set_peer("phones", :flaky(30))
+    expect run_callout().exit_code == 0
+    expect orders(8).count("stand down") == 2
   })
 }

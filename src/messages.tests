@@ -2,7 +2,8 @@ import ./examples { crew, plan_of, start }
 
 fn one_crew() -> Callout {
   Callout.new(
-    plan_of([crew("Alpha", 1h)], ["Ann pilot 10", "Bo barrier 10", "Cy Gaelic 10", "Di pilot 10"])
+    "test",
+    plan_of([crew("Alpha", 1h)], ["Ann pilot 10", "Bo barrier 10", "Cy Gaelic 10", "Di pilot 10"]),
   )
 }
 

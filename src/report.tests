@@ -2,10 +2,11 @@ import ./examples { plan_of, start }
 
 fn with_volunteers(count: Size) -> Callout {
   var state = Callout.new(
+    "test",
     plan_of(
       [Crew { ..examples.crew("Alpha", 1h), barrier_handlers: 2 }],
       ["Ann pilot 10", "Bo barrier 10", "Cy barrier 10", "Di Gaelic 30"],
-    )
+    ),
   )
   for index in 0..count { state.hear(index, :yes) }
   state

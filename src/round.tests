@@ -85,7 +85,7 @@ fn can_crew(boat: Boat, people: [Person], now: Moment, seat: Int = 0) -> Bool {
 test "the rules hold, whoever answers what and when" (boats: Boats, seed: u32) {
   var rng = random.new(Int(seed))
   people = people_from(edit rng)
-  var state = Callout.new(plan_from(boats, people))
+  var state = Callout.new("test", plan_from(boats, people))
   var willing = Set<Size>(), ever_willing = Set<Size>(), seated = Set<Size>()
   for minute in 0..=30 {
     now = start + 1m * minute
@@ -140,7 +140,7 @@ test "the rules hold, whoever answers what and when" (boats: Boats, seed: u32) {
 test "if everyone says yes, a crew that the roster can supply sails" (boat: Boat, seed: u32) {
   var rng = random.new(Int(seed))
   people = people_from(edit rng)
-  var state = Callout.new(plan_from([boat], people))
+  var state = Callout.new("test", plan_from([boat], people))
   for step in 0..20 {
     decide(edit state, start + 10s * step, true)
     for person in state.people_where(person => state.contacts[person].last_call is not none) {
@@ -153,10 +153,11 @@ test "if everyone says yes, a crew that the roster can supply sails" (boat: Boat
 
 test "without the latest replies, nobody is called or dispatched" {
   var state = Callout.new(
+    "test",
     examples.plan_of(
       [examples.crew("Alpha", 1h)],
       ["Ann pilot 10", "Bo barrier 10", "Cy Gaelic 10"],
-    )
+    ),
   )
   decide(edit state, start, false)
   expect state.contacts.all(contact => contact.last_call is none)

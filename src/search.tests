@@ -14,7 +14,7 @@ fn search(edit state: Callout, after: Duration) -> Text {
 // first of them is person 2.
 fn short_of_a_pilot(minutes: [Int]) -> Callout {
   lines = [Text("Bo barrier 1"), "Cy Gaelic 1"] + minutes.map(n => "P{n} pilot {n}")
-  var state = Callout.new(plan_of([crew("Alpha", 2h)], lines.map(line => line[..])))
+  var state = Callout.new("test", plan_of([crew("Alpha", 2h)], lines.map(line => line[..])))
   state.hear(0, :yes)
   state.hear(1, :yes)
   state
@@ -22,13 +22,14 @@ fn short_of_a_pilot(minutes: [Int]) -> Callout {
 
 test "the nearest people are called for each gap, and nobody else" {
   var state = Callout.new(
+    "test",
     plan_of(
       [crew("Alpha", 2h)],
       [
         "Ann pilot 30", "Bo pilot 20", "Cy pilot 10", "Di barrier 10", "Eve Gaelic 10",
         "Fay Polish 1", "Gus barrier 120",
       ],
-    )
+    ),
   )
   expect search(edit state, 0s) == "Bo Cy Di Eve"
   expect search(edit state, 1s) == ""
@@ -68,7 +69,8 @@ test "someone far away is called before it's too late for them" {
 
 test "a pilot is called if that would free the only speaker" {
   var state = Callout.new(
-    plan_of([crew("Alpha", 2h)], ["Ann pilot Gaelic 10", "Bo barrier 10", "Cy pilot 10"])
+    "test",
+    plan_of([crew("Alpha", 2h)], ["Ann pilot Gaelic 10", "Bo barrier 10", "Cy pilot 10"]),
   )
   state.hear(0, :yes)
   state.hear(1, :yes)

@@ -4,6 +4,7 @@ import tasks
 import ./callout { Callout }
 import ./contact { Reply }
 import ./display { Display }
+import ./folder { Folder }
 import ./gateway { Gateway, Heard }
 import ./messages
 import ./outbox { Outbox, Receipt }
@@ -16,7 +17,7 @@ const pause = 1s
 // How long it keeps trying a failing gateway once the callout is over.
 const patience = 5m
 
-pub type Ending = all_crewed | short | unconfirmed | interrupted
+pub type Ending = all_crewed | short | unconfirmed | interrupted | cannot_save(Text)
 
 type Worker {
   state: Callout,
@@ -28,18 +29,21 @@ type Worker {
   shown_crews: List<Text> = [],
 }
 
-pub fn run(take state: Callout, phones: Gateway) -> Ending {
+pub fn run(take state: Callout, edit store: Folder, phones: Gateway) -> Ending {
   by_phone = Map.of(state.people_where(_ => true), person => {
     (Text(state.plan.roster[person].phone), person)
   })
 
   var worker = Worker { state, by_phone }
   with Outbox = outbox.Trays.new() {
-    tasks.cancel_when(() => worker.work(phones), () => outbox.deliver(due => phones.send(due)))
+    tasks.cancel_when(
+      () => worker.work(edit store, phones),
+      () => outbox.deliver(due => phones.send(due)),
+    )
   }
 }
 
-fn Worker.work(edit self, phones: Gateway) -> Ending {
+fn Worker.work(edit self, edit store: Folder, phones: Gateway) -> Ending {
   var last_busy = Clock.monotonic()
   loop {
     @listen(phones)
@@ -51,18 +55,33 @@ fn Worker.work(edit self, phones: Gateway) -> Ending {
 
     now = Clock.now()
     round.decide(edit @state, now, @has_latest_replies)
-    due = messages.unsent(@state, now).filter(message => not @refused.has(message.key()))
-    Outbox.offer(due)
+    due = @save_and_send(edit store, now) catch e {
+      return if tasks.is_canceled() { :interrupted } else { :cannot_save("{e}") }
+    }
+
     @show_crews(now)
 
     if not @state.is_over(now) {
       last_busy = Clock.monotonic()
-    } else if (due.is_empty() and @has_latest_replies) or Clock.monotonic() - last_busy > patience {
+    } else if (due == 0 and @has_latest_replies) or Clock.monotonic() - last_busy > patience {
       return @conclude(now)
     }
 
     if tasks.sleep(pause) is not :woke { return :interrupted }
   }
+}
+
+// Returns how many messages are due.
+fn Worker.save_and_send(edit self, edit store: Folder, now: Moment) -> Size {
+  // Nothing goes out before the decision behind it is saved, so a restart can't contradict it.
+  claim before Outbox.offer(_) {
+    last Folder.keep(_, kept) returned _ and identical(kept, old @state)
+  }
+
+  store.keep(@state)
+  due = messages.unsent(@state, now).filter(message => not @refused.has(message.key()))
+  Outbox.offer(due)
+  due.size
 }
 
 fn Worker.listen(edit self, phones: Gateway) {
@@ -115,6 +134,7 @@ fn Worker.note_receipt(edit self, receipt: Receipt) {
       if message.kind is :call { @state.note_call(message.person, message.number, :ended) }
       @refused.add(message.key())
       @say("WARNING: the gateway refused {what}: {reason}")
+      if message.kind is not :call { @say(@plea(message)) }
     }
     :failed(reason) => if @failed.add(message.key()) {
       @say("WARNING: still trying to send {what}: {reason}")
@@ -138,13 +158,15 @@ fn Worker.conclude(self, now: Moment) -> Ending {
 
   untold = messages.unsent(@state, now)
     .filter(message => @state.contacts[message.person].has_ever_accepted())
-  for message in untold {
-    Display.add("NOT SENT, so please tell {report.person(@state, message.person)}: {message.text}")
-  }
+  for message in untold { Display.add(@plea(message)) }
 
   if not @has_latest_replies { Display.add("The last replies couldn't be read.") }
   if not untold.is_empty() or not @has_latest_replies { return :unconfirmed }
   if sound == @state.crews.size { :all_crewed } else { :short }
+}
+
+fn Worker.plea(self, message: messages.Message) -> Text {
+  "NOT SENT, so please tell {report.person(@state, message.person)}: {message.text}"
 }
 
 fn Worker.say(self, text: Str) { Display.add("{report.clock(@state, Clock.now())} {text}") }

@@ -7,6 +7,6 @@ export CALLOUT_URL=$URL CALLOUT_TOKEN=placeholder-token
 
 echo '{"incident": "x", "crews": [], "roster": []}' > plan.json
 code=0
-"$PROGRAM" plan.json 2> err || code=$?
+"$PROGRAM" plan.json --state state 2> err || code=$?
 test "$code" = 2
 grep -q 'there are no crews' err

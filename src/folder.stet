@@ -1,0 +1,38 @@
+// The folder in which a callout is saved, so that it can be resumed.
+import io
+import json
+import ./callout { Callout }
+
+pub type Folder {
+  path: Path,
+  _lock: io.Lock,
+  // What this run last saved. It starts as none even when resuming, since a run that was killed may
+  // have left a file that a power cut could still undo.
+  saved: Callout? = none,
+}
+
+pub data InUse {}
+
+InUse is Shown {
+  fn text(self) -> Text { "another run is using that folder" }
+}
+
+// Two runs on one callout could dispatch different crews, so only one may have the folder.
+pub fn open(path: Path) -> Folder {
+  io.make_private_folders(path)
+  lock = io.lock("{path}/", 0s) catch io.Error { reason: :busy, .. } { fail InUse {} }
+  Folder { path, _lock: lock }
+}
+
+fn Folder.file(self) -> Path { "{@path}/callout.json" }
+
+pub fn Folder.load(self) -> Callout? {
+  source = io.read(@file()) catch io.Error { reason: :missing, .. } { return none }
+  json.decode_saved<Callout>(source)
+}
+
+pub fn Folder.keep(edit self, state: Callout) {
+  if @saved == state { return }
+  io.save_private(@file(), json.encode(state))
+  @saved = state
+}
