@@ -58,7 +58,7 @@ pub type CrewState = open | dispatched(CrewList) | given_up(Shortage)
 pub data Shortage {
   // The seats that those who had accepted couldn't fill.
   missing: List<Role>,
-  // The seats that nobody at all could still get to in time.
+  // The seats that nobody at all could still get to in time. It's empty if the crew was called off.
   out_of_reach: List<Role>,
 }
 

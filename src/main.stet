@@ -1,4 +1,4 @@
-// callout [PLAN] --state FOLDER
+// callout [PLAN] --state FOLDER [--call-off]
 //
 // CALLOUT_URL says where the phone gateway is, and CALLOUT_TOKEN is its token.
 import cli
@@ -23,7 +23,8 @@ claim never uses outbox.Outbox.offer except [worker.Worker.save_and_send]
 data Options {
   plan: cli.File?,  // the crews and the roster, which can be left out to resume
   state: cli.File,  // where this callout is saved
-}
+  call_off: Bool,   // stand down everyone who hasn't been dispatched, and end
+} where plan is none or not call_off, "--call-off takes no plan"
 
 Options is cli.Cli { plan as "PLAN", state as "--state FOLDER" }
 
@@ -54,7 +55,8 @@ fn start_or_resume(options: Options) -> (Callout, Folder) {
   (state, store)
 }
 
-const unfinished = "People may be waiting, so run it again with the same --state."
+const unfinished =
+  "People may be waiting, so run it again with the same --state, to resume or --call-off."
 
 fn run(options: Options) -> u8 {
   api = gateway.client_from_env() catch e { return complain(2, "{e}") }
@@ -64,7 +66,7 @@ fn run(options: Options) -> u8 {
   // The worker reports the gateway's failures itself.
   with Http = client.new_pool(quiet: true), Display = display.Backlog.new() {
     (ending, was_printed) = tasks.all(() => {
-      result = worker.run(state, edit store, phones)
+      result = worker.run(state, edit store, phones, options.call_off)
       Display.close()
       result
     }, display.print_all)

@@ -316,3 +316,34 @@ test "a gateway that often fails still gets the crews out" {
     expect orders(8).count("stand down") == 2
   })
 }
+
+fn stopped_after(time: Duration) {
+  process = start_command(command)
+  wait(time)
+  process.signal(:term)
+  expect process.wait_for_exit(1s) == 143
+}
+
+test "calling off stands everyone down, for good" {
+  with_plan(two_crews(), () => {
+    first_three_accept()
+    stopped_after(10s)
+
+    run = run_command("--state state --call-off")
+    expect run.exit_code == 1 and run.stdout.contains("Alpha was CALLED OFF.")
+    expect orders(8).count("stand down") == 8
+
+    sent = Peers.sent.size
+    expect run_callout().exit_code == 1 and Peers.sent.size == sent
+  })
+}
+
+test "calling off leaves a dispatched crew alone" {
+  with_plan(one_crew(), () => {
+    first_three_accept()
+    stopped_after(10s)
+    expect run_command("--state state --call-off").exit_code == 0
+    expect orders(4) == "Alpha pilot, Alpha barrier handler, Alpha Gaelic speaker, stand down"
+    expect run_command("plan --state other --call-off").exit_code == 2
+  })
+}

@@ -19,9 +19,10 @@ pub fn crews(state: Callout, now: Moment) -> List<Text> {
 }
 
 fn lost_crew(crew: Crew, shortage: Shortage) -> Text {
-  var text = "{crew.name} CAN'T SAIL."
+  was_called_off = shortage.out_of_reach.is_empty()
+  var text = if was_called_off { "{crew.name} was CALLED OFF." } else { "{crew.name} CAN'T SAIL." }
   if not shortage.missing.is_empty() { text += "\n  Missing: {skills(crew, shortage.missing)}" }
-  if not shortage.out_of_reach.is_empty() {
+  if not was_called_off {
     text += "\n  Nobody left could get there in time as: {skills(crew, shortage.out_of_reach)}"
   }
 

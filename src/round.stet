@@ -1,6 +1,7 @@
 // One round of decisions, made on the replies so far.
-import ./callout { Callout }
+import ./callout { Callout, Shortage }
 import ./dispatcher
+import ./lineup
 import ./search
 
 // If the latest replies couldn't be read, nobody is dispatched, since they may have withdrawn, and
@@ -18,4 +19,18 @@ pub fn decide(edit state: Callout, now: Moment, has_latest_replies: Bool) {
   if has_latest_replies { search.call_for_gaps(edit state, now) }
   state.stand_down_extras(now)
   if state.is_over(now) { state.stand_down_the_rest() }
+}
+
+// Gives up every crew that hasn't been dispatched, and stands down everyone who isn't in one.
+pub fn call_off(edit state: Callout, now: Moment) {
+  claim every person, contact in state.contacts {
+    if contact.has_ever_accepted() { state.orders[person] is not none }
+  }
+
+  current = lineup.of_volunteers(state, now)
+  for crew in state.open_crews() {
+    state.give_up(crew, Shortage { missing: current.missing(crew), out_of_reach: [] })
+  }
+
+  state.stand_down_the_rest()
 }

@@ -21,6 +21,7 @@ pub type Ending = all_crewed | short | unconfirmed | interrupted | cannot_save(T
 
 type Worker {
   state: Callout,
+  is_calling_off: Bool,
   by_phone: Map<Text, Size>,
   // The keys of the messages that the gateway has refused, and of those that have failed.
   refused: Set<Text> = Set(),
@@ -29,12 +30,17 @@ type Worker {
   shown_crews: List<Text> = [],
 }
 
-pub fn run(take state: Callout, edit store: Folder, phones: Gateway) -> Ending {
+pub fn run(
+  take state: Callout,
+  edit store: Folder,
+  phones: Gateway,
+  is_calling_off: Bool,
+) -> Ending {
   by_phone = Map.of(state.people_where(_ => true), person => {
     (Text(state.plan.roster[person].phone), person)
   })
 
-  var worker = Worker { state, by_phone }
+  var worker = Worker { state, is_calling_off, by_phone }
   with Outbox = outbox.Trays.new() {
     tasks.cancel_when(
       () => worker.work(edit store, phones),
@@ -54,14 +60,19 @@ fn Worker.work(edit self, edit store: Folder, phones: Gateway) -> Ending {
     }
 
     now = Clock.now()
-    round.decide(edit @state, now, @has_latest_replies)
+    if @is_calling_off {
+      round.call_off(edit @state, now)
+    } else {
+      round.decide(edit @state, now, @has_latest_replies)
+    }
+
     due = @save_and_send(edit store, now) catch e {
       return if tasks.is_canceled() { :interrupted } else { :cannot_save("{e}") }
     }
 
     @show_crews(now)
 
-    if not @state.is_over(now) {
+    if not @is_calling_off and not @state.is_over(now) {
       last_busy = Clock.monotonic()
     } else if (due == 0 and @has_latest_replies) or Clock.monotonic() - last_busy > patience {
       return @conclude(now)
