@@ -52,12 +52,13 @@ pub fn run(
 fn Worker.work(edit self, edit store: Folder, phones: Gateway) -> Ending {
   var last_busy = Clock.monotonic()
   loop {
-    @listen(phones)
-    if tasks.is_canceled() { return :interrupted }
     for receipt in Outbox.take_receipts() {
       if receipt.outcome is :sent { last_busy = Clock.monotonic() }
       @note_receipt(receipt)
     }
+
+    @listen(phones)
+    if tasks.is_canceled() { return :interrupted }
 
     now = Clock.now()
     if @is_calling_off {
