@@ -14,7 +14,7 @@ pub fn dispatch_ready_crews(edit state: Callout, now: Moment) {
     if complete.is_empty() { return }
 
     later = lineup.of_volunteers(state, now + margin)
-    needed = Set.of(current.gaps().flat_map(posts => posts.map(post => post.crew)))
+    needed = current.unsettled_crews()
     ready = complete.filter(((crew, _)) => not needed.has(crew) or later.members(crew) is none)
     if ready.is_empty() { return }
 

@@ -77,13 +77,29 @@ pub fn Lineup.missing(self, crew: Size) -> List<Role> {
   roles
 }
 
-// For each empty seat, the posts in which a newcomer would get it filled. Its own comes first.
-pub fn Lineup.gaps(self) -> List<List<Post>> {
-  var gaps = List<List<Post>>()
+fn Lineup.empty_seats(self) -> List<Size> {
+  var empty = List<Size>()
   for seat, holder in @seating.holders {
-    if holder is none {
-      gaps.push(Set.of(@seating.openings(seat).map(opening => @posts[opening])).keys())
-    }
+    if holder is none { empty.push(seat) }
+  }
+
+  empty
+}
+
+// The crews that are short, and those with a member who could make way toward one that is.
+pub fn Lineup.unsettled_crews(self) -> Set<Size> {
+  Set.of(@seating.openings(@empty_seats()).map(seat => @posts[seat].crew))
+}
+
+// The empty seats of one post, and the posts in which a newcomer would get one of them filled.
+pub data Gap { crew: Size, seats: Size, openings: List<Post> }
+
+// The gaps in order of priority. Each one's own post is the first of its openings.
+pub fn Lineup.gaps(self) -> List<Gap> {
+  var gaps = List<Gap>()
+  for seats in @empty_seats().chunks_by(seat => @posts[seat]) {
+    openings = Set.of(@seating.openings(seats).map(seat => @posts[seat])).keys()
+    gaps.push(Gap { crew: @posts[seats[0]].crew, seats: seats.size, openings })
   }
 
   gaps

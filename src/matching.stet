@@ -35,7 +35,7 @@ fn Matching.fill_all_or_none(edit self, crew: Crew) {
 // Fills an empty seat, if need be by moving people along a chain of seats that ends at someone
 // free. Every seat that was filled stays filled.
 fn Matching.fill_seat(edit self, gap: Size) -> Bool {
-  search = @search_from(gap)
+  search = @search_from([gap])
   var (seat, person) = search.free_person else return false
   loop {
     displaced = replace(edit @holders[seat], person)
@@ -50,16 +50,16 @@ fn Matching.vacate(edit self, seat: Size) {
 }
 
 data Search {
-  // The gap, and then the seats whose holders could make way toward it, by the fewest moves.
+  // The gaps, and then the seats whose holders could make way toward one, by the fewest moves.
   reached: List<Size>,
-  // For each of those but the gap, the seat that its holder would move to.
+  // For each of those but the gaps, the seat that its holder would move to.
   moves_to: List<Size?>,
   // A seat that was reached, and someone without a seat who could take it.
   free_person: (Size, Size)? = none,
 }
 
-fn Matching.search_from(self, gap: Size) -> Search {
-  var search = Search { reached: [gap], moves_to: List<Size?>.filled(@seats.size, none) }
+fn Matching.search_from(self, gaps: [Size]) -> Search {
+  var search = Search { reached: copy gaps, moves_to: List<Size?>.filled(@seats.size, none) }
   var next = 0
   while search.reached.get(next) is some(seat) {
     next += 1
@@ -79,10 +79,10 @@ fn Matching.search_from(self, gap: Size) -> Search {
   search
 }
 
-// The seats in which one newcomer would close this gap: the gap itself, and then any whose holder
-// could move over, directly or by moving others.
-pub fn Matching.openings(self, gap: Size) -> List<Size> {
-  require @holders[gap] is none
+// The seats in which a newcomer would close one of these gaps: the gaps themselves, and then any
+// whose holder could move over, directly or by moving others.
+pub fn Matching.openings(self, gaps: [Size]) -> List<Size> {
+  require gaps.all(gap => @holders[gap] is none)
 
-  @search_from(gap).reached
+  @search_from(gaps).reached
 }

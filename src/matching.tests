@@ -28,7 +28,7 @@ test "a crew that can't be completed doesn't keep people from one that can" {
 
 test "a gap can be closed from any seat whose holder could move toward it" {
   matching = fill_crews([[[0], [1], [2]], [[0]]])
-  expect matching.openings(3) == [3, 0]
+  expect matching.openings([3]) == [3, 0]
 }
 
 // ## Against a search of every seating
@@ -76,10 +76,13 @@ test "the openings are just the seats in which a newcomer would help" (small: Sm
   crews = widened(small).map(crew => crew.map(seat => seat.filter(person => person != 5)))
   matching = fill_crews(crews)
   seats = crews.flat_map(crew => crew)
-  var openings = Set<Size>()
+  var gaps = List<Size>(), openings = Set<Size>()
   for seat, holder in matching.holders {
-    if holder is none { openings.extend(matching.openings(seat)) }
+    if holder is none { gaps.push(seat) }
   }
+
+  for gap in gaps { openings.extend(matching.openings([gap])) }
+  expect Set.of(matching.openings(gaps)) == openings
 
   for seat in 0..seats.size {
     var with_newcomer = copy seats

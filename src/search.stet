@@ -2,7 +2,7 @@
 import ./callout { Callout }
 import ./contact
 import ./dispatcher
-import ./lineup { Post }
+import ./lineup { Gap, Post }
 
 // How many calls are kept going for each empty seat. None means everyone who could help.
 pub fn breadth(time_left: Duration) -> Size? {
@@ -29,12 +29,12 @@ pub fn call_for_gaps(edit state: Callout, now: Moment) {
   by_post = find_prospects(state, gaps, now)
 
   // Each call counts toward only one gap, since each person can fill only one.
-  var counted = Set<Size>(), to_call = Set<Size>()
-  for posts in gaps {
-    time_left = state.plan.crews[posts[0].crew].departs.at - now
-    var room: Size = breadth(time_left) else state.contacts.size
-    for post in posts { _ = pick(by_post[post].awaited, edit room, edit counted) }
-    for post in posts {
+  var counted = List.filled(state.contacts.size, false), to_call = Set<Size>()
+  for gap in gaps {
+    time_left = state.plan.crews[gap.crew].departs.at - now
+    var room: Size = gap.seats * (breadth(time_left) else state.contacts.size)
+    for post in gap.openings { _ = pick(by_post[post].awaited, edit room, edit counted) }
+    for post in gap.openings {
       to_call.extend(pick(by_post[post].callable, edit room, edit counted))
     }
   }
@@ -49,12 +49,12 @@ pub fn call_for_gaps(edit state: Callout, now: Moment) {
   for person in to_call { state.start_call(person, now) }
 }
 
-fn find_prospects(state: Callout, gaps: [List<Post>], now: Moment) -> Map<Post, Prospects> {
+fn find_prospects(state: Callout, gaps: [Gap], now: Moment) -> Map<Post, Prospects> {
   free = state.people_where(person => state.orders[person] is none)
   awaited = free.filter(person => state.contacts[person].is_expected_to_answer(now))
   callable = free.filter(person => state.contacts[person].next_call(now) is not none)
   Map.of(
-    Set.of(gaps.flat_map(posts => posts)).keys(),
+    Set.of(gaps.flat_map(gap => gap.openings)).keys(),
     post => (
       post,
       Prospects {
@@ -67,11 +67,12 @@ fn find_prospects(state: Callout, gaps: [List<Post>], now: Moment) -> Map<Post, 
 }
 
 // Takes the first people who haven't been counted yet, for as long as there's room.
-fn pick(people: [Size], edit room: Size, edit counted: Set<Size>) -> List<Size> {
+fn pick(people: [Size], edit room: Size, edit counted: [Bool]) -> List<Size> {
   var picked = List<Size>()
   for person in people {
     if room == 0 { break }
-    if counted.add(person) {
+    if not counted[person] {
+      counted[person] = true
       picked.push(person)
       room -= 1
     }

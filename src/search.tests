@@ -1,4 +1,5 @@
 import ./examples { crew, plan_of, start }
+import ./plan
 
 // Returns the names of those who are called.
 fn search(edit state: Callout, after: Duration) -> Text {
@@ -94,4 +95,15 @@ test "calls that never got through don't use up the three" {
   var state = short_of_a_pilot([1])
   for round in 0..10 { expect search(edit state, 2m * round) == "P1" }
   expect state.contacts[2].last_call?.number == 1
+}
+
+test "each empty seat has calls of its own" {
+  var state = Callout.new(
+    "test",
+    plan_of(
+      [plan.Crew { ..crew("Alpha", 2h), barrier_handlers: 2 }],
+      ["A barrier 1", "B barrier 2", "C barrier 3", "D barrier 4", "E barrier 5"],
+    ),
+  )
+  expect search(edit state, 0s) == "A B C D"
 }
