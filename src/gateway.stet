@@ -1,6 +1,7 @@
 // The phone gateway's HTTP interface, which README.md describes.
 import error
 import json { Json }
+import printf
 import web
 import ./messages { Message }
 
@@ -23,7 +24,7 @@ pub fn Gateway.send(self, message: Message) -> Outcome {
   key = "{@callout_id}-{message.key()}"
   request = web.Request { method: "POST", headers: [("idempotency-key", key)], body: :json(body) }
   _ = @api.request("/callouts/{@callout_id}/messages", request) catch e {
-    reason = e.operator_message()
+    reason = reason_for(e)
     return if e.code == "400" or e.code == "422" { :refused(reason) } else { :failed(reason) }
   }
 
@@ -33,14 +34,33 @@ pub fn Gateway.send(self, message: Message) -> Outcome {
 // `from` and `reply` are read loosely, so that one odd reply can't block all those after it.
 pub data Heard { number: Int, from: Text, reply: Text }
 
+pub data Unreadable { reason: Text }
+
 // Returns the replies whose numbers are above `after`, oldest first.
-pub fn Gateway.replies(self, after: Int) -> List<Heard> fails error.Error | json.Error {
-  page = json.parse(@api.get("/callouts/{@callout_id}/replies?after={after}").full_body())
-  heard = page.at("replies").list(entry => Heard {
-    number: entry.at("number").int(min: 1),
-    from: entry.at("from").as_text() else "",
-    reply: entry.at("reply").as_text() else "",
-  })
+pub fn Gateway.replies(self, after: Int) -> List<Heard> {
+  heard = parse_replies(
+    @api.get("/callouts/{@callout_id}/replies?after={after}").full_body()
+  ) catch e {
+    fail Unreadable {
+      reason: match e {
+        error.Error(failure) => reason_for(failure)
+        json.Error(failure) => "{failure}"
+      },
+    }
+  }
 
   heard.filter(each => each.number > after).sorted_by(each => each.number)
+}
+
+fn parse_replies(body: [u8]) -> List<Heard> {
+  page = json.parse(body)
+  page.at("replies").list(entry => Heard {
+    number: entry.at("number").int(min: 1),
+    from: printf.replace_control_chars(entry.at("from").as_text() else ""),
+    reply: entry.at("reply").as_text() else "",
+  })
+}
+
+fn reason_for(failure: error.Error) -> Text {
+  printf.replace_control_chars(failure.operator_message())
 }

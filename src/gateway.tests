@@ -33,6 +33,6 @@ test "replies are put in order, and old or odd ones do no harm" {
   with Http = web.FakeHttp { replies: [web.reply(200, page), web.reply(200, "\{}")] } {
     expect gateway().replies(2)
       == [Heard { number: 3, from: "", reply: "" }, Heard { number: 4, from: "+1", reply: "no" }]
-    expect gateway().replies(4) fails json.Error { .. }
+    expect gateway().replies(4) fails Unreadable { .. }
   }
 }

@@ -12,9 +12,9 @@ import ./callout { Callout }
 import ./display { Display }
 import ./folder { Folder }
 import ./gateway { Gateway }
+import ./outbox
 import ./plan { Plan }
 import ./worker { Ending }
-import ./outbox
 
 // The outbox is only filled by the function that saves first.
 claim never uses outbox.Outbox.offer except [worker.Worker.save_and_send]
@@ -46,8 +46,11 @@ fn start_or_resume(options: Options) -> (Callout, Folder) {
     fail CannotStart { reason: "can't read the callout in {options.state}: {e}" }
   }
 
-  state = saved else Callout.new("{uuid.v4(Random.bytes(16))}", wanted
-    else fail CannotStart { reason: "{options.state} has no callout to resume" })
+  state = saved else {
+    given = wanted else fail CannotStart { reason: "{options.state} has no callout to resume" }
+    return (Callout.new("{uuid.v4(Random.bytes(16))}", given), store)
+  }
+
   if wanted is some(given) and given != state.plan {
     fail CannotStart { reason: "{options.state} has a callout with another plan" }
   }

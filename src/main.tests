@@ -179,7 +179,7 @@ test "a bad number, a stranger and an odd reply don't stop the callout" {
     run = run_callout()
     expect run.exit_code == 0
     expect run.stdout.contains("the gateway refused a call to Di (+3)")
-    expect run.stdout.contains("reply 1 isn't from anyone on the roster")
+    expect run.stdout.contains("reply 1 is from +99, who isn't on the roster")
     expect run.stdout.contains("from Ann (+0), is neither a yes nor a no")
   })
 }
@@ -345,5 +345,29 @@ test "calling off leaves a dispatched crew alone" {
     expect run_command("--state state --call-off").exit_code == 0
     expect orders(4) == "Alpha pilot, Alpha barrier handler, Alpha Gaelic speaker, stand down"
     expect run_command("plan --state other --call-off").exit_code == 2
+  })
+}
+
+test "a wrong token is reported at once" {
+  with_plan(one_crew(), () => {
+    set_peer("phones", :status(401))
+    process = start_command(command)
+    wait(1s)
+    expect process.stdout().contains("can't read replies") and process.stdout().contains("401")
+    process.signal(:kill)
+  })
+}
+
+test "a crew isn't sent anything if its dispatch can't be saved" {
+  with_plan(one_crew(), () => {
+    first_three_accept()
+    process = start_command(command)
+    wait(1500ms)
+    scenarios.set_disk_fault(:full)
+    expect process.wait_for_exit(10s) == 3 and process.stderr().contains("can't save")
+    expect orders(4).count("nothing") == 4
+
+    scenarios.set_disk_fault(:ok)
+    expect run_callout().exit_code == 0
   })
 }

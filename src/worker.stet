@@ -99,7 +99,7 @@ fn Worker.save_and_send(edit self, edit store: Folder, now: Moment) -> Size {
 fn Worker.listen(edit self, phones: Gateway) {
   replies = phones.replies(@state.last_reply) catch e {
     if @has_latest_replies and not tasks.is_canceled() {
-      @say("WARNING: can't read replies, so nobody can be called or dispatched: {e}")
+      @say("WARNING: can't read replies, so nobody can be called or dispatched: {e.reason}")
     }
 
     @has_latest_replies = false
@@ -114,7 +114,7 @@ fn Worker.listen(edit self, phones: Gateway) {
 fn Worker.hear(edit self, heard: Heard) {
   @state.last_reply = heard.number
   person = copy @by_phone.get(heard.from)
-    else return @say("WARNING: reply {heard.number} isn't from anyone on the roster.")
+    else return @say("WARNING: reply {heard.number} is from {heard.from}, who isn't on the roster.")
 
   name = report.person(@state, person)
   reply = Reply.from_name(heard.reply)
