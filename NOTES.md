@@ -18,4 +18,26 @@
 4. A crew that was dispatched is never reshuffled, even after a crash.
 5. Everyone who accepted is sent an assignment or a stand-down, and never both.
 6. No crew is left short while the people who accepted could complete it without breaking up a crew
-   that comes before it.
+   that comes before it, or one that was dispatched.
+
+## Other rules
+- A person's latest yes or no counts, even if they weren't called. But an assignment or a stand-down
+  is final, so a yes after a stand-down changes nothing.
+- Volunteers without a seat stay in reserve until no open crew could use them.
+- When the callout ends, everyone who was called and has no seat is stood down, even if they declined
+  or never answered, in case they say yes later.
+- The search stops counting on an answer after 2 minutes, though a later one still counts. Someone
+  who hasn't answered may be called three times, at least 5 minutes apart. Someone who said no isn't
+  called again.
+- While the replies can't be read, nobody is called or dispatched. An outage that lasts through a
+  held crew's last minute can therefore cost that crew.
+- An assignment is sent however late it gets, since an earlier try may have arrived. If the gateway
+  hasn't confirmed it by the time that they had to set off, the crew list says MAY BE LATE.
+- Once the callout is over, a failing gateway is tried until it has taken nothing for 5 minutes.
+- Messages give a departure with the offset from UTC that the plan wrote it in. The running report
+  uses the first crew's.
+- A plan is refused if it has an unknown field, repeats a crew's name or a phone number, or spells a
+  jetty or a language in two ways that differ only in case or surrounding spaces. A crew has 1 to 255
+  barrier handlers, and a travel time is 0 to 65,535 minutes.
+- A plan can't be changed once its callout has begun. Only one run at a time may use a state folder,
+  and two callouts know nothing of each other's people.
