@@ -30,7 +30,7 @@ volunteers. Stop it before you call off.
 | 0 | Every crew was dispatched, and every member was told in time |
 | 1 | A crew couldn't be filled or was called off, or a member withdrew or may be late |
 | 2 | It couldn't start, and called nobody |
-| 3 | The gateway, the disk or the output failed. It lists whom the gateway didn't reach. Run it again to retry |
+| 3 | The gateway, the disk or the output failed. It lists the volunteers whom the gateway didn't reach. Run it again to retry |
 
 ## How it decides
 
@@ -70,14 +70,16 @@ program. A saved callout is checked again when it's loaded.
 - No change to a callout alters a dispatched crew, or anyone's assignment or stand-down.
 - Once no crew is open, each round leaves everyone who ever accepted with an assignment or a
   stand-down, and so does calling off. Nobody has both.
-- A message of that kind is due to their phone number until it's noted as sent.
-- Messages are handed to the senders only after the state has been saved.
+- The message that's worked out for a person is of the same kind as their assignment or stand-down,
+  is addressed to their number, and stays due until it's noted as sent.
+- Messages are handed to the senders only after the step that saves the state has succeeded.
 
 **Only tested:**
 - The seating completes crews in order of departure and leaves no needless gap. It's compared with a
   search of every seating.
 - Whom it calls, and when it holds, dispatches or gives up a crew.
-- That what's due is really sent, what the messages and reports say, reading the plan and the
-  replies, and resuming. Simulations add kills, power cuts, disk failures and lost requests.
+- Gathering and sending the messages that are due, what they and the reports say, reading the plan
+  and the replies, and the saving and resuming themselves. Simulations add kills, power cuts, disk
+  failures and lost requests.
 - Size: 100 crews are filled from 5,000 people in about 5 seconds. At 500 crews and 20,000 people, a
   round of decisions took up to 14 seconds, which comes out of the minute for the message.
