@@ -10,8 +10,8 @@ pub fn crew(name: Str, departs_in: Duration, language: Str = "Gaelic") -> Crew {
   Crew { name, jetty: "Quay", departs, barrier_handlers: 1, language }
 }
 
-// Each person is written as a name, their skills and languages, and their minutes to the quay, as
-// in "Ann pilot Gaelic 10". The first one's phone number is +0.
+// Each person is written as a name, their skills and languages, and their minutes to any jetty,
+// as in "Ann pilot Gaelic 10". The first one's phone number is +0.
 pub fn plan_of(take crews: List<Crew>, people: [Str]) -> Plan {
   var roster = List<Responder>()
   for person, line in people {
@@ -19,7 +19,7 @@ pub fn plan_of(take crews: List<Crew>, people: [Str]) -> Plan {
     [name, .., minutes] = words else panic("a name and a time")
     travel = u16(minutes.to_int() else panic("a number of minutes"))
     var responder = Responder { name, phone: "+{person}", travel_minutes: Map() }
-    responder.travel_minutes["Quay"] = travel
+    for wanted in crews { responder.travel_minutes[wanted.jetty] = travel }
     for ability in words[1..words.size - 1] {
       if plan.Skill.from_name(ability) is some(skill) {
         responder.skills.push(skill)

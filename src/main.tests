@@ -6,7 +6,7 @@ import server/scenarios {
   power_loss, read_file, set_peer_behavior, start_command, wait, write_file,
 }
 import ./examples { crew, plan_of, start }
-import ./plan { Plan }
+import ./plan { Crew, Plan }
 
 with scenarios
 
@@ -109,7 +109,7 @@ fn run_callout() -> CommandResult {
 // Only Ann could be Bravo's speaker, and she's also the nearest pilot.
 fn two_crews() -> Plan {
   plan_of(
-    [crew("Alpha", 8m), crew("Bravo", 9m, "Polish")],
+    [crew("Alpha", 8m), Crew { ..crew("Bravo", 9m, "Polish"), jetty: "Slip" }],
     [
       "Ann pilot Polish 1", "Bo barrier 2", "Cy Gaelic 2", "Di pilot 2", "Eve pilot 3",
       "Fay barrier 3", "Gus barrier 3", "Hal Gaelic 3",
@@ -142,6 +142,14 @@ test "it reshuffles as answers arrive, dispatches both crews and stands down the
     expect run.stdout.contains("Alpha is complete, but is being held.")
     expect run.stdout.contains("Gus (+6) withdrew.")
     expect run.stdout.contains("Crews ready: 2 of 2.\nAlpha is DISPATCHED")
+
+    // The members are sent to where the coordinator expects them.
+    for (name, jetty, time) in [("Alpha", "Quay", "09:08"), ("Bravo", "Slip", "09:09")] {
+      expect run.stdout.contains("{name} is DISPATCHED, to leave {jetty} at {time} on 1 March.")
+      told = Peers.sent.values().filter(sent => sent.text.contains("in crew {name}"))
+      expect told.size == 3
+      expect told.all(sent => sent.text.contains("for {jetty}.") and sent.text.contains(time))
+    }
   })
 }
 

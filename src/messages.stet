@@ -35,6 +35,14 @@ pub fn unsent_to(state: Callout, person: Size, now: Moment) -> Message? {
       and (message.kind is :stand_down) == (state.orders[person] is some(:stand_down))
   }
 
+  // An assignment gives the jetty and the time of their own crew, and the role of their own seat.
+  claim if result is some(message) and state.orders[person] is some(:assignment(crew, seat)) {
+    own = state.plan.crews[crew]
+    message.text
+      == "{state.plan.incident}: set off now for {own.jetty}. You're in crew {own.name}, as "
+        + "{own.title_of(own.role_of(seat))}. The boat leaves at {own.departs.local_time()}."
+  }
+
   contact = state.contacts[person]
   to = state.plan.roster[person].phone
   if state.orders[person] is some(order) {

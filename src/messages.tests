@@ -1,4 +1,5 @@
 import ./examples { crew, plan_of, start }
+import ./plan { Crew, Departure }
 
 fn one_crew() -> Callout {
   Callout.new(
@@ -43,5 +44,31 @@ test "an order is due until it's confirmed, however long that takes" {
   expect unsent(state, start + 24h).map(message => "{message.to} {message.text}").join("\n") == """
     +2 Kyle spill: set off now for Quay. You're in crew Alpha, as Gaelic speaker. The boat leaves at 10:00 on 1 March.
     +3 Kyle spill: stand down. You aren't needed. Thank you.
+    """
+}
+
+test "an assignment gives the jetty, the time and the role of that person's own seat" {
+  bravo = Crew {
+    name: "Bravo",
+    jetty: "Slip",
+    departs: Departure { at: start + 14h + 30m, offset: 60 },
+    barrier_handlers: 2,
+    language: "Polish",
+  }
+
+  var state = Callout.new(
+    "test",
+    plan_of(
+      [crew("Alpha", 1h), bravo, crew("Charlie", 2h)],
+      ["Ann Polish 10", "Bo barrier 10", "Cy pilot 10", "Di barrier 10"],
+    ),
+  )
+  for person in 0..4 { state.hear(person, :yes) }
+  state.dispatch(1, [2, 3, 1, 0], start)
+  expect unsent(state, start).map(message => "{message.to} {message.text}").join("\n") == """
+    +0 Kyle spill: set off now for Slip. You're in crew Bravo, as Polish speaker. The boat leaves at 00:30 on 2 March.
+    +1 Kyle spill: set off now for Slip. You're in crew Bravo, as barrier handler. The boat leaves at 00:30 on 2 March.
+    +2 Kyle spill: set off now for Slip. You're in crew Bravo, as pilot. The boat leaves at 00:30 on 2 March.
+    +3 Kyle spill: set off now for Slip. You're in crew Bravo, as barrier handler. The boat leaves at 00:30 on 2 March.
     """
 }
