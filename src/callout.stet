@@ -103,10 +103,27 @@ pub fn Callout.new(id: Str, take wanted: Plan) -> Callout {
 pub fn Callout.is_open(self, crew: Size) -> Bool { @crews[crew] is :open }
 pub fn Callout.has_open_crew(self) -> Bool { @crews.any(state => state is :open) }
 
-// The crews that come first are the ones that get someone whom two of them need.
+// The crew that departs first, or on a tie the one that's listed first, gets someone whom both
+// need.
+pub spec fn comes_before(wanted: Plan, crew: Int, other: Int) -> Bool {
+  wanted.crews.get(crew) is some(first)
+    and wanted.crews.get(other) is some(second)
+    and (first.departs.at < second.departs.at
+      or (first.departs.at == second.departs.at and crew < other))
+}
+
 pub fn Callout.open_crews(self) -> List<Size> {
+  claim every crew: Size { result.has(crew) == (@crews.get(crew) is some(:open)) }
+  claim every at, crew in result {
+    every earlier in 0..at { comes_before(@plan, result[earlier], crew) }
+  }
+
   var open = List<Size>()
   for crew in 0..@crews.size {
+    invariant every at, listed in open {
+      listed < crew and every earlier in 0..at { open[earlier] < listed }
+    }
+
     if @is_open(crew) { open.push(crew) }
   }
 

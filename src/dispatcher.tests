@@ -1,4 +1,5 @@
 import ./examples { crew, plan_of, start }
+import ./plan { Crew, Departure }
 
 // Only Ann could be Bravo's speaker, and she's also a pilot.
 fn contested(accepted: [Size]) -> Callout {
@@ -79,6 +80,18 @@ test "the crew that departs first gets someone whom both need, wherever it's lis
   for person in 0..3 { state.hear(person, :yes) }
   settle(edit state, 48m + 1s)
   expect names(state, 1) == "Ann Bo Cy" and state.crews[0] is :given_up(_)
+}
+
+test "of crews that depart together, the one that's listed first gets someone whom all need" {
+  // Neither their names nor their local times put the first one first.
+  crews = [("Mike", 0), ("Alpha", -60), ("Zulu", 60)].map(((name, offset)) => {
+    Crew { ..crew(name, 1h), departs: Departure { at: start + 1h, offset } }
+  })
+
+  var state = Callout.new("test", plan_of(crews, ["Ann pilot 10", "Bo barrier 10", "Cy Gaelic 10"]))
+  for person in 0..3 { state.hear(person, :yes) }
+  settle(edit state, 48m + 1s)
+  expect names(state, 0) == "Ann Bo Cy" and not state.has_open_crew()
 }
 
 test "a crew stays open while someone who said no could still save it" {

@@ -20,6 +20,7 @@ data Sent { at: Moment, kind: Text, to: Text, text: Text }
 shared type Phones {
   script: List<Line> = [],
   bad_numbers: List<Text> = [],
+  are_replies_down: Bool = false,
   sent: Map<Text, Sent> = Map(),
   upcoming: List<Said> = [],
   replies: List<Said> = [],
@@ -60,6 +61,7 @@ fn Phones.take_message(edit self, request: PeerRequest) -> FakeResponse {
 }
 
 fn Phones.list_replies(edit self, request: PeerRequest) -> FakeResponse {
+  if @are_replies_down { return FakeResponse { status: 503 } }
   @replies += @upcoming.filter(said => said.at <= request.at).sorted_by(said => said.at)
   @upcoming.retain(said => said.at > request.at)
   after = request.query.get("after")?.to_int() else panic("`after` is a number")
@@ -377,5 +379,60 @@ test "a crew isn't sent anything if its dispatch can't be saved" {
 
     scenarios.set_disk_fault(:ok)
     expect run_callout().exit_code == 0
+  })
+}
+
+// ## When messages get through, but the replies can't be read
+
+// Alpha is being held, and would be dispatched after four minutes. Its last chance is at five.
+fn with_held_crew(story: fn()) {
+  with_plan(two_crews(), () => {
+    first_three_accept()
+    story()
+  })
+}
+
+fn run_with_replies_down(from: Duration, until: Duration) -> CommandResult {
+  (run, _) = tasks.all(run_callout, () => {
+    wait(from)
+    Peers.are_replies_down = true
+    sent = Peers.sent.count((_, each) => each.kind != "stand_down")
+    wait(until - from)
+    expect Peers.sent.count((_, each) => each.kind != "stand_down") == sent
+    Peers.are_replies_down = false
+  })
+
+  run
+}
+
+test "someone who withdrew while the replies couldn't be read isn't dispatched" {
+  with_held_crew(() => {
+    says(0, "no", 1m)
+    says(3, "yes", 1m)
+
+    run = run_with_replies_down(10s, 4m + 30s)
+    expect run.stdout.contains("Alpha is complete, but is being held.")
+    expect run.stdout.count("Replies can be read again.") == 1
+    expect orders(4) == "stand down, Alpha barrier handler, Alpha Gaelic speaker, Alpha pilot"
+  })
+}
+
+test "an outage that outlasts a held crew's last chance stands its members down" {
+  with_held_crew(() => {
+    run = run_with_replies_down(10s, 7m)
+    expect run.exit_code == 1 and run.stdout.contains("Alpha CAN'T SAIL.")
+    expect orders(3) == "stand down, stand down, stand down"
+  })
+}
+
+test "a crew isn't called ready until the last replies have been read" {
+  with_plan(one_crew(), () => {
+    first_three_accept()
+    says(0, "no", 1m)
+
+    (until, code, said) =
+      each((5m, 1, "pilot: Ann (+0) WITHDREW"), (10m, 3, "The last replies couldn't be read."))
+    run = run_with_replies_down(10s, until)
+    expect run.exit_code == code and run.stdout.contains(said)
   })
 }

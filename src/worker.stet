@@ -50,6 +50,11 @@ pub fn run(
 }
 
 fn Worker.work(edit self, edit store: Folder, phones: Gateway) -> Ending {
+  // Each round asks for the replies, and nobody is dispatched or called unless they came.
+  claim before round.decide(_, _, _) { Gateway.replies.calls.size > round.decide.calls.size }
+  claim before Callout.dispatch(_, _, _, _) { last Gateway.replies returned _ }
+  claim before Callout.start_call(_, _, _) { last Gateway.replies returned _ }
+
   var last_busy = Clock.monotonic()
   loop {
     for receipt in Outbox.take_receipts() {
@@ -97,6 +102,12 @@ fn Worker.save_and_send(edit self, edit store: Folder, now: Moment) -> Size {
 }
 
 fn Worker.listen(edit self, phones: Gateway) {
+  claim Gateway.replies.calls.size == 1
+  claim @has_latest_replies == last Gateway.replies returned _
+
+  // Whoever has said no, and no yes after it, isn't counted on.
+  claim every Gateway.replies returned batch { @has_heeded(batch, batch.size) }
+
   replies = phones.replies(@state.last_reply) catch e {
     if @has_latest_replies and not tasks.is_canceled() {
       @say("WARNING: can't read replies, so nobody can be called or dispatched: {e.reason}")
@@ -108,7 +119,25 @@ fn Worker.listen(edit self, phones: Gateway) {
 
   if not @has_latest_replies { @say("Replies can be read again.") }
   @has_latest_replies = true
-  for heard in replies { @hear(heard) }
+  for at, heard in replies {
+    invariant @has_heeded(replies, at)
+
+    @hear(heard)
+  }
+}
+
+spec fn Worker.has_heeded(self, replies: [Heard], count: Int) -> Bool {
+  require count <= replies.size
+
+  every at in 0..count {
+    if replies[at].reply == "no"
+        and @by_phone.get(replies[at].from) is some(person)
+        and @state.contacts.get(person)?.answer is some(:accepted) {
+      any later in at + 1..count {
+        replies[later].reply == "yes" and @by_phone.get(replies[later].from) == person
+      }
+    }
+  }
 }
 
 fn Worker.hear(edit self, heard: Heard) {
