@@ -20,6 +20,7 @@ data Sent { at: Moment, kind: Text, to: Text, text: Text }
 shared type Phones {
   script: List<Line> = [],
   bad_numbers: List<Text> = [],
+  are_messages_down: Bool = false,
   are_replies_down: Bool = false,
   sent: Map<Text, Sent> = Map(),
   upcoming: List<Said> = [],
@@ -38,6 +39,7 @@ Phones is Peers {
 }
 
 fn Phones.take_message(edit self, request: PeerRequest) -> FakeResponse {
+  if @are_messages_down { return FakeResponse { status: 503 } }
   key = request.header("idempotency-key") else panic("every message has a key")
   (kind, to, text) = (request.text_at("kind"), request.text_at("to"), request.text_at("text"))
   if @bad_numbers.has(to) { return FakeResponse { status: 422 } }
@@ -238,6 +240,24 @@ test "a refused assignment is handed to the coordinator, and is sent by a later 
     run = run_callout()
     expect run.exit_code == 1 and run.stdout.contains("Bo (+1) MAY BE LATE")
     expect order_of(1) == "Alpha barrier handler"
+  })
+}
+
+test "an assignment counts from when the gateway confirms it" {
+  with_plan(one_crew(), () => {
+    // They have to set off after three minutes.
+    (down_for, late) = each((2m + 55s, 0), (3m + 1s, 3))
+    first_three_accept()
+    process = start_command(command)
+    wait(1s)
+    Peers.are_messages_down = true
+    wait(down_for - 1s)
+    Peers.are_messages_down = false
+
+    expect process.wait_for_exit(10m) == min(late, 1)
+    summary = process.stdout().cut_text("Crews ready").1 else panic("it ends with a summary")
+    expect summary.count("MAY BE LATE") == late
+    expect orders(3) == "Alpha pilot, Alpha barrier handler, Alpha Gaelic speaker"
   })
 }
 

@@ -48,8 +48,34 @@ fn crew_list(state: Callout, crew: Crew, list: CrewList, now: Moment) -> Text {
   if lost.is_empty() { text } else { "{text}\n  Now missing: {skills(crew, lost)}" }
 }
 
+// The gateway confirmed their assignment by the time that they had to set off, or still could.
+spec fn is_told_in_time(state: Callout, crew: Crew, member: Int, now: Moment) -> Bool {
+  state.contacts.get(member) is some(contact)
+    and state.plan.roster.get(member) is some(responder)
+    and responder.travel_minutes.get(crew.jetty) is some(minutes)
+    and (contact.told_at else now) + 1m * Int(minutes) <= crew.departs.at
+}
+
+// The crew was dispatched, and no member has withdrawn or may be late.
+pub spec fn is_ready(state: Callout, index: Int, now: Moment) -> Bool {
+  state.crews.get(index) is some(:dispatched(list))
+    and state.plan.crews.get(index) is some(crew)
+    and every member in list.members {
+      state.contacts.get(member)?.answer is some(:accepted)
+        and is_told_in_time(state, crew, member, now)
+    }
+}
+
 // Why a dispatched member can no longer be counted on.
 fn trouble_with(state: Callout, crew: Crew, member: Size, now: Moment) -> Str? {
+  claim if state.contacts[member].answer is :withdrew {
+    result == "WITHDREW"
+  } else if is_told_in_time(state, crew, member, now) {
+    result is none
+  } else {
+    result == "MAY BE LATE"
+  }
+
   contact = state.contacts[member]
   if contact.answer is :withdrew { return "WITHDREW" }
   travel = state.plan.roster[member].travel_time(crew) else panic("a member can reach the jetty")
@@ -58,6 +84,8 @@ fn trouble_with(state: Callout, crew: Crew, member: Size, now: Moment) -> Str? {
 
 // How many crews were dispatched and can still count on all their members.
 pub fn sound_crews(state: Callout, now: Moment) -> Int {
+  claim result == range_list(0, state.crews.size).count(index => is_ready(state, index, now))
+
   var count = 0
   for index, crew in state.plan.crews {
     if state.crews[index] is :dispatched(list)

@@ -36,6 +36,29 @@ test "a crew list flags whoever withdrew, or wasn't told in time" {
     """
 }
 
+test "a member may be late from the first moment after they had to set off" {
+  // Cy is nearer to the other crew's jetty, and that crew leaves later.
+  var wanted = plan_of(
+    [examples.crew("Alpha", 2h), Crew { ..examples.crew("Bravo", 1h), jetty: "Slip" }],
+    ["Ann pilot 10", "Bo barrier 10", "Cy Gaelic 30"],
+  )
+  wanted.roster[2].travel_minutes["Quay"] = 5
+  var state = Callout.new("test", wanted)
+  for member in 0..3 { state.hear(member, :yes) }
+  state.dispatch(1, [0, 1, 2], start)
+  for member in 0..2 { state.note_told(member, start) }
+
+  // Either Cy was told at that moment, or it's that moment now and they haven't been.
+  late_by = each(0s, 1us, 1s, 50s)
+  var now = start + 30m + late_by
+  if each(true, false) { state.note_told(2, replace(edit now, start + 59m)) }
+
+  is_late = late_by > 0s
+  ending = if is_late { "Cy (+2) MAY BE LATE\n  Now missing: Gaelic speaker" } else { "Cy (+2)" }
+  expect crews(state, now)[1].ends_with(ending)
+  expect sound_crews(state, now) == if is_late { 0 } else { 1 }
+}
+
 test "a crew that was given up says why" {
   var state = with_volunteers(0)
   state.give_up(0, Shortage { missing: [:pilot, :speaker], out_of_reach: [:speaker] })
