@@ -52,6 +52,22 @@ test "a held crew goes before it would lose a member to the clock" {
   expect state.crews[1] is :given_up(shortage) and shortage.out_of_reach == [:speaker]
 }
 
+test "a held crew's last chance may come before that of a crew that departs earlier" {
+  var state = Callout.new(
+    "test",
+    plan_of(
+      [crew("Alpha", 1h), crew("Bravo", 2h, "Polish")],
+      ["Ann pilot 10", "Bo barrier 10", "Cy Polish 100", "Di Gaelic 10"],
+    ),
+  )
+  for person in 0..3 { state.hear(person, :yes) }
+  settle(edit state, 18m)
+  expect state.open_crews() == [0, 1]
+
+  settle(edit state, 18m + 1s)
+  expect names(state, 1) == "Ann Bo Cy"
+}
+
 test "a crew whose members nobody else needs goes at once" {
   var state = contested([0, 1, 2, 3, 5])
   state.hear(0, :no)

@@ -4,6 +4,7 @@ import random
 import ./contact { Reply }
 import ./examples { start }
 import ./plan { Crew, Departure, Plan, Responder }
+import ./report
 
 type Minutes = near | middling | far | unreachable
 
@@ -69,17 +70,41 @@ fn fits(person: Person, boat: Boat, seat: Int, now: Moment) -> Bool {
   if seat == boat.size() - 1 { person.speaks[boat.language] } else { person.handles }
 }
 
-// Tries every way to fill the boat from `seat` on.
-fn can_crew(boat: Boat, people: [Person], now: Moment, seat: Int = 0) -> Bool {
-  if seat == boat.size() { return true }
-  for i, person in people {
-    if fits(person, boat, seat, now)
-        and can_crew(boat, copy people[..i] + people[i + 1..], now, seat + 1) {
-      return true
+// Tries every way to fill all these boats at once. A way has a bit for each person that it has
+// used.
+fn can_crew(boats: [Boat], people: [Person], now: Moment) -> Bool {
+  var ways = Set.of([0])
+  for boat in boats {
+    for seat in 0..boat.size() {
+      var longer = Set<Int>()
+      for i, person in people {
+        if not fits(person, boat, seat, now) { continue }
+        for used in ways {
+          if (used & (1 << i)) == 0 { longer.add(used | (1 << i)) }
+        }
+      }
+
+      ways = longer
     }
   }
 
-  false
+  not ways.is_empty()
+}
+
+// The open crews that rule 6 says these people have to complete.
+fn entitled(boats: [Boat], state: Callout, people: [Person], now: Moment) -> List<Size> {
+  var crews = List<Size>()
+  for is_late in [false, true] {
+    for crew, boat in boats {
+      if boat.is_late == is_late
+          and state.crews[crew] is :open
+          and can_crew(crews.map(earlier => boats[earlier]) + [boat], people, now) {
+        crews.push(crew)
+      }
+    }
+  }
+
+  crews
 }
 
 test "the rules hold, whoever answers what and when" (boats: Boats, seed: u32) {
@@ -106,12 +131,13 @@ test "the rules hold, whoever answers what and when" (boats: Boats, seed: u32) {
     }
 
     before = copy state
+    owed = entitled(boats, state, willing.difference(seated).map(person => people[person]), now)
     decide(edit state, now, true)
 
     for crew, was in before.crews {
       if was is not :open { expect state.crews[crew] == was }
       if was is :open and state.crews[crew] is :dispatched(list) {
-        expect list.members.size == boats[crew].size()
+        expect owed.has(crew) and list.members.size == boats[crew].size()
         for seat, member in list.members {
           expect willing.has(member) and fits(people[member], boats[crew], seat, now)
           expect seated.add(member) and before.orders[member] is none
@@ -122,12 +148,17 @@ test "the rules hold, whoever answers what and when" (boats: Boats, seed: u32) {
     // No crew is lost that the willing could have crewed, even if they've since been stood down.
     spare = willing.keys().filter(person => not seated.has(person)).map(person => people[person])
     for crew, boat in boats {
-      if state.crews[crew] is :given_up(_) { expect not can_crew(boat, spare, now) }
+      if state.crews[crew] is :given_up(_) { expect not can_crew([boat], spare, now) }
     }
 
-    // Nor does the next crew to leave ever let its last chance go by.
-    if state.open_crews().first() is some(next) and can_crew(boats[next], spare, now) {
-      expect can_crew(boats[next], spare, now + 1m)
+    // Nor does any crew let its last chance go by: all that were owed and didn't go still can.
+    held = owed.filter(crew => state.crews[crew] is not :dispatched(_))
+    expect entitled(boats, state, spare, now + 1m) == held
+
+    // The coordinator is told that skills are missing from just the other open crews.
+    for crew, text in report.crews(state, now) {
+      expect text.contains("is complete") == held.has(crew)
+      expect text.contains("is missing") == (state.crews[crew] is :open and not held.has(crew))
     }
   }
 
@@ -148,7 +179,7 @@ test "if everyone says yes, a crew that the roster can supply sails" (boat: Boat
     }
   }
 
-  expect (state.crews[0] is :dispatched(_)) == can_crew(boat, people, start)
+  expect (state.crews[0] is :dispatched(_)) == can_crew([boat], people, start)
 }
 
 test "without the latest replies, nobody is called or dispatched" {
