@@ -16,8 +16,26 @@ pub data Message {
 // A message has the same key each time that it's sent, and no other in the callout has that key.
 pub fn Message.key(self) -> Text { "{@person}-{@kind.name}-{@number}" }
 
-// There's at most one for each person.
+pub spec fn is_same(one: Message, other: Message) -> Bool {
+  one.person == other.person and one.kind == other.kind and one.number == other.number
+}
+
+pub proof fn keys_differ(one: Message, other: Message) {
+  claim (one.key() == other.key()) == is_same(one, other)
+}
+
 pub fn unsent(state: Callout, now: Moment) -> List<Message> {
+  // These are all the messages that are due, and no others.
+  claim every person in 0..state.orders.size {
+    if unsent_to(state, person, now) is some(message) { result.has(message) }
+  }
+
+  claim every message in result {
+    message.person < state.orders.size and unsent_to(state, message.person, now) == message
+  }
+
+  claim result.all_distinct(message => message.person)
+
   state.people_where(_ => true).filter_map(person => unsent_to(state, person, now))
 }
 

@@ -26,17 +26,61 @@ pub fn Trays.new() -> Trays { Trays {} }
 
 const offered = tasks.Notify.new()
 
+spec fn is_waiting(trays: [Deque<Message>], message: Message) -> Bool {
+  any tray in trays {
+    any waiting in tray { messages.is_same(waiting, message) }
+  }
+}
+
 // Makes `due` the messages that are waiting. Those that were already waiting keep their places, so
 // one that failed goes to the back.
 fn Trays.offer(edit self, due: [Message]) {
+  spec is_one_each = due.all_distinct(message => message.person)
+
+  // Nothing that's due is left out, unless that person's last message is still on its way.
+  claim if is_one_each {
+    every message in due { @busy.has(message.person) or is_waiting(@waiting, message) }
+  }
+
+  // And nothing stays that's no longer due.
+  claim every tray in @waiting {
+    every waiting in tray {
+      any message in due { message.key() == waiting.key() }
+    }
+  }
+
   keys = Set.of(due.map(message => message.key()))
   var kept = Set<Size>()
-  for edit tray in @waiting {
+  for at, edit tray in @waiting {
+    invariant every message in due {
+      if is_one_each and kept.has(message.person) { is_waiting(@waiting[..at], message) }
+    }
+
     tray.retain(message => keys.has(message.key()))
+    prove every waiting in tray {
+      every message in due {
+        if waiting.key() == message.key() { messages.is_same(waiting, message) }
+      }
+    } by {
+      messages.keys_differ(waiting, message)
+    }
+
+    prove every waiting in tray {
+      every message in due {
+        if is_one_each and waiting.person == message.person { messages.is_same(waiting, message) }
+      }
+    }
+
     for message in tray { kept.add(message.person) }
   }
 
-  for message in due {
+  for at, message in due {
+    invariant every i, each in due {
+      if is_one_each and (kept.has(each.person) or (i < at and not @busy.has(each.person))) {
+        is_waiting(@waiting, each)
+      }
+    }
+
     if not kept.has(message.person) and not @busy.has(message.person) {
       @waiting[Int(message.kind)].push_back(message)
     }

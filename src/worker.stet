@@ -95,6 +95,22 @@ fn Worker.save_and_send(edit self, edit store: Folder, now: Moment) -> Size {
     last Folder.keep(_, kept) returned _ and identical(kept, old @state)
   }
 
+  // The senders get every message that's due, unless the gateway has refused it, and no others.
+  claim if succeeds { Outbox.offer called }
+  claim before Outbox.offer(offered) {
+    every person in 0..old @state.orders.size {
+      if messages.unsent_to(old @state, person, now) is some(message) {
+        offered.has(message) or (old @refused).has(message.key())
+      }
+    }
+  }
+
+  claim before Outbox.offer(offered) {
+    offered.all_distinct(message => message.person) and every message in offered {
+      messages.unsent_to(old @state, message.person, now) == message
+    }
+  }
+
   store.keep(@state)
   due = messages.unsent(@state, now).filter(message => not @refused.has(message.key()))
   Outbox.offer(due)
