@@ -20,6 +20,9 @@ pub type Outcome = sent | refused(Text) | failed(Text)
 data Body is Json { kind: messages.Kind, to: Text, text: Text }
 
 pub fn Gateway.send(self, message: Message) -> Outcome {
+  // `request` fails unless the gateway answers with a 2xx status.
+  claim (result is :sent) == (web.Client.request returned _)
+
   body = json.encode(Body { kind: message.kind, to: message.to, text: message.text })
   key = "{@callout_id}-{message.key()}"
   request = web.Request { method: "POST", headers: [("idempotency-key", key)], body: :json(body) }

@@ -19,6 +19,10 @@ import ./worker { Ending }
 // The outbox is only filled by the function that saves first.
 claim never uses outbox.Outbox.offer except [worker.Worker.save_and_send]
 
+// These only happen where worker.stet's claims say that they may.
+claim never uses Callout.note_told except [worker.Worker.note_receipt]
+claim never uses Callout.dispatch except [worker.Worker.work]
+
 // Calls responders until every boat crew is complete.
 data Options {
   plan: cli.File?,  // the crews and the roster, which can be left out to resume

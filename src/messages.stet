@@ -36,6 +36,13 @@ pub fn unsent(state: Callout, now: Moment) -> List<Message> {
 
   claim result.all_distinct(message => message.person)
 
+  // Nobody who's waiting to hear their order is left out.
+  claim every person, order in state.orders {
+    if order is not none and state.contacts[person].told_at is none {
+      any message in result { message.person == person and message.kind is not :call }
+    }
+  }
+
   state.people_where(_ => true).filter_map(person => unsent_to(state, person, now))
 }
 

@@ -49,11 +49,25 @@ pub fn run(
   }
 }
 
+// Everyone who ever accepted has an order, and the gateway has confirmed it.
+spec fn is_everyone_told(state: Callout) -> Bool {
+  every person, contact in state.contacts {
+    if contact.has_ever_accepted() {
+      state.orders[person] is not none and contact.told_at is not none
+    }
+  }
+}
+
 fn Worker.work(edit self, edit store: Folder, phones: Gateway) -> Ending {
   // Each round asks for the replies, and nobody is dispatched or called unless they came.
   claim before round.decide(_, _, _) { Gateway.replies.calls.size > round.decide.calls.size }
   claim before Callout.dispatch(_, _, _, _) { last Gateway.replies returned _ }
   claim before Callout.start_call(_, _, _) { last Gateway.replies returned _ }
+
+  // Exit codes 0 and 1 mean that everyone who accepted has been told where they stand.
+  claim if result is :all_crewed | :short {
+    is_everyone_told(@state) and last Gateway.replies returned _
+  }
 
   var last_busy = Clock.monotonic()
   loop {
@@ -175,6 +189,14 @@ fn Worker.hear(edit self, heard: Heard) {
 }
 
 fn Worker.note_receipt(edit self, receipt: Receipt) {
+  // Only the gateway's confirmation of their order counts as telling someone.
+  claim before Callout.note_told(_, person, at) {
+    receipt.outcome is :sent
+      and receipt.message.kind is not :call
+      and person == receipt.message.person
+      and at == receipt.at
+  }
+
   message = receipt.message
   what = "{report.message_name(message.kind)} to {report.person(@state, message.person)}"
   match receipt.outcome {
@@ -209,6 +231,18 @@ fn Worker.show_crews(edit self, now: Moment) {
 }
 
 fn Worker.conclude(self, now: Moment) -> Ending {
+  claim if result is :all_crewed {
+    every crew in 0..@state.crews.size { report.is_ready(@state, crew, now) }
+  }
+
+  claim if result is :all_crewed | :short {
+    @has_latest_replies and every person, contact in @state.contacts {
+      if contact.has_ever_accepted() and @state.orders[person] is not none {
+        contact.told_at is not none
+      }
+    }
+  }
+
   sound = report.sound_crews(@state, now)
   Display.add("\nCrews ready: {sound} of {@state.crews.size}.")
   for text in @shown_crews { Display.add(text) }
