@@ -25,8 +25,14 @@ pub fn of_volunteers(state: Callout, now: Moment) -> Lineup {
 }
 
 pub fn Lineup.new(wanted: Plan, open_crews: [Size], people: [Size], now: Moment) -> Lineup {
+  proved require open_crews.all_distinct(crew => crew)
+
   var crews = Map<Size, matching.Crew>(), posts = List<Post>(), seats = List<matching.Seat>()
-  for crew in open_crews {
+  for at, crew in open_crews {
+    invariant crews.keys() == open_crews[..at]
+    invariant matching.are_apart(crews.values())
+    invariant every span in crews.values() { span.end <= seats.size }
+
     first = seats.size
     by_role = Role.all.map(role => candidates(wanted, Post { crew, role }, people, now))
     for seat in 0..wanted.crews[crew].seat_count() {

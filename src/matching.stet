@@ -6,15 +6,60 @@ pub data Seat { candidates: List<Size> }
 // A crew is the seats `first..end`.
 pub data Crew { first: Size, end: Size }
 
+pub spec fn are_apart(crews: [Crew]) -> Bool {
+  every at, crew in crews {
+    every earlier in 0..at { crews[earlier].end <= crew.first }
+  }
+}
+
 pub type Matching { seats: List<Seat>, pub readonly holders: List<Size?>, seat_of: List<Size?> }
+  claim @holders.size == @seats.size
+  claim every seat, holder in @holders {
+    if holder is some(person) {
+      @seats[seat].candidates.has(person) and person < @seat_of.size and @seat_of[person] == seat
+    }
+  }
+  claim every person, held in @seat_of {
+    if held is some(seat) { seat < @holders.size and @holders[seat] == person }
+  }
+  claim every method { @seats == old @seats }
+
+// Each holder is one of their seat's candidates, and has no other seat.
+pub spec fn is_seating(seats: [Seat], holders: [Size?]) -> Bool {
+  holders.size == seats.size and every seat, holder in holders {
+    if holder is some(person) {
+      seats[seat].candidates.has(person) and every earlier in 0..seat { holders[earlier] != person }
+    }
+  }
+}
+
+pub spec fn is_filled(holders: [Size?], seat: Int) -> Bool {
+  0 <= seat < holders.size and holders[seat] is not none
+}
+
+pub spec fn is_complete(holders: [Size?], crew: Crew) -> Bool {
+  every seat in crew.first..crew.end { is_filled(holders, seat) }
+}
+
+spec fn is_vacant(holders: [Size?], crew: Crew) -> Bool {
+  every seat in crew.first..crew.end { not is_filled(holders, seat) }
+}
 
 // Completes each crew, in the order given, unless that would break up an earlier one. Then it fills
 // as many of the other seats as can be filled, so that the gaps are only those that new people are
 // needed for.
 pub fn fill(crews: [Crew], take seats: List<Seat>, people: Size) -> Matching {
+  proved require are_apart(crews)
+  claim is_seating(old seats, result.holders)
+
   holders = List<Size?>.filled(seats.size, none)
   var matching = Matching { seats, holders, seat_of: List<Size?>.filled(people, none) }
-  for crew in crews { matching.fill_all_or_none(crew) }
+  for at, crew in crews {
+    invariant every later in at..crews.size { is_vacant(matching.holders, crews[later]) }
+
+    matching.fill_all_or_none(crew)
+  }
+
   for crew in crews {
     for seat in crew.first..crew.end {
       if matching.holders[seat] is none { _ = matching.fill_seat(seat) }
@@ -25,7 +70,17 @@ pub fn fill(crews: [Crew], take seats: List<Seat>, people: Size) -> Matching {
 }
 
 fn Matching.fill_all_or_none(edit self, crew: Crew) {
+  proved require is_vacant(@holders, crew)
+  claim is_complete(@holders, crew) or is_vacant(@holders, crew)
+  claim every seat in 0..@seats.size {
+    crew.first <= seat < crew.end or is_filled(@holders, seat) == is_filled(old @holders, seat)
+  }
+
   for seat in crew.first..crew.end {
+    invariant every other in 0..@seats.size {
+      is_filled(@holders, other) == (is_filled(old @holders, other) or crew.first <= other < seat)
+    }
+
     if @fill_seat(seat) { continue }
     for filled in crew.first..seat { @vacate(filled) }
     return
@@ -35,9 +90,39 @@ fn Matching.fill_all_or_none(edit self, crew: Crew) {
 // Fills an empty seat, if need be by moving people along a chain of seats that ends at someone
 // free. Every seat that was filled stays filled.
 fn Matching.fill_seat(edit self, gap: Size) -> Bool {
+  proved require not is_filled(@holders, gap)
+  claim every seat in 0..@holders.size {
+    is_filled(@holders, seat) == (is_filled(old @holders, seat) or (result and seat == gap))
+  }
+
   search = @search_from([gap])
   var (seat, person) = search.free_person else return false
   loop {
+    // `person` has left their old seat, and the rest of the chain hasn't moved yet.
+    invariant @holders.size == @seats.size and @seat_of.size == old @seat_of.size
+    invariant seat < @seats.size
+      and search.reached.has(seat)
+      and @seats[seat].candidates.has(person)
+    invariant every other, holder in @holders {
+      (holder is none) == ((old @holders)[other] is none)
+        and (if search.depth[other] <= search.depth[seat] { holder == (old @holders)[other] })
+    }
+
+    invariant every other, holder in @holders {
+      if holder is some(seated) {
+        seated != person
+          and @seats[other].candidates.has(seated)
+          and seated < @seat_of.size
+          and @seat_of[seated] == other
+      }
+    }
+
+    invariant every seated, held in @seat_of {
+      if seated != person and held is some(other) {
+        other < @holders.size and @holders[other] == seated
+      }
+    }
+
     displaced = replace(edit @holders[seat], person)
     @seat_of[person] = seat
     person = displaced else return true
@@ -56,14 +141,53 @@ data Search {
   moves_to: List<Size?>,
   // A seat that was reached, and someone without a seat who could take it.
   free_person: (Size, Size)? = none,
+  // Each move is to a seat of less depth, so a chain can't come back on itself.
+  depth: ProofOnly<List<Int>>,
+}
+
+// From each seat that was reached, the moves lead to one of the gaps.
+spec fn Matching.leads_to(self, search: Search, gaps: [Size]) -> Bool {
+  search.moves_to.size == @seats.size
+    and search.depth.size == @seats.size
+    and (every seat in search.reached { gaps.has(seat) or is_filled(search.moves_to, seat) })
+    and every seat, move in search.moves_to {
+      if move is some(to) {
+        to < @seats.size
+          and search.reached.has(to)
+          and search.depth[to] < search.depth[seat]
+          and @holders[seat] is some(person)
+          and @seats[to].candidates.has(person)
+      }
+    }
 }
 
 fn Matching.search_from(self, gaps: [Size]) -> Search {
-  var search = Search { reached: copy gaps, moves_to: List<Size?>.filled(@seats.size, none) }
+  proved require every gap in gaps { not is_filled(@holders, gap) }
+  claim @leads_to(result, gaps)
+  claim if result.free_person is some((seat, person)) {
+    seat < @seats.size
+      and result.reached.has(seat)
+      and @seats[seat].candidates.has(person)
+      and not is_filled(@seat_of, person)
+  }
+
+  var search = Search {
+    reached: copy gaps,
+    moves_to: List<Size?>.filled(@seats.size, none),
+    depth: proof_only(@seats.map(_ => 0)),
+  }
+
   var next = 0
   while search.reached.get(next) is some(seat) {
+    invariant @leads_to(search, gaps)
+    invariant 0 <= next and every depth in search.depth { depth <= next }
+
     next += 1
     for person in @seats[seat].candidates {
+      invariant @leads_to(search, gaps)
+      invariant search.reached.has(seat) and search.depth[seat] < next
+      invariant every depth in search.depth { depth <= next }
+
       held = @seat_of[person] else {
         search.free_person = (seat, person)
         return search
@@ -72,6 +196,7 @@ fn Matching.search_from(self, gaps: [Size]) -> Search {
       if search.moves_to[held] is none {
         search.moves_to[held] = seat
         search.reached.push(held)
+        search.depth = proof_only(search.depth.with_item_at(held, next))
       }
     }
   }
