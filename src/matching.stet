@@ -45,23 +45,58 @@ spec fn is_vacant(holders: [Size?], crew: Crew) -> Bool {
   every seat in crew.first..crew.end { not is_filled(holders, seat) }
 }
 
+// A crew is only left short if no seating completes it along with the complete crews before it.
+pub spec fn is_fair(seats: [Seat], crews: [Crew], holders: [Size?]) -> Bool {
+  every rival: List<Size?> {
+    every at, crew in crews {
+      if is_seating(seats, rival) and is_complete(rival, crew) and not is_complete(holders, crew) {
+        any earlier in 0..at {
+          is_complete(holders, crews[earlier]) and not is_complete(rival, crews[earlier])
+        }
+      }
+    }
+  }
+}
+
+spec fn keeps_filled(rival: [Size?], holders: [Size?]) -> Bool {
+  every seat in 0..holders.size {
+    if is_filled(holders, seat) { is_filled(rival, seat) }
+  }
+}
+
 // Completes each crew, in the order given, unless that would break up an earlier one. Then it fills
 // as many of the other seats as can be filled, so that the gaps are only those that new people are
 // needed for.
 pub fn fill(crews: [Crew], take seats: List<Seat>, people: Size) -> Matching {
   proved require are_apart(crews)
   claim is_seating(old seats, result.holders)
+  claim is_fair(old seats, crews, result.holders)
 
   holders = List<Size?>.filled(seats.size, none)
   var matching = Matching { seats, holders, seat_of: List<Size?>.filled(people, none) }
   for at, crew in crews {
     invariant every later in at..crews.size { is_vacant(matching.holders, crews[later]) }
+    invariant every seat in 0..matching.holders.size {
+      if is_filled(matching.holders, seat) {
+        any earlier in 0..at {
+          crews[earlier].first <= seat < crews[earlier].end
+            and is_complete(matching.holders, crews[earlier])
+        }
+      }
+    }
+
+    invariant is_fair(matching.seats, crews[..at], matching.holders)
 
     matching.fill_all_or_none(crew)
   }
 
+  spec whole_crews = matching.holders
   for crew in crews {
+    invariant keeps_filled(matching.holders, whole_crews)
+
     for seat in crew.first..crew.end {
+      invariant keeps_filled(matching.holders, whole_crews)
+
       if matching.holders[seat] is none { _ = matching.fill_seat(seat) }
     }
   }
@@ -72,6 +107,14 @@ pub fn fill(crews: [Crew], take seats: List<Seat>, people: Size) -> Matching {
 fn Matching.fill_all_or_none(edit self, crew: Crew) {
   proved require is_vacant(@holders, crew)
   claim is_complete(@holders, crew) or is_vacant(@holders, crew)
+  claim every rival: List<Size?> {
+    if is_seating(@seats, rival)
+        and keeps_filled(rival, old @holders)
+        and is_complete(rival, crew) {
+      is_complete(@holders, crew)
+    }
+  }
+
   claim every seat in 0..@seats.size {
     crew.first <= seat < crew.end or is_filled(@holders, seat) == is_filled(old @holders, seat)
   }
@@ -95,8 +138,23 @@ fn Matching.fill_seat(edit self, gap: Size) -> Bool {
     is_filled(@holders, seat) == (is_filled(old @holders, seat) or (result and seat == gap))
   }
 
+  claim every rival: List<Size?> {
+    if is_seating(@seats, rival) and keeps_filled(rival, old @holders) and is_filled(rival, gap) {
+      result
+    }
+  }
+
   search = @search_from([gap])
-  var (seat, person) = search.free_person else return false
+  var (seat, person) = search.free_person else {
+    prove every rival: List<Size?> {
+      if is_seating(@seats, rival) and keeps_filled(rival, @holders) { not is_filled(rival, gap) }
+    } by {
+      too_few_candidates(self, search.reached, gap, rival)
+    }
+
+    return false
+  }
+
   loop {
     // `person` has left their old seat, and the rest of the chain hasn't moved yet.
     invariant @holders.size == @seats.size and @seat_of.size == old @seat_of.size
@@ -130,6 +188,44 @@ fn Matching.fill_seat(edit self, gap: Size) -> Bool {
   }
 }
 
+// If every candidate for a group of seats is already in one of them, and one is still empty, they
+// have fewer candidates than seats. So no seating fills them all.
+proof fn too_few_candidates(matching: Matching, group: [Size], gap: Size, rival: [Size?]) {
+  require group.all_distinct(seat => seat) and group.has(gap)
+  require not is_filled(matching.holders, gap)
+  require every seat in group { matching.has_candidates_in(seat, group) }
+  require is_seating(matching.seats, rival)
+  claim any seat in group { not is_filled(rival, seat) }
+
+  if every seat in group { is_filled(rival, seat) } {
+    held = group.map(
+      seat => if rival.get(seat) is some(some(person))
+          and matching.seat_of.get(person) is some(some(from)) {
+        from
+      } else {
+        gap
+      }
+    )
+    prove every at, seat in group {
+      rival[seat] is some(person)
+        and matching.seat_of.get(person) is some(some(from))
+        and from == held[at]
+        and matching.holders[from] == person
+        and group.has(from)
+    }
+
+    pigeonhole(held, seat => seat, group)
+  }
+}
+
+spec fn Matching.has_candidates_in(self, seat: Size, group: [Size]) -> Bool {
+  seat < @seats.size and every person in @seats[seat].candidates { @sits_in(person, group) }
+}
+
+spec fn Matching.sits_in(self, person: Size, group: [Size]) -> Bool {
+  person < @seat_of.size and @seat_of[person] is some(seat) and group.has(seat)
+}
+
 fn Matching.vacate(edit self, seat: Size) {
   if @holders[seat].take() is some(person) { @seat_of[person] = none }
 }
@@ -153,6 +249,7 @@ spec fn Matching.leads_to(self, search: Search, gaps: [Size]) -> Bool {
     and every seat, move in search.moves_to {
       if move is some(to) {
         to < @seats.size
+          and search.reached.has(seat)
           and search.reached.has(to)
           and search.depth[to] < search.depth[seat]
           and @holders[seat] is some(person)
@@ -171,6 +268,12 @@ fn Matching.search_from(self, gaps: [Size]) -> Search {
       and not is_filled(@seat_of, person)
   }
 
+  claim if gaps.all_distinct(gap => gap) { result.reached.all_distinct(seat => seat) }
+  claim gaps.is_prefix_of(result.reached)
+  claim if result.free_person is none {
+    every seat in result.reached { @has_candidates_in(seat, result.reached) }
+  }
+
   var search = Search {
     reached: copy gaps,
     moves_to: List<Size?>.filled(@seats.size, none),
@@ -180,10 +283,23 @@ fn Matching.search_from(self, gaps: [Size]) -> Search {
   var next = 0
   while search.reached.get(next) is some(seat) {
     invariant @leads_to(search, gaps)
+    invariant gaps.is_prefix_of(search.reached)
+    invariant if gaps.all_distinct(gap => gap) { search.reached.all_distinct(each => each) }
+    invariant every done in 0..next {
+      done < search.reached.size and @has_candidates_in(search.reached[done], search.reached)
+    }
+
     invariant 0 <= next and every depth in search.depth { depth <= next }
 
     next += 1
-    for person in @seats[seat].candidates {
+    for at, person in @seats[seat].candidates {
+      invariant gaps.is_prefix_of(search.reached)
+      invariant if gaps.all_distinct(gap => gap) { search.reached.all_distinct(each => each) }
+      invariant every done in 0..next - 1 {
+        done < search.reached.size and @has_candidates_in(search.reached[done], search.reached)
+      }
+
+      invariant every done in 0..at { @sits_in(@seats[seat].candidates[done], search.reached) }
       invariant @leads_to(search, gaps)
       invariant search.reached.has(seat) and search.depth[seat] < next
       invariant every depth in search.depth { depth <= next }
