@@ -76,6 +76,13 @@ spec fn suits(responder: Responder, crew: Crew, seat: Int, at: Moment) -> Bool {
     and at + 1m + 1m * Int(minutes) <= crew.departs.at
 }
 
+// They're qualified for that seat, and can get there in time if they're dispatched at `at`.
+pub spec fn fits(wanted: Plan, person: Int, crew: Int, seat: Int, at: Moment) -> Bool {
+  0 <= person < wanted.roster.size
+    and 0 <= crew < wanted.crews.size
+    and suits(wanted.roster[person], wanted.crews[crew], seat, at)
+}
+
 pub proof fn nobody_fills_two_seats(callout: Callout) {
   claim every crew, state in callout.crews {
     every other_crew, other_state in callout.crews {

@@ -1,8 +1,11 @@
 // A provisional seating of the open crews. It's worked out afresh whenever it's needed, so nobody
 // is tied to a seat until their crew is dispatched.
 import ./callout { Callout }
+import ./crewing { Crewing }
 import ./matching { Matching }
 import ./plan { Plan, Role }
+
+part proofs/lineup
 
 // A kind of seat in a crew.
 pub data Post { crew: Size, role: Role }
@@ -12,10 +15,24 @@ pub type Lineup {
   crews: Map<Size, matching.Crew>,
   posts: List<Post>,
   seating: Matching,
+  // The crews that it completes, for the claims to speak of.
+  pub readonly complete: ProofOnly<Crewing>,
 }
+  claim every crew: Size {
+    if @crews.get(crew) is some(run) { crew < @complete.size and run.first < run.end }
+  }
+  claim every crew, members in @complete {
+    if @crews.get(crew) is some(run) {
+      are_members(members, @seating.holders, run)
+    } else {
+      members.size == 0
+    }
+  }
 
 // Seats the people who are standing by.
 pub fn of_volunteers(state: Callout, now: Moment) -> Lineup {
+  claim crewing.is_possible(state, result.complete, now)
+
   Lineup.new(
     state.plan,
     state.open_crews(),
@@ -26,16 +43,33 @@ pub fn of_volunteers(state: Callout, now: Moment) -> Lineup {
 
 pub fn Lineup.new(wanted: Plan, open_crews: [Size], people: [Size], now: Moment) -> Lineup {
   proved require open_crews.all_distinct(crew => crew)
+  claim crewing.is_sound(wanted, result.complete, now) and crewing.draws_on(result.complete, people)
+  claim every crew: Size {
+    if crewing.completes(result.complete, crew) { open_crews.has(crew) }
+  }
 
   var crews = Map<Size, matching.Crew>(), posts = List<Post>(), seats = List<matching.Seat>()
   for at, crew in open_crews {
     invariant crews.keys() == open_crews[..at]
     invariant matching.are_apart(crews.values())
-    invariant every span in crews.values() { span.end <= seats.size }
+    invariant every run in crews.values() { run.end <= seats.size }
+    invariant is_laid_out(wanted, people, now, crews, posts, seats)
 
+    spec earlier_posts = posts
+    spec earlier_seats = seats
     first = seats.size
     by_role = Role.all.map(role => candidates(wanted, Post { crew, role }, people, now))
     for seat in 0..wanted.crews[crew].seat_count() {
+      invariant seats.size == first + seat and posts.size == seats.size
+      invariant every done in 0..first {
+        posts[done] == earlier_posts[done] and seats[done] == earlier_seats[done]
+      }
+
+      invariant every done in first..seats.size {
+        posts[done].crew == crew
+          and lists_all_who_fit(seats[done], wanted, people, crew, done - first, now)
+      }
+
       role = wanted.crews[crew].role_of(seat)
       posts.push(Post { crew, role })
       seats.push(matching.Seat { candidates: by_role[Int(role)] })
@@ -44,14 +78,32 @@ pub fn Lineup.new(wanted: Plan, open_crews: [Size], people: [Size], now: Moment)
     crews[crew] = matching.Crew { first, end: seats.size }
   }
 
-  Lineup { seating: matching.fill(crews.values(), seats, wanted.roster.size), crews, posts }
+  spec row = seats
+  seating = matching.fill(crews.values(), seats, wanted.roster.size)
+  lineup = Lineup { complete: proof_only(by_crew(wanted, crews, seating)), seating, crews, posts }
+  proof seating_is_sound(wanted, people, now, lineup, row)
+  lineup
 }
 
 // Those of `people` who could fill the post, nearest first.
 pub fn candidates(wanted: Plan, post: Post, people: [Size], now: Moment) -> List<Size> {
+  claim every person: Size {
+    result.has(person)
+      == (people.has(person)
+        and person < wanted.roster.size
+        and wanted.roster[person].can_fill(wanted.crews[post.crew], post.role, now))
+  }
+
   crew = wanted.crews[post.crew]
   var found = List<(Duration, Size)>()
-  for person in people {
+  for at, person in people {
+    invariant every other: Size {
+      (any pair in found { pair.1 == other })
+        == (people[..at].has(other)
+          and other < wanted.roster.size
+          and wanted.roster[other].can_fill(crew, post.role, now))
+    }
+
     responder = wanted.roster[person]
     if responder.can_fill(crew, post.role, now) and responder.travel_time(crew) is some(travel) {
       found.push((travel, person))
@@ -67,6 +119,9 @@ fn Lineup.seats_of(self, crew: Size) -> matching.Crew {
 
 // The person in each seat, or none if the crew isn't complete.
 pub fn Lineup.members(self, crew: Size) -> List<Size>? {
+  claim (result is not none) == crewing.completes(@complete, crew)
+  claim if result is some(seated) { seated == @complete[crew] }
+
   seats = @seats_of(crew)
   var members = List<Size>()
   for holder in @seating.holders[seats.first..seats.end] { members.push(try holder) }
@@ -74,9 +129,14 @@ pub fn Lineup.members(self, crew: Size) -> List<Size>? {
 }
 
 pub fn Lineup.missing(self, crew: Size) -> List<Role> {
+  claim result.is_empty() == crewing.completes(@complete, crew)
+
   seats = @seats_of(crew)
   var roles = List<Role>()
   for seat in seats.first..seats.end {
+    invariant roles.is_empty()
+      == every done in seats.first..seat { matching.is_filled(@seating.holders, done) }
+
     if @seating.holders[seat] is none { roles.push(@posts[seat].role) }
   }
 

@@ -1,0 +1,54 @@
+// The terms in which the claims state rule 6 of NOTES.md. Nothing here is built, and it mustn't
+// call the code that it judges.
+import ./callout { Callout }
+import ./plan { Plan }
+
+// One way to crew the boats: for each crew in the plan, the person in each seat, or else nobody.
+pub type Crewing = List<List<Size>>
+
+pub spec fn completes(crewing: Crewing, crew: Int) -> Bool {
+  0 <= crew < crewing.size and crewing[crew].size > 0
+}
+
+// Dispatching all its crews at `at` would keep rules 1 to 3.
+pub spec fn is_sound(wanted: Plan, crewing: Crewing, at: Moment) -> Bool {
+  crewing.size == wanted.crews.size
+    and has_nobody_twice(crewing)
+    and every crew, members in crewing {
+      (members.size == 0 or members.size == wanted.crews[crew].barrier_handlers + 2)
+        and every seat, person in members { callout.fits(wanted, person, crew, seat, at) }
+    }
+}
+
+spec fn has_nobody_twice(crewing: Crewing) -> Bool {
+  every crew, members in crewing {
+    every other_crew, others in crewing {
+      every seat, person in members {
+        every other_seat, other in others {
+          if person == other { crew == other_crew and seat == other_seat }
+        }
+      }
+    }
+  }
+}
+
+pub spec fn draws_on(crewing: Crewing, people: [Size]) -> Bool {
+  every members in crewing {
+    every person in members { people.has(person) }
+  }
+}
+
+// Its crews are open, and its members' latest answer is yes, and they have no order yet.
+pub spec fn is_available(state: Callout, crewing: Crewing) -> Bool {
+  every crew, members in crewing {
+    (members.size == 0 or state.crews.get(crew) is some(:open)) and every person in members {
+      person < state.orders.size
+        and state.orders[person] is none
+        and state.contacts[person].answer is :accepted
+    }
+  }
+}
+
+pub spec fn is_possible(state: Callout, crewing: Crewing, at: Moment) -> Bool {
+  is_sound(state.plan, crewing, at) and is_available(state, crewing)
+}
