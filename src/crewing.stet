@@ -52,3 +52,22 @@ pub spec fn is_available(state: Callout, crewing: Crewing) -> Bool {
 pub spec fn is_possible(state: Callout, crewing: Crewing, at: Moment) -> Bool {
   is_sound(state.plan, crewing, at) and is_available(state, crewing)
 }
+
+// Any way to complete a crew that it leaves short would break up a crew that comes before that one.
+pub spec fn is_best(state: Callout, crewing: Crewing, at: Moment) -> Bool {
+  is_possible(state, crewing, at) and every rival: Crewing {
+    if is_possible(state, rival, at) { is_no_worse(state.plan, crewing, rival) }
+  }
+}
+
+pub spec fn is_no_worse(wanted: Plan, crewing: Crewing, rival: Crewing) -> Bool {
+  every crew in 0..wanted.crews.size {
+    if completes(rival, crew) and not completes(crewing, crew) {
+      any other in 0..wanted.crews.size {
+        callout.comes_before(wanted, other, crew)
+          and completes(crewing, other)
+          and not completes(rival, other)
+      }
+    }
+  }
+}

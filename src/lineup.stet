@@ -31,14 +31,40 @@ pub type Lineup {
 
 // Seats the people who are standing by.
 pub fn of_volunteers(state: Callout, now: Moment) -> Lineup {
-  claim crewing.is_possible(state, result.complete, now)
+  claim crewing.is_best(state, result.complete, now)
 
-  Lineup.new(
-    state.plan,
-    state.open_crews(),
-    state.people_where(person => state.is_standing_by(person)),
-    now,
-  )
+  open_crews = state.open_crews()
+  volunteers = state.people_where(person => state.is_standing_by(person))
+  prove every person: Size {
+    volunteers.has(person) == (person < state.orders.size and state.is_standing_by(person))
+  }
+
+  lineup = Lineup.new(state.plan, open_crews, volunteers, now)
+  prove crewing.is_possible(state, lineup.complete, now)
+  prove every rival: Crewing {
+    if crewing.is_possible(state, rival, now) {
+      crewing.is_no_worse(state.plan, lineup.complete, rival)
+    }
+  } by {
+    prove crewing.draws_on(rival, volunteers)
+    prove keeps_order(open_crews, lineup.complete, rival)
+    prove every crew in 0..rival.size {
+      if crewing.completes(rival, crew) { open_crews.has(crew) }
+    }
+  }
+
+  lineup
+}
+
+// The rival only completes another of these crews by breaking up an earlier one.
+pub spec fn keeps_order(crews: [Size], complete: Crewing, rival: Crewing) -> Bool {
+  every at, crew in crews {
+    if crewing.completes(rival, crew) and not crewing.completes(complete, crew) {
+      any earlier in 0..at {
+        crewing.completes(complete, crews[earlier]) and not crewing.completes(rival, crews[earlier])
+      }
+    }
+  }
 }
 
 pub fn Lineup.new(wanted: Plan, open_crews: [Size], people: [Size], now: Moment) -> Lineup {
@@ -46,6 +72,12 @@ pub fn Lineup.new(wanted: Plan, open_crews: [Size], people: [Size], now: Moment)
   claim crewing.is_sound(wanted, result.complete, now) and crewing.draws_on(result.complete, people)
   claim every crew: Size {
     if crewing.completes(result.complete, crew) { open_crews.has(crew) }
+  }
+
+  claim every rival: Crewing {
+    if crewing.is_sound(wanted, rival, now) and crewing.draws_on(rival, people) {
+      keeps_order(open_crews, result.complete, rival)
+    }
   }
 
   var crews = Map<Size, matching.Crew>(), posts = List<Post>(), seats = List<matching.Seat>()
@@ -82,6 +114,25 @@ pub fn Lineup.new(wanted: Plan, open_crews: [Size], people: [Size], now: Moment)
   seating = matching.fill(crews.values(), seats, wanted.roster.size)
   lineup = Lineup { complete: proof_only(by_crew(wanted, crews, seating)), seating, crews, posts }
   proof seating_is_sound(wanted, people, now, lineup, row)
+  spec runs = lineup.crews.values()
+  prove every at, crew in open_crews {
+    lineup.crews.get(crew) == runs[at]
+      and matching.is_complete(lineup.seating.holders, runs[at])
+        == crewing.completes(lineup.complete, crew)
+  }
+
+  prove every rival: Crewing {
+    if crewing.is_sound(wanted, rival, now) and crewing.draws_on(rival, people) {
+      keeps_order(open_crews, lineup.complete, rival)
+    }
+  } by {
+    rival_is_a_seating(wanted, people, now, lineup, row, rival)
+    prove every at, crew in open_crews {
+      matching.is_complete(in_a_row(rival, lineup.crews, lineup.posts), runs[at])
+        == crewing.completes(rival, crew)
+    }
+  }
+
   lineup
 }
 

@@ -95,3 +95,44 @@ proof fn seating_is_sound(
     }
   }
 }
+
+// The holders that a crewing would give the row of seats.
+spec fn in_a_row(rival: Crewing, crews: Map<Size, matching.Crew>, posts: [Post]) -> [Size?] {
+  claim result.size == posts.size
+
+  range_list(0, posts.size).map(seat => {
+    if posts.get(seat) is some(post)
+        and crews.get(post.crew) is some(run)
+        and rival.get(post.crew) is some(members) {
+      members.get(seat - run.first)
+    } else {
+      none
+    }
+  })
+}
+
+proof fn rival_is_a_seating(
+  wanted: Plan,
+  people: [Size],
+  now: Moment,
+  lineup: Lineup,
+  seats: [matching.Seat],
+  rival: Crewing,
+) {
+  require is_laid_out(wanted, people, now, lineup.crews, lineup.posts, seats)
+  require crewing.is_sound(wanted, rival, now) and crewing.draws_on(rival, people)
+
+  spec holders = in_a_row(rival, lineup.crews, lineup.posts)
+  claim matching.is_seating(seats, holders)
+  claim every crew: Size {
+    if lineup.crews.get(crew) is some(run) {
+      matching.is_complete(holders, run) == crewing.completes(rival, crew)
+    }
+  }
+
+  prove every crew: Size {
+    if lineup.crews.get(crew) is some(run) {
+      matching.is_filled(holders, run.first) == crewing.completes(rival, crew)
+    }
+  }
+}
