@@ -151,9 +151,16 @@ pub fn Callout.is_standing_by(self, person: Size) -> Bool {
   @contacts[person].answer is :accepted and @orders[person] is none
 }
 
+spec fn Callout.could_use(self, person: Int, now: Moment) -> Bool {
+  any crew, wanted in @plan.crews {
+    @crews[crew] is :open
+      and any seat in 0..wanted.barrier_handlers + 2 { fits(@plan, person, crew, seat, now) }
+  }
+}
+
 // Whether some open crew has a seat that they could still take.
 pub fn Callout.has_use_for(self, person: Size, now: Moment) -> Bool {
-  claim if result { @has_open_crew() }
+  claim if result { @has_open_crew() } else { not @could_use(person, now) }
 
   responder = @plan.roster[person]
   for crew, wanted in @plan.crews {
@@ -205,6 +212,11 @@ pub fn Callout.stand_down_extras(edit self, now: Moment) {
     every person, contact in @contacts {
       if contact.has_ever_accepted() { @orders[person] is not none }
     }
+  }
+
+  // Nobody is sent home who could still fill a seat in an open crew.
+  claim every person, order in @orders {
+    order == (old @orders)[person] or not @could_use(person, now)
   }
 
   for person in 0..@orders.size {

@@ -38,6 +38,12 @@ pub spec fn draws_on(crewing: Crewing, people: [Size]) -> Bool {
   }
 }
 
+pub spec fn has_no_orders(state: Callout, crewing: Crewing) -> Bool {
+  every members in crewing {
+    every person in members { person < state.orders.size and state.orders[person] is none }
+  }
+}
+
 // Its crews are open, and its members' latest answer is yes, and they have no order yet.
 pub spec fn is_available(state: Callout, crewing: Crewing) -> Bool {
   every crew, members in crewing {
