@@ -194,6 +194,8 @@ pub fn Callout.dispatch(edit self, crew: Size, members: [Size], now: Moment) {
   }
 
   claim @crews[crew] is :dispatched(list) and list.at == now and list.members == members
+  claim every other, state in @crews { other == crew or state == (old @crews)[other] }
+  claim every person, order in @orders { members.has(person) or order == (old @orders)[person] }
 
   for seat, person in members { @orders[person] = :assignment(crew, seat) }
   @crews[crew] = :dispatched(CrewList { at: now, members })

@@ -3,6 +3,8 @@
 import ./callout { Callout }
 import ./plan { Plan }
 
+part proofs/crewing
+
 // One way to crew the boats: for each crew in the plan, the person in each seat, or else nobody.
 pub type Crewing = List<List<Size>>
 
@@ -76,4 +78,31 @@ pub spec fn is_no_worse(wanted: Plan, crewing: Crewing, rival: Crewing) -> Bool 
       }
     }
   }
+}
+
+// Rule 6, for the decisions that were made at `now`. Each crew that a best crewing completes has
+// been dispatched, or else those that are held could all still go in a minute. No other crew has
+// been dispatched in their place.
+pub spec fn loses_no_crew(was: Callout, state: Callout, now: Moment) -> Bool {
+  any held: Crewing {
+    is_possible(state, held, now + 1m) and covers_the_rest(was, state, held, now)
+  }
+}
+
+pub spec fn covers_the_rest(was: Callout, state: Callout, held: Crewing, now: Moment) -> Bool {
+  every best: Crewing {
+    if is_best(was, best, now) {
+      every crew in 0..was.crews.size {
+        if has_gone(was, state, crew) {
+          completes(best, crew)
+        } else {
+          completes(held, crew) or not completes(best, crew)
+        }
+      }
+    }
+  }
+}
+
+pub spec fn has_gone(was: Callout, state: Callout, crew: Int) -> Bool {
+  was.crews.get(crew) is some(:open) and state.crews.get(crew) is some(:dispatched(_))
 }

@@ -10,18 +10,51 @@ pub const margin = 1m
 // A complete crew goes at once, unless a crew that's still short might come to need one of its
 // members. Then it's held, since it can't be reshuffled afterward, but only while that's safe.
 pub fn dispatch_ready_crews(edit state: Callout, now: Moment) {
+  claim crewing.loses_no_crew(old state, state, now)
+
+  proof crewing.owes_the_same_at_first(state, now)
   loop {
+    invariant crewing.owes_the_same(old state, state, now)
+    invariant state.crews.size == old state.crews.size
+    invariant every crew, status in old state.crews {
+      status is :open or state.crews[crew] == status
+    }
+
     current = lineup.of_volunteers(state, now)
     complete = state.open_crews().filter_map(crew => (crew, try current.members(crew)))
+    prove crewing.is_remainder(old state, state, current.complete, now)
+    prove every each in complete { current.complete.get(each.0) == each.1 }
+    prove every crew in 0..state.crews.size {
+      if crewing.completes(current.complete, crew) {
+        any each in complete { each.0 == crew }
+      }
+    }
+
+    prove if complete.is_empty() {
+      crewing.is_possible(state, current.complete, now + 1m)
+        and crewing.covers_the_rest(old state, state, current.complete, now)
+    }
+
     if complete.is_empty() { return }
 
     later = lineup.of_volunteers(state, now + margin)
     needed = current.unsettled_crews()
     ready = complete.filter(((crew, _)) => not needed.has(crew) or later.members(crew) is none)
+    prove if ready.is_empty() {
+      crewing.covers_the_rest(old state, state, later.complete, now)
+    }
+
     if ready.is_empty() { return }
 
     // These may take someone whom a held crew was counting on, so the rest are looked at again.
-    for (crew, members) in ready { state.dispatch(crew, members, now) }
+    spec was = state
+    for (crew, members) in ready {
+      invariant crewing.dispatched_from(was, state, current.complete)
+
+      state.dispatch(crew, members, now)
+    }
+
+    proof crewing.still_owes_the_same(old state, was, state, current.complete, now)
   }
 }
 
