@@ -106,3 +106,13 @@ pub spec fn covers_the_rest(was: Callout, state: Callout, held: Crewing, now: Mo
 pub spec fn has_gone(was: Callout, state: Callout, crew: Int) -> Bool {
   was.crews.get(crew) is some(:open) and state.crews.get(crew) is some(:dispatched(_))
 }
+
+// No crew has been dispatched, and any that could go in a minute still can.
+pub spec fn keeps_every_chance(was: Callout, state: Callout, now: Moment) -> Bool {
+  (every crew: Int {
+    (state.crews.get(crew) is some(:dispatched(_))) == (was.crews.get(crew) is some(:dispatched(_)))
+  })
+    and every held: Crewing {
+      if is_possible(was, held, now + 1m) { is_possible(state, held, now + 1m) }
+    }
+}

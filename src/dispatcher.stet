@@ -69,6 +69,13 @@ pub fn give_up_hopeless_crews(edit state: Callout, now: Moment) {
     }
   }
 
+  claim state.contacts == old state.contacts
+    and state.orders == old state.orders
+    and identical(state.plan, old state.plan)
+  claim every crew, status in state.crews {
+    status is :given_up(_) or status == (old state).crews[crew]
+  }
+
   free = state.people_where(person => state.orders[person] is none)
   prove every person in 0..state.orders.size {
     if state.orders[person] is none { free.has(person) }

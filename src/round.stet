@@ -1,5 +1,6 @@
 // One round of decisions, made on the replies so far.
 import ./callout { Callout, Shortage }
+import ./crewing { Crewing }
 import ./dispatcher
 import ./lineup
 import ./search
@@ -14,11 +15,24 @@ pub fn decide(edit state: Callout, now: Moment, has_latest_replies: Bool) {
     }
   }
 
+  // Every crew that the volunteers can complete is dispatched, or can safely wait for a minute.
+  claim if has_latest_replies { crewing.loses_no_crew(old state, state, now) }
+
   if has_latest_replies { dispatcher.dispatch_ready_crews(edit state, now) }
+  spec dispatched = state
+  prove every held: Crewing {
+    if crewing.is_possible(state, held, now + 1m) {
+      crewing.is_sound(state.plan, held, now) and crewing.has_no_orders(state, held)
+    }
+  }
+
   dispatcher.give_up_hopeless_crews(edit state, now)
   if has_latest_replies { search.call_for_gaps(edit state, now) }
+  prove crewing.keeps_every_chance(dispatched, state, now)
   state.stand_down_extras(now)
+  prove crewing.keeps_every_chance(dispatched, state, now)
   if state.is_over(now) { state.stand_down_the_rest() }
+  proof crewing.still_loses_no_crew(old state, dispatched, state, now)
 }
 
 // Gives up every crew that hasn't been dispatched, and stands down everyone who isn't in one.

@@ -25,6 +25,14 @@ data Prospects {
 }
 
 pub fn call_for_gaps(edit state: Callout, now: Moment) {
+  // Calling people changes no crew, order or answer.
+  claim state.crews == old state.crews
+    and state.orders == old state.orders
+    and identical(state.plan, old state.plan)
+  claim every person, called in state.contacts {
+    called.answer == (old state).contacts[person].answer
+  }
+
   gaps = lineup.of_volunteers(state, now).gaps()
   by_post = find_prospects(state, gaps, now)
 

@@ -60,7 +60,11 @@ spec fn is_everyone_told(state: Callout) -> Bool {
 
 fn Worker.work(edit self, edit store: Folder, phones: Gateway) -> Ending {
   // Each round asks for the replies, and nobody is dispatched or called unless they came.
-  claim before round.decide(_, _, _) { Gateway.replies.calls.size > round.decide.calls.size }
+  claim before round.decide(_, _, has_replies) {
+    Gateway.replies.calls.size > round.decide.calls.size
+      and has_replies == last Gateway.replies returned _
+  }
+
   claim before Callout.dispatch(_, _, _, _) { last Gateway.replies returned _ }
   claim before Callout.start_call(_, _, _) { last Gateway.replies returned _ }
 

@@ -166,3 +166,12 @@ pub proof fn still_owes_the_same(
     best_crewings_agree(state, rest, left_of(was, state, best), now)
   }
 }
+
+pub proof fn still_loses_no_crew(first: Callout, was: Callout, state: Callout, now: Moment) {
+  require keeps_every_chance(was, state, now)
+  claim if loses_no_crew(first, was, now) { loses_no_crew(first, state, now) }
+
+  prove every held: Crewing {
+    if covers_the_rest(first, was, held, now) { covers_the_rest(first, state, held, now) }
+  }
+}
