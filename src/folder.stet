@@ -27,11 +27,20 @@ pub fn open(path: Path) -> Folder {
 fn Folder.file(self) -> Path { "{@path}/callout.json" }
 
 pub fn Folder.load(self) -> Callout? {
+  // A callout that can't be read isn't taken for a new one, which would call everyone afresh.
+  claim if succeeds and result is none { io.read failed io.Error { reason: :missing, .. } }
+
   source = io.read(@file()) catch io.Error { reason: :missing, .. } { return none }
   json.decode_saved<Callout>(source)
 }
 
 pub fn Folder.keep(edit self, state: Callout) {
+  // The whole state is written, unless it's just what this run last wrote.
+  claim if succeeds { @saved == state } else { @saved == old @saved }
+  claim if succeeds and old @saved != state {
+    any io.save_private(_, written) returned _ { written == json.encode(state).bytes }
+  }
+
   if @saved == state { return }
   io.save_private(@file(), json.encode(state))
   @saved = state

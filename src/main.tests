@@ -18,6 +18,7 @@ data Said { at: Moment, phone: Text, reply: Text }
 data Sent { at: Moment, kind: Text, to: Text, text: Text }
 
 shared type Phones {
+  ids: Set<Text> = Set(),
   script: List<Line> = [],
   bad_numbers: List<Text> = [],
   are_messages_down: Bool = false,
@@ -30,6 +31,7 @@ shared type Phones {
 Phones is Peers {
   fn respond(edit self, request: PeerRequest) -> FakeResponse {
     expect request.header("authorization") == "Bearer placeholder-token"
+    @ids.add(request.route[2])
     match request.route {
       ["POST", "callouts", _, "messages"] => @take_message(request)
       ["GET", "callouts", _, "replies"] => @list_replies(request)
@@ -454,5 +456,32 @@ test "a crew isn't called ready until the last replies have been read" {
       each((5m, 1, "pilot: Ann (+0) WITHDREW"), (10m, 3, "The last replies couldn't be read."))
     run = run_with_replies_down(10s, until)
     expect run.exit_code == code and run.stdout.contains(said)
+  })
+}
+
+// ## What a later run remembers
+
+test "a callout keeps its id when it's resumed, and another callout has its own" {
+  with_plan(one_crew(), () => {
+    stopped_after(5s)
+    stopped_after(5s)
+    expect Peers.ids.size == 1 and Peers.sent.size == 4
+
+    other = start_command("plan --state other")
+    wait(5s)
+    other.signal(:kill)
+    expect Peers.ids.size == 2 and Peers.sent.size == 8
+  })
+}
+
+test "a finished callout hears nothing twice, and remembers that its crew was told in time" {
+  with_plan(one_crew(), () => {
+    first_three_accept()
+    expect run_callout().stdout.count(" accepted.") == 3
+    power_loss()
+
+    again = run_callout()
+    expect again.exit_code == 0
+    expect not again.stdout.contains(" accepted.") and not again.stdout.contains("Sent ")
   })
 }
