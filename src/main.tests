@@ -485,3 +485,88 @@ test "a finished callout hears nothing twice, and remembers that its crew was to
     expect not again.stdout.contains(" accepted.") and not again.stdout.contains("Sent ")
   })
 }
+
+// ## Calls and their timing
+
+// How many whole seconds after the start each message of that kind reached the gateway.
+fn times_of(kind: Str, person: Int) -> List<Int> {
+  sent = Peers.sent.values().filter(each => each.kind == kind and each.to == "+{person}")
+  sent.map(each => (each.at - start).seconds())
+}
+
+test "the search moves on at once from a bad number or a missed call, but waits for one that rings" {
+  pilots: [Str] = ["A pilot 1", "B pilot 2", "C pilot 3", "D pilot 4", "E pilot 5"]
+  with_plan(plan_of([crew("Alpha", 2h)], copy pilots + ["Bo barrier 1", "Cy Gaelic 1"]), () => {
+    Peers.bad_numbers.push("+0")
+    says(1, "unanswered", 9500ms)
+    stopped_after(2m + 5s)
+    expect List.filled_by(5, person => times_of("call", person)) == [[], [0], [1], [10], [121]]
+  })
+}
+
+test "someone who never answers is called three times, and someone who said no only once" {
+  with_plan(plan_of([crew("Alpha", 2h)], one_crew_roster), () => {
+    says(3, "no", 1s)
+
+    // Runs that are just over five minutes apart cost less than one long one.
+    for _ in 0..5 {
+      stopped_after(5s)
+      wait(5m)
+    }
+
+    expect times_of("call", 0) == [0, 305, 610] and times_of("call", 3) == [0]
+  })
+}
+
+test "a yes counts from someone who wasn't called" {
+  with_plan(one_crew(), () => {
+    for person in 1..4 {
+      Peers.upcoming.push(Said { at: start, phone: "+{person}", reply: "yes" })
+    }
+
+    stopped_after(5s)
+    expect orders(4) == "nothing, Alpha barrier handler, Alpha Gaelic speaker, Alpha pilot"
+    expect Peers.sent.size == 3
+  })
+}
+
+test "the wait for a slow gateway counts against the time to reach the jetty" {
+  // There are five seconds to spare.
+  with_plan(plan_of([crew("Alpha", 2m + 5s)], one_crew_roster), () => {
+    for person in 0..3 {
+      Peers.upcoming.push(Said { at: start, phone: "+{person}", reply: "yes" })
+    }
+
+    (delay, code, order) = each((4s, 0, "Alpha pilot"), (6s, 1, "stand down"))
+    set_peer("phones", :slow(delay))
+    expect run_callout().exit_code == code and order_of(0) == order
+  })
+}
+
+test "a request that hangs doesn't cost a held crew its last minute" {
+  with_held_crew(() => {
+    process = start_command(command)
+    wait(3m + 58s)
+    set_peer("phones", :stall)
+    wait(2s)
+    set_peer("phones", :ok)
+    wait(15s)
+    expect order_of(0) == "Alpha pilot"
+    process.signal(:kill)
+  })
+}
+
+test "once the callout is over, the gateway is tried until it has taken nothing for five minutes" {
+  with_plan(one_crew(), () => {
+    says(0, "yes", 2s)
+    stopped_after(5s)
+
+    Peers.are_messages_down = true
+    Peers.are_replies_down = true
+    process = start_command("--state state --call-off")
+    wait(4m + 55s)
+    Peers.are_messages_down = false
+    expect process.wait_for_exit(5m) is none and order_of(0) == "stand down"
+    expect process.wait_for_exit(10s) == 3
+  })
+}
