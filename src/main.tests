@@ -183,6 +183,19 @@ test "a withdrawal after dispatch is reported, and the crew isn't reshuffled" {
   })
 }
 
+test "a withdrawal from the last boat is reported after the first has left" {
+  with_plan(two_crews(), () => {
+    for person in 0..6 { says(person, "yes", 2s) }
+    says(0, "no", 8m + 50s)
+    stopped_after(10s)
+    wait(8m)
+
+    run = run_callout()
+    expect run.exit_code == 1 and run.stdout.contains("Crews ready: 1 of 2.")
+    expect run.stdout.ends_with("Ann (+0) WITHDREW\n  Now missing: Polish speaker\n")
+  })
+}
+
 test "a bad number, a stranger and an odd reply don't stop the callout" {
   with_plan(one_crew(), () => {
     Peers.bad_numbers.push("+3")
@@ -363,6 +376,9 @@ test "calling off stands everyone down, for good" {
 
     run = run_command("--state state --call-off")
     expect run.exit_code == 1 and run.stdout.contains("Alpha was CALLED OFF.")
+    expect run.stdout.ends_with(
+      "Bravo was CALLED OFF.\n  Missing: pilot, barrier handler, Polish speaker\n"
+    )
     expect orders(8).count("stand down") == 8
 
     sent = Peers.sent.size

@@ -18,6 +18,21 @@ test "an open crew names the skills that it lacks" {
   expect crews(with_volunteers(4), start) == ["Alpha is complete, but is being held."]
 }
 
+test "crews of different sizes each name their own missing skills" {
+  bravo = Crew { ..examples.crew("Bravo", 2h, "Polish"), barrier_handlers: 3 }
+  state = Callout.new("test", plan_of([bravo, examples.crew("Alpha", 1h)], []))
+  expect crews(state, start) == [
+    "Bravo is missing: pilot, 3 barrier handlers, Polish speaker",
+    "Alpha is missing: pilot, barrier handler, Gaelic speaker",
+  ]
+}
+
+test "the running report uses the offset of the crew that's listed first" {
+  var wanted = plan_of([examples.crew("Alpha", 2h), examples.crew("Bravo", 1h)], [])
+  wanted.crews[0].departs.offset = -210
+  expect clock(Callout.new("test", wanted), start) == "05:30:00"
+}
+
 test "a crew list flags whoever withdrew, or wasn't told in time" {
   var state = with_volunteers(4)
   state.dispatch(0, [0, 1, 2, 3], start)

@@ -107,3 +107,22 @@ test "each empty seat has calls of its own" {
   )
   expect search(edit state, 0s) == "A B C D"
 }
+
+test "a missed call stays missed, though the gateway confirms it afterward" {
+  var state = short_of_a_pilot([1, 2, 3])
+  expect search(edit state, 0s) == "P1 P2"
+  state.hear(2, :unanswered)
+  state.note_call(2, 1, :ringing)
+  expect search(edit state, 1s) == "P3"
+}
+
+test "each crew has calls of its own, by its own departure" {
+  lines = [1, 2, 3, 4, 5, 6, 7, 58].map(n => "P{n} pilot {n}")
+  var state = Callout.new(
+    "test",
+    plan_of([crew("Alpha", 3h), crew("Bravo", 1h)], lines.map(line => line[..])),
+  )
+
+  // Bravo has four and Alpha two, and P58 is nearly too far away for Bravo.
+  expect search(edit state, 0s) == "P1 P2 P3 P4 P5 P6 P58"
+}
