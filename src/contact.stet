@@ -27,7 +27,11 @@ pub fn Contact.has_ever_accepted(self) -> Bool { @answer is :accepted | :withdre
 pub fn Contact.hear(edit self, reply: Reply) {
   // A yes is never forgotten, whatever follows it.
   claim @has_ever_accepted() == (reply is :yes or (old self).has_ever_accepted())
+
+  // Their latest yes or no counts.
+  claim if reply is :yes { @answer is :accepted }
   claim if reply is :no { @answer is not :accepted }
+  claim if reply is :unanswered { @answer == old @answer }
 
   match reply {
     :yes => @answer = :accepted
