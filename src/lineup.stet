@@ -46,7 +46,6 @@ pub fn of_volunteers(state: Callout, now: Moment) -> Lineup {
       crewing.is_no_worse(state.plan, lineup.complete, rival)
     }
   } by {
-    prove crewing.draws_on(rival, volunteers)
     prove keeps_order(open_crews, lineup.complete, rival)
     prove every crew in 0..rival.size {
       if crewing.completes(rival, crew) { open_crews.has(crew) }

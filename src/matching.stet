@@ -1,4 +1,5 @@
 // Seats people in crews. People and seats are just numbers here, and there are no clocks or skills.
+part proofs/matching
 
 // `candidates` are the people who could take the seat, with the preferred ones first.
 pub data Seat { candidates: List<Size> }
@@ -58,12 +59,6 @@ pub spec fn is_fair(seats: [Seat], crews: [Crew], holders: [Size?]) -> Bool {
   }
 }
 
-spec fn keeps_filled(rival: [Size?], holders: [Size?]) -> Bool {
-  every seat in 0..holders.size {
-    if is_filled(holders, seat) { is_filled(rival, seat) }
-  }
-}
-
 // Completes each crew, in the order given, unless that would break up an earlier one. Then it fills
 // as many of the other seats as can be filled, so that the gaps are only those that new people are
 // needed for.
@@ -75,7 +70,6 @@ pub fn fill(crews: [Crew], take seats: List<Seat>, people: Size) -> Matching {
   holders = List<Size?>.filled(seats.size, none)
   var matching = Matching { seats, holders, seat_of: List<Size?>.filled(people, none) }
   for at, crew in crews {
-    invariant every later in at..crews.size { is_vacant(matching.holders, crews[later]) }
     invariant every seat in 0..matching.holders.size {
       if is_filled(matching.holders, seat) {
         any earlier in 0..at {
@@ -90,13 +84,8 @@ pub fn fill(crews: [Crew], take seats: List<Seat>, people: Size) -> Matching {
     matching.fill_all_or_none(crew)
   }
 
-  spec whole_crews = matching.holders
   for crew in crews {
-    invariant keeps_filled(matching.holders, whole_crews)
-
     for seat in crew.first..crew.end {
-      invariant keeps_filled(matching.holders, whole_crews)
-
       if matching.holders[seat] is none { _ = matching.fill_seat(seat) }
     }
   }
@@ -188,44 +177,6 @@ fn Matching.fill_seat(edit self, gap: Size) -> Bool {
   }
 }
 
-// If every candidate for a group of seats is already in one of them, and one is still empty, they
-// have fewer candidates than seats. So no seating fills them all.
-proof fn too_few_candidates(matching: Matching, group: [Size], gap: Size, rival: [Size?]) {
-  require group.all_distinct(seat => seat) and group.has(gap)
-  require not is_filled(matching.holders, gap)
-  require every seat in group { matching.has_candidates_in(seat, group) }
-  require is_seating(matching.seats, rival)
-  claim any seat in group { not is_filled(rival, seat) }
-
-  if every seat in group { is_filled(rival, seat) } {
-    held = group.map(
-      seat => if rival.get(seat) is some(some(person))
-          and matching.seat_of.get(person) is some(some(from)) {
-        from
-      } else {
-        gap
-      }
-    )
-    prove every at, seat in group {
-      rival[seat] is some(person)
-        and matching.seat_of.get(person) is some(some(from))
-        and from == held[at]
-        and matching.holders[from] == person
-        and group.has(from)
-    }
-
-    pigeonhole(held, seat => seat, group)
-  }
-}
-
-spec fn Matching.has_candidates_in(self, seat: Size, group: [Size]) -> Bool {
-  seat < @seats.size and every person in @seats[seat].candidates { @sits_in(person, group) }
-}
-
-spec fn Matching.sits_in(self, person: Size, group: [Size]) -> Bool {
-  person < @seat_of.size and @seat_of[person] is some(seat) and group.has(seat)
-}
-
 fn Matching.vacate(edit self, seat: Size) {
   if @holders[seat].take() is some(person) { @seat_of[person] = none }
 }
@@ -239,23 +190,6 @@ data Search {
   free_person: (Size, Size)? = none,
   // Each move is to a seat of less depth, so a chain can't come back on itself.
   depth: ProofOnly<List<Int>>,
-}
-
-// From each seat that was reached, the moves lead to one of the gaps.
-spec fn Matching.leads_to(self, search: Search, gaps: [Size]) -> Bool {
-  search.moves_to.size == @seats.size
-    and search.depth.size == @seats.size
-    and (every seat in search.reached { gaps.has(seat) or is_filled(search.moves_to, seat) })
-    and every seat, move in search.moves_to {
-      if move is some(to) {
-        to < @seats.size
-          and search.reached.has(seat)
-          and search.reached.has(to)
-          and search.depth[to] < search.depth[seat]
-          and @holders[seat] is some(person)
-          and @seats[to].candidates.has(person)
-      }
-    }
 }
 
 fn Matching.search_from(self, gaps: [Size]) -> Search {
@@ -282,9 +216,7 @@ fn Matching.search_from(self, gaps: [Size]) -> Search {
 
   var next = 0
   while search.reached.get(next) is some(seat) {
-    invariant @leads_to(search, gaps)
-    invariant gaps.is_prefix_of(search.reached)
-    invariant if gaps.all_distinct(gap => gap) { search.reached.all_distinct(each => each) }
+    // The seats that are done have no candidate outside the search.
     invariant every done in 0..next {
       done < search.reached.size and @has_candidates_in(search.reached[done], search.reached)
     }
@@ -293,16 +225,9 @@ fn Matching.search_from(self, gaps: [Size]) -> Search {
 
     next += 1
     for at, person in @seats[seat].candidates {
-      invariant gaps.is_prefix_of(search.reached)
-      invariant if gaps.all_distinct(gap => gap) { search.reached.all_distinct(each => each) }
-      invariant every done in 0..next - 1 {
-        done < search.reached.size and @has_candidates_in(search.reached[done], search.reached)
-      }
-
       invariant every done in 0..at { @sits_in(@seats[seat].candidates[done], search.reached) }
       invariant @leads_to(search, gaps)
       invariant search.reached.has(seat) and search.depth[seat] < next
-      invariant every depth in search.depth { depth <= next }
 
       held = @seat_of[person] else {
         search.free_person = (seat, person)

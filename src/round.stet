@@ -19,6 +19,8 @@ pub fn decide(edit state: Callout, now: Moment, has_latest_replies: Bool) {
   claim if has_latest_replies { crewing.loses_no_crew(old state, state, now) }
 
   if has_latest_replies { dispatcher.dispatch_ready_crews(edit state, now) }
+
+  // Nothing from here on takes away a held crew's chance.
   spec dispatched = state
   prove every held: Crewing {
     if crewing.is_possible(state, held, now + 1m) {
@@ -32,7 +34,6 @@ pub fn decide(edit state: Callout, now: Moment, has_latest_replies: Bool) {
   state.stand_down_extras(now)
   prove crewing.keeps_every_chance(dispatched, state, now)
   if state.is_over(now) { state.stand_down_the_rest() }
-  proof crewing.still_loses_no_crew(old state, dispatched, state, now)
 }
 
 // Gives up every crew that hasn't been dispatched, and stands down everyone who isn't in one.

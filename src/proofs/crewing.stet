@@ -79,7 +79,6 @@ pub proof fn rest_is_best(was: Callout, state: Callout, best: Crewing, now: Mome
 
   rest = left_of(was, state, best)
   prove is_sound(state.plan, rest, now)
-  prove is_available(state, rest)
   prove every rival: Crewing {
     if is_possible(state, rival, now) { is_no_worse(state.plan, rest, rival) }
   } by {
@@ -100,14 +99,7 @@ proof fn joined_is_possible(
   require is_possible(state, rival, now)
   claim is_possible(was, joined(was, state, gone, rival), now)
 
-  prove every crew, members in gone {
-    if has_gone(was, state, crew) {
-      every person in members { state.orders[person] is not none }
-    }
-  }
-
   prove has_nobody_twice(joined(was, state, gone, rival))
-  prove is_available(was, joined(was, state, gone, rival))
 }
 
 // The best crewing that's left completes just the crews that were owed and haven't gone.
@@ -164,14 +156,5 @@ pub proof fn still_owes_the_same(
     if is_best(state, rest, now) { is_remainder(first, state, rest, now) }
   } by {
     best_crewings_agree(state, rest, left_of(was, state, best), now)
-  }
-}
-
-pub proof fn still_loses_no_crew(first: Callout, was: Callout, state: Callout, now: Moment) {
-  require keeps_every_chance(was, state, now)
-  claim if loses_no_crew(first, was, now) { loses_no_crew(first, state, now) }
-
-  prove every held: Crewing {
-    if covers_the_rest(first, was, held, now) { covers_the_rest(first, state, held, now) }
   }
 }
