@@ -66,20 +66,45 @@ complete, nobody has two seats in it or across crews, and each member had accept
 and could reach the jetty in time as of the dispatch. A seating that failed the check would stop the
 program. A saved callout is checked again when it's loaded.
 
-**Proved:**
+**Proved about the crews:**
 - No change to a callout alters a dispatched crew, or anyone's assignment or stand-down.
+- No crew is left short while the volunteers could complete it without breaking up one that was
+  dispatched, departs earlier, or departs with it and is listed first. Each round that has read the
+  replies dispatches every such crew, or holds it only if all the held crews could still go a minute
+  later. No other crew goes in their place. That the next round comes within that minute is only
+  tested, and an outage of the replies can still cost a held crew.
+  [src/crewing.stet](src/crewing.stet) has the exact terms.
+- Unless you call off, a crew is only given up if everyone without an order couldn't fill it, and
+  nobody is stood down who could still take a seat in an open crew.
+- Each round asks for the replies, and nobody is called or dispatched unless they came. Someone whose
+  last yes or no in them is a no isn't counted on. Parsing the replies, asking from the right number
+  and finding a person by their phone are only tested.
+
+**Proved about telling people:**
 - Once no crew is open, each round leaves everyone who ever accepted with an assignment or a
   stand-down, and so does calling off. Nobody has both.
 - The message that's worked out for a person is of the same kind as their assignment or stand-down,
-  is addressed to their number, and stays due until it's noted as sent.
-- Messages are handed to the senders only after the step that saves the state has succeeded.
+  is addressed to their number, and stays due until it's noted as sent. An assignment has their own
+  crew's name, jetty and departure. How the time and the role are put into words is only tested.
+- Messages are handed to the senders only after the step that saves the state has succeeded. That
+  step writes the whole state if any of it has changed, and a saved callout that can't be read isn't
+  taken for a missing one.
+- Each time, every message that's due is queued, unless the gateway has refused it, or that person's
+  last message is still on its way. No two of a callout's calls and orders share a key. That the
+  senders empty the queue, post what's in it and report back truly is only tested.
+- Someone only counts as told when a sender reports that the gateway accepted their order. A run only
+  ends as crewed or short if everyone who accepted has been told, and the last replies were read.
+  Turning those endings into exit codes 0 and 1 is only tested.
+- A member who hasn't withdrawn is judged MAY BE LATE exactly when the time that they had to set off
+  passed without the gateway's confirmation. A crew counts as ready exactly when it was dispatched,
+  and no member has withdrawn or may be late. Printing that is only tested.
 
 **Only tested:**
-- The seating completes crews in order of departure and leaves no needless gap. It's compared with a
-  search of every seating.
-- Whom it calls, and when it holds, dispatches or gives up a crew.
-- Gathering and sending the messages that are due, what they and the reports say, reading the plan
-  and the replies, and the saving and resuming themselves. Simulations add kills, power cuts, disk
-  failures and lost requests.
+- Which skills are named as missing. The seating is compared with a search of every seating, to see
+  that it leaves no needless gap in a crew that's short.
+- Whom it calls and when, and that it doesn't wait longer than it should to dispatch a crew, give one
+  up or stand someone down.
+- What the calls, stand-downs and reports say, reading the plan, and that a saved callout survives a
+  crash and resumes as it was. Simulations add kills, power cuts, disk failures and lost requests.
 - Size: 100 crews are filled from 5,000 people in about 5 seconds. At 500 crews and 20,000 people, a
   round of decisions took up to 14 seconds, which comes out of the minute for the message.

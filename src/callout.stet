@@ -151,7 +151,7 @@ pub fn Callout.is_standing_by(self, person: Size) -> Bool {
   @contacts[person].answer is :accepted and @orders[person] is none
 }
 
-spec fn Callout.could_use(self, person: Int, now: Moment) -> Bool {
+pub spec fn Callout.could_use(self, person: Int, now: Moment) -> Bool {
   any crew, wanted in @plan.crews {
     @crews[crew] is :open
       and any seat in 0..wanted.barrier_handlers + 2 { fits(@plan, person, crew, seat, now) }

@@ -11,6 +11,9 @@ pub const margin = 1m
 // members. Then it's held, since it can't be reshuffled afterward, but only while that's safe.
 pub fn dispatch_ready_crews(edit state: Callout, now: Moment) {
   claim crewing.loses_no_crew(old state, state, now)
+  claim every person, order in state.orders {
+    order is some(:assignment(_, _)) or order == (old state).orders[person]
+  }
 
   proof crewing.owes_the_same_at_first(state, now)
   loop {

@@ -9,11 +9,13 @@ import system
 import tasks
 import uuid
 import ./callout { Callout }
+import ./dispatcher
 import ./display { Display }
 import ./folder { Folder }
 import ./gateway { Gateway }
 import ./outbox
 import ./plan { Plan }
+import ./round
 import ./worker { Ending }
 
 // The outbox is only filled by the function that saves first.
@@ -22,6 +24,9 @@ claim never uses outbox.Outbox.offer except [worker.Worker.save_and_send]
 // These only happen where worker.stet's claims say that they may.
 claim never uses Callout.note_told except [worker.Worker.note_receipt]
 claim never uses Callout.dispatch except [worker.Worker.work]
+
+// A crew is only given up if it's hopeless, or is called off.
+claim never uses Callout.give_up except [dispatcher.give_up_hopeless_crews, round.call_off]
 
 // Calls responders until every boat crew is complete.
 data Options {

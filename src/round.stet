@@ -18,6 +18,13 @@ pub fn decide(edit state: Callout, now: Moment, has_latest_replies: Bool) {
   // Every crew that the volunteers can complete is dispatched, or can safely wait for a minute.
   claim if has_latest_replies { crewing.loses_no_crew(old state, state, now) }
 
+  // Even without the replies, nobody is sent home whom an open crew could use.
+  claim every person, order in state.orders {
+    if order is some(:stand_down) and (old state).orders[person] is none {
+      not state.could_use(person, now)
+    }
+  }
+
   if has_latest_replies { dispatcher.dispatch_ready_crews(edit state, now) }
 
   // Nothing from here on takes away a held crew's chance.

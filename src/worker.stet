@@ -68,7 +68,7 @@ fn Worker.work(edit self, edit store: Folder, phones: Gateway) -> Ending {
   claim before Callout.dispatch(_, _, _, _) { last Gateway.replies returned _ }
   claim before Callout.start_call(_, _, _) { last Gateway.replies returned _ }
 
-  // Exit codes 0 and 1 mean that everyone who accepted has been told where they stand.
+  // These two endings mean that everyone who accepted has been told where they stand.
   claim if result is :all_crewed | :short {
     is_everyone_told(@state) and last Gateway.replies returned _
   }
