@@ -586,3 +586,17 @@ test "once the callout is over, the gateway is tried until it has taken nothing 
     expect process.wait_for_exit(10s) == 3
   })
 }
+
+test "the five minutes before a redial count from when the gateway took the call" {
+  with_plan(plan_of([crew("Alpha", 2h)], one_crew_roster), () => {
+    Peers.are_messages_down = true
+    process = start_command(command)
+    wait(110s)
+    Peers.are_messages_down = false
+    wait(5m + 10s)
+    process.signal(:kill)
+
+    [first, second] = times_of("call", 0) else panic("Ann was called twice")
+    expect first >= 110 and 300 <= second - first <= 302
+  })
+}
