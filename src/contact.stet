@@ -49,6 +49,10 @@ pub fn Contact.is_expected_to_answer(self, now: Moment) -> Bool {
 
 // The number of the call that they could be given now, if any.
 pub fn Contact.next_call(self, now: Moment) -> CallNumber? {
+  claim if result is some(number) and @last_call is some(call) and number != call.number {
+    now >= call.at + 5m
+  }
+
   if @answer is not :silent or @is_expected_to_answer(now) { return none }
   call = @last_call else return 1
 

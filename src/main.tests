@@ -23,6 +23,7 @@ shared type Phones {
   bad_numbers: List<Text> = [],
   are_messages_down: Bool = false,
   are_replies_down: Bool = false,
+  are_confirmations_lost: Bool = false,
   sent: Map<Text, Sent> = Map(),
   upcoming: List<Said> = [],
   replies: List<Said> = [],
@@ -33,7 +34,10 @@ Phones is Peers {
     expect request.header("authorization") == "Bearer placeholder-token"
     @ids.add(request.route[2])
     match request.route {
-      ["POST", "callouts", _, "messages"] => @take_message(request)
+      ["POST", "callouts", _, "messages"] => {
+        response = @take_message(request)
+        if @are_confirmations_lost { FakeResponse { status: 504 } } else { response }
+      }
       ["GET", "callouts", _, "replies"] => @list_replies(request)
       else => FakeResponse { status: 404 }
     }
@@ -598,5 +602,28 @@ test "the five minutes before a redial count from when the gateway took the call
 
     [first, second] = times_of("call", 0) else panic("Ann was called twice")
     expect first >= 110 and 300 <= second - first <= 302
+  })
+}
+
+test "however the gateway falters, nobody is called twice in five minutes" {
+  with_plan(plan_of([crew("Alpha", 2h)], one_crew_roster[..3]), () => {
+    says(0, "unanswered", 3s)
+    says(1, "unanswered", 40s)
+
+    // It takes nothing at first, and then takes messages without saying so.
+    Peers.are_messages_down = true
+    Peers.are_confirmations_lost = true
+    process = start_command(command)
+    wait(each(0s, 30s, 115s, 150s))
+    Peers.are_messages_down = false
+    wait(each(0s, 20s))
+    Peers.are_confirmations_lost = false
+    wait(5m + 10s)
+    process.signal(:kill)
+
+    for person in 0..3 {
+      [first, second] = times_of("call", person) else panic("each was called twice")
+      expect second - first >= 300
+    }
   })
 }

@@ -201,6 +201,15 @@ fn Worker.note_receipt(edit self, receipt: Receipt) {
       and at == receipt.at
   }
 
+  // A call isn't dated before the gateway's word on it, so that the waits after it are whole.
+  claim if receipt.outcome is :sent
+      and receipt.message.kind is :call
+      and @state.contacts.get(receipt.message.person) is some(contact)
+      and contact.last_call is some(call)
+      and call.number == receipt.message.number {
+    call.at >= receipt.at
+  }
+
   message = receipt.message
   what = "{report.message_name(message.kind)} to {report.person(@state, message.person)}"
   match receipt.outcome {
