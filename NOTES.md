@@ -27,8 +27,8 @@
 - When the callout ends, everyone who was called and has no seat is stood down, even if they declined
   or never answered, in case they say yes later.
 - The search stops counting on an answer after 2 minutes, though a later one still counts. Someone
-  who hasn't answered may be called three times, at least 5 minutes apart. Someone who said no isn't
-  called again.
+  who hasn't answered may be called three times, at least 5 minutes apart. Both waits count from when
+  the gateway took the call. Someone who said no isn't called again.
 - While the replies can't be read, nobody is called or dispatched. An outage that lasts through a
   held crew's last minute can therefore cost that crew.
 - An assignment is sent however late it gets, since an earlier try may have arrived. If the gateway

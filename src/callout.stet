@@ -172,14 +172,22 @@ pub fn Callout.has_use_for(self, person: Size, now: Moment) -> Bool {
   false
 }
 
-pub fn Callout.hear(edit self, person: Size, reply: Reply) { @contacts[person].hear(reply) }
+pub fn Callout.hear(edit self, person: Size, reply: Reply, now: Moment) {
+  @contacts[person].hear(reply, now)
+}
 
 pub fn Callout.start_call(edit self, person: Size, now: Moment) {
   @contacts[person].start_call(now)
 }
 
-pub fn Callout.note_call(edit self, person: Size, number: Int, progress: contact.Progress) {
-  @contacts[person].note_call(number, progress)
+pub fn Callout.note_call(
+  edit self,
+  person: Size,
+  number: Int,
+  progress: contact.Progress,
+  at: Moment,
+) {
+  @contacts[person].note_call(number, progress, at)
 }
 
 pub fn Callout.note_told(edit self, person: Size, at: Moment) { @contacts[person].told_at = at }

@@ -11,7 +11,7 @@ fn two_crews() -> Callout {
       ["Ann pilot barrier 10", "Bo barrier 10", "Cy Gaelic 30", "Di Gaelic 10", "Eve pilot 10"],
     ),
   )
-  for person in 0..4 { callout.hear(person, :yes) }
+  for person in 0..4 { callout.hear(person, :yes, start) }
   callout
 }
 
@@ -57,10 +57,10 @@ test "an extra is kept until no open crew could use them" {
 
 test "someone who withdrew, or who accepts too late, is stood down too" {
   var callout = two_crews()
-  callout.hear(3, :no)
+  callout.hear(3, :no, start)
   callout.dispatch(0, [0, 1, 2], start)
   callout.give_up(1, Shortage { missing: [:pilot], out_of_reach: [:pilot] })
-  callout.hear(4, :yes)
+  callout.hear(4, :yes, start)
   callout.stand_down_extras(start)
   expect callout.orders[3] == :stand_down and callout.orders[4] == :stand_down
 }

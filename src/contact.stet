@@ -12,7 +12,8 @@ pub data Contact {
   told_at: Moment? = none,
 }
 
-// A call is `placing` until the gateway confirms it.
+// A call is `placing` until the gateway confirms it. `at` is when it was queued, and then when it
+// was known to have gone out, which may be much later.
 pub data Call { number: CallNumber, at: Moment, progress: Progress }
 pub type Progress = placing | ringing | ended
 pub type CallNumber = Int where 1 <= it <= max_calls
@@ -24,7 +25,7 @@ const max_calls = 3
 
 pub fn Contact.has_ever_accepted(self) -> Bool { @answer is :accepted | :withdrew }
 
-pub fn Contact.hear(edit self, reply: Reply) {
+pub fn Contact.hear(edit self, reply: Reply, now: Moment) {
   // A yes is never forgotten, whatever follows it.
   claim @has_ever_accepted() == (reply is :yes or (old self).has_ever_accepted())
 
@@ -36,7 +37,11 @@ pub fn Contact.hear(edit self, reply: Reply) {
   match reply {
     :yes => @answer = :accepted
     :no => @answer = if @has_ever_accepted() { :withdrew } else { :declined }
-    :unanswered => if edit @last_call is some(call) { call.progress = :ended }
+    :unanswered => if edit @last_call is some(call) {
+      // The gateway's confirmation may have been lost.
+      if call.progress is :placing { call.at = now }
+      call.progress = :ended
+    }
   }
 }
 
@@ -68,8 +73,9 @@ pub fn Contact.start_call(edit self, now: Moment) {
 }
 
 // The gateway's word on a call can come after the call has ended, or after the next has begun.
-pub fn Contact.note_call(edit self, number: Int, progress: Progress) {
-  if edit @last_call is some(call) and call.number == number and call.progress is :placing {
-    call.progress = progress
+pub fn Contact.note_call(edit self, number: Int, progress: Progress, at: Moment) {
+  if edit @last_call is some(call) and call.number == number {
+    call.at = max(call.at, at)
+    if call.progress is :placing { call.progress = progress }
   }
 }

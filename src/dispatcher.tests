@@ -17,7 +17,7 @@ fn contested(accepted: [Size]) -> Callout {
       ],
     ),
   )
-  for person in accepted { state.hear(person, :yes) }
+  for person in accepted { state.hear(person, :yes, start) }
   state
 }
 
@@ -37,7 +37,7 @@ test "a complete crew is held while another may need its members, and is then re
   settle(edit state, 1m)
   expect state.open_crews() == [0, 1]
 
-  for person in [Size(3), 4, 5] { state.hear(person, :yes) }
+  for person in [Size(3), 4, 5] { state.hear(person, :yes, start) }
   settle(edit state, 2m)
   expect names(state, 0) == "Eve Bo Cy" and names(state, 1) == "Di Fay Ann"
 }
@@ -60,7 +60,7 @@ test "a held crew's last chance may come before that of a crew that departs earl
       ["Ann pilot 10", "Bo barrier 10", "Cy Polish 100", "Di Gaelic 10"],
     ),
   )
-  for person in 0..3 { state.hear(person, :yes) }
+  for person in 0..3 { state.hear(person, :yes, start) }
   settle(edit state, 18m)
   expect state.open_crews() == [0, 1]
 
@@ -70,8 +70,8 @@ test "a held crew's last chance may come before that of a crew that departs earl
 
 test "a crew whose members nobody else needs goes at once" {
   var state = contested([0, 1, 2, 3, 5])
-  state.hear(0, :no)
-  state.hear(4, :yes)
+  state.hear(0, :no, start)
+  state.hear(4, :yes, start)
   settle(edit state, 1m)
   expect names(state, 0) == "Di Bo Cy" and state.is_open(1)
 }
@@ -79,8 +79,8 @@ test "a crew whose members nobody else needs goes at once" {
 test "someone who withdraws is replaced" {
   var state = contested([0, 1, 2])
   settle(edit state, 1m)
-  state.hear(0, :no)
-  state.hear(3, :yes)
+  state.hear(0, :no, start)
+  state.hear(3, :yes, start)
   settle(edit state, 38m + 1s)
   expect names(state, 0) == "Di Bo Cy"
 }
@@ -93,7 +93,7 @@ test "the crew that departs first gets someone whom both need, wherever it's lis
       ["Ann pilot 10", "Bo barrier 10", "Cy Gaelic 10"],
     ),
   )
-  for person in 0..3 { state.hear(person, :yes) }
+  for person in 0..3 { state.hear(person, :yes, start) }
   settle(edit state, 48m + 1s)
   expect names(state, 1) == "Ann Bo Cy" and state.crews[0] is :given_up(_)
 }
@@ -105,7 +105,7 @@ test "of crews that depart together, the one that's listed first gets someone wh
   })
 
   var state = Callout.new("test", plan_of(crews, ["Ann pilot 10", "Bo barrier 10", "Cy Gaelic 10"]))
-  for person in 0..3 { state.hear(person, :yes) }
+  for person in 0..3 { state.hear(person, :yes, start) }
   settle(edit state, 48m + 1s)
   expect names(state, 0) == "Ann Bo Cy" and not state.has_open_crew()
 }
@@ -115,9 +115,9 @@ test "a crew stays open while someone who said no could still save it" {
     "test",
     plan_of([crew("Alpha", 1h)], ["Ann pilot 10", "Bo barrier 10", "Cy Gaelic 10"]),
   )
-  state.hear(0, :no)
-  state.hear(1, :yes)
-  state.hear(2, :yes)
+  state.hear(0, :no, start)
+  state.hear(1, :yes, start)
+  state.hear(2, :yes, start)
   settle(edit state, 49m)
   expect state.is_open(0)
 

@@ -17,26 +17,26 @@ test "a call is due until it's confirmed, answered or stale" {
   for person in 0..3 { state.start_call(person, start) }
   expect keys(state) == "0-call-1 1-call-1 2-call-1"
 
-  state.note_call(0, 1, :ringing)
-  state.hear(1, :no)
+  state.note_call(0, 1, :ringing, start)
+  state.hear(1, :no, start)
   expect keys(state) == "2-call-1" and keys(state, 2m) == ""
 
   state.start_call(0, start + 5m)
-  state.note_call(0, 1, :ringing)
+  state.note_call(0, 1, :ringing, start)
   expect keys(state, 5m) == "0-call-2"
 }
 
 test "a call that's no longer of use is dropped" {
   var state = one_crew()
   state.start_call(3, start)
-  for person in 0..3 { state.hear(person, :yes) }
+  for person in 0..3 { state.hear(person, :yes, start) }
   state.dispatch(0, [0, 1, 2], start)
   expect unsent_to(state, 3, start) is none
 }
 
 test "an order is due until it's confirmed, however long that takes" {
   var state = one_crew()
-  for person in 0..4 { state.hear(person, :yes) }
+  for person in 0..4 { state.hear(person, :yes, start) }
   state.dispatch(0, [0, 1, 2], start)
   state.stand_down_extras(start)
   state.note_told(0, start)
@@ -63,7 +63,7 @@ test "an assignment gives the jetty, the time and the role of that person's own 
       ["Ann Polish 10", "Bo barrier 10", "Cy pilot 10", "Di barrier 10"],
     ),
   )
-  for person in 0..4 { state.hear(person, :yes) }
+  for person in 0..4 { state.hear(person, :yes, start) }
   state.dispatch(1, [2, 3, 1, 0], start)
   expect unsent(state, start).map(message => "{message.to} {message.text}").join("\n") == """
     +0 Kyle spill: set off now for Slip. You're in crew Bravo, as Polish speaker. The boat leaves at 00:30 on 2 March.

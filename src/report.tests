@@ -8,7 +8,7 @@ fn with_volunteers(count: Size) -> Callout {
       ["Ann pilot 10", "Bo barrier 10", "Cy barrier 10", "Di Gaelic 30"],
     ),
   )
-  for index in 0..count { state.hear(index, :yes) }
+  for index in 0..count { state.hear(index, :yes, start) }
   state
 }
 
@@ -39,7 +39,7 @@ test "a crew list flags whoever withdrew, or wasn't told in time" {
   for member in 0..3 { state.note_told(member, start) }
   expect sound_crews(state, start + 30m) == 1 and sound_crews(state, start + 31m) == 0
 
-  state.hear(0, :no)
+  state.hear(0, :no, start)
   state.note_told(3, start + 31m)
   expect crews(state, start + 32m)[0] == """
     Alpha is DISPATCHED, to leave Quay at 10:00 on 1 March.
@@ -59,7 +59,7 @@ test "a member may be late from the first moment after they had to set off" {
   )
   wanted.roster[2].travel_minutes["Quay"] = 5
   var state = Callout.new("test", wanted)
-  for member in 0..3 { state.hear(member, :yes) }
+  for member in 0..3 { state.hear(member, :yes, start) }
   state.dispatch(1, [0, 1, 2], start)
   for member in 0..2 { state.note_told(member, start) }
 

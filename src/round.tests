@@ -122,7 +122,7 @@ test "the rules hold, whoever answers what and when" (boats: Boats, seed: u32) {
         else => continue
       }
 
-      state.hear(person, reply)
+      state.hear(person, reply, now)
       if reply is :no { willing.swap_remove(person) }
       if reply is :yes {
         willing.add(person)
@@ -175,7 +175,7 @@ test "if everyone says yes, a crew that the roster can supply sails" (boat: Boat
   for step in 0..20 {
     decide(edit state, start + 10s * step, true)
     for person in state.people_where(person => state.contacts[person].last_call is not none) {
-      state.hear(person, :yes)
+      state.hear(person, :yes, start)
     }
   }
 
@@ -193,7 +193,7 @@ test "without the latest replies, nobody is called or dispatched" {
   decide(edit state, start, false)
   expect state.contacts.all(contact => contact.last_call is none)
 
-  for person in 0..3 { state.hear(person, :yes) }
+  for person in 0..3 { state.hear(person, :yes, start) }
   decide(edit state, start, false)
   expect state.is_open(0)
 

@@ -16,8 +16,8 @@ fn search(edit state: Callout, after: Duration) -> Text {
 fn short_of_a_pilot(minutes: [Int]) -> Callout {
   lines = [Text("Bo barrier 1"), "Cy Gaelic 1"] + minutes.map(n => "P{n} pilot {n}")
   var state = Callout.new("test", plan_of([crew("Alpha", 2h)], lines.map(line => line[..])))
-  state.hear(0, :yes)
-  state.hear(1, :yes)
+  state.hear(0, :yes, start)
+  state.hear(1, :yes, start)
   state
 }
 
@@ -39,9 +39,9 @@ test "the nearest people are called for each gap, and nobody else" {
 test "a no, a missed call or two minutes of silence moves the search on" {
   var state = short_of_a_pilot([1, 2, 3, 4, 5, 6])
   expect search(edit state, 0s) == "P1 P2"
-  state.hear(2, :no)
+  state.hear(2, :no, start)
   expect search(edit state, 10s) == "P3"
-  state.hear(4, :unanswered)
+  state.hear(4, :unanswered, start + 20s)
   expect search(edit state, 20s) == "P4"
   expect search(edit state, 2m) == "P5"
 }
@@ -49,9 +49,9 @@ test "a no, a missed call or two minutes of silence moves the search on" {
 test "a yes ends the search, and a withdrawal starts it again" {
   var state = short_of_a_pilot([1, 2, 3, 4])
   expect search(edit state, 0s) == "P1 P2"
-  state.hear(2, :yes)
+  state.hear(2, :yes, start)
   expect search(edit state, 3m) == ""
-  state.hear(2, :no)
+  state.hear(2, :no, start)
   expect search(edit state, 4m) == "P3 P4"
 }
 
@@ -73,8 +73,8 @@ test "a pilot is called if that would free the only speaker" {
     "test",
     plan_of([crew("Alpha", 2h)], ["Ann pilot Gaelic 10", "Bo barrier 10", "Cy pilot 10"]),
   )
-  state.hear(0, :yes)
-  state.hear(1, :yes)
+  state.hear(0, :yes, start)
+  state.hear(1, :yes, start)
   expect lineup.of_volunteers(state, start).missing(0) == [:speaker]
   expect search(edit state, 0s) == "Cy"
 }
@@ -84,7 +84,7 @@ test "someone who doesn't pick up is called three times, five minutes apart" {
   for minute in 0..30 {
     if search(edit state, 1m * minute) == "P1" {
       called_at.push(minute)
-      state.hear(2, :unanswered)
+      state.hear(2, :unanswered, start + 1m * minute)
     }
   }
 
@@ -111,8 +111,8 @@ test "each empty seat has calls of its own" {
 test "a missed call stays missed, though the gateway confirms it afterward" {
   var state = short_of_a_pilot([1, 2, 3])
   expect search(edit state, 0s) == "P1 P2"
-  state.hear(2, :unanswered)
-  state.note_call(2, 1, :ringing)
+  state.hear(2, :unanswered, start)
+  state.note_call(2, 1, :ringing, start)
   expect search(edit state, 1s) == "P3"
 }
 

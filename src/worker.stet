@@ -183,7 +183,7 @@ fn Worker.hear(edit self, heard: Heard) {
   reply = Reply.from_name(heard.reply)
     else return @say("WARNING: reply {heard.number}, from {name}, is neither a yes nor a no.")
 
-  @state.hear(person, reply)
+  @state.hear(person, reply, Clock.now())
   @say(match reply {
     :yes => "{name} accepted."
     :no if @state.contacts[person].has_ever_accepted() => "{name} withdrew."
@@ -215,7 +215,7 @@ fn Worker.note_receipt(edit self, receipt: Receipt) {
   match receipt.outcome {
     :sent => {
       if message.kind is :call {
-        @state.note_call(message.person, message.number, :ringing)
+        @state.note_call(message.person, message.number, :ringing, receipt.at)
       } else {
         @state.note_told(message.person, receipt.at)
       }
@@ -223,7 +223,10 @@ fn Worker.note_receipt(edit self, receipt: Receipt) {
       @say("Sent {what}.")
     }
     :refused(reason) => {
-      if message.kind is :call { @state.note_call(message.person, message.number, :ended) }
+      if message.kind is :call {
+        @state.note_call(message.person, message.number, :ended, receipt.at)
+      }
+
       @refused.add(message.key())
       @say("WARNING: the gateway refused {what}: {reason}")
       if message.kind is not :call { @say(@plea(message)) }
