@@ -24,6 +24,7 @@ shared type Phones {
   are_messages_down: Bool = false,
   are_replies_down: Bool = false,
   are_confirmations_lost: Bool = false,
+  message_delay: Duration = 0s,
   sent: Map<Text, Sent> = Map(),
   upcoming: List<Said> = [],
   replies: List<Said> = [],
@@ -65,7 +66,7 @@ fn Phones.take_message(edit self, request: PeerRequest) -> FakeResponse {
   }
 
   @sent[key] = Sent { at: request.at, kind, to, text }
-  FakeResponse { status: 202 }
+  FakeResponse { status: 202, delay_ms: @message_delay.ms() }
 }
 
 fn Phones.list_replies(edit self, request: PeerRequest) -> FakeResponse {
@@ -625,5 +626,42 @@ test "however the gateway falters, nobody is called twice in five minutes" {
       [first, second] = times_of("call", person) else panic("each was called twice")
       expect second - first >= 300
     }
+  })
+}
+
+// ## When there are more assignments than senders
+
+// Crew n has its own jetty, which only people 3n to 3n + 2 can reach, in a minute.
+fn separate_crews(departures: [Duration]) -> Plan {
+  var wanted = plan_of([], [])
+  for n, departs_in in departures {
+    own = plan_of([Crew { ..crew("C{n}", departs_in), jetty: "J{n}" }], one_crew_roster[..3])
+    wanted.crews += own.crews
+    for member in own.roster {
+      wanted.roster.push(plan.Responder { ..member, phone: "+{wanted.roster.size}" })
+    }
+  }
+
+  wanted
+}
+
+fn crew_accepts(n: Int, after: Duration) {
+  for person in 3 * n..3 * n + 3 {
+    Peers.upcoming.push(Said { at: start + after, phone: "+{person}", reply: "yes" })
+  }
+}
+
+fn crews_ready() -> Text {
+  output = run_command("--state state --call-off").stdout
+  summary = output.cut_text("Crews ready: ").1 else panic("it ends with a summary")
+  summary.cut('.').0
+}
+
+test "a crew that has to set off now doesn't wait behind those that have an hour" {
+  with_plan(separate_crews(List.filled(40, 1h) + [2m + 5s]), () => {
+    for n in 0..41 { crew_accepts(n, 0s) }
+    Peers.message_delay = 9s
+    stopped_after(80s)
+    expect crews_ready() == "41 of 41"
   })
 }
