@@ -25,6 +25,8 @@ shared type Phones {
   are_replies_down: Bool = false,
   are_confirmations_lost: Bool = false,
   message_delay: Duration = 0s,
+  // How many more orders to each number will fail.
+  failures_left: Map<Text, Int> = Map(),
   sent: Map<Text, Sent> = Map(),
   upcoming: List<Said> = [],
   replies: List<Said> = [],
@@ -50,6 +52,11 @@ fn Phones.take_message(edit self, request: PeerRequest) -> FakeResponse {
   key = request.header("idempotency-key") else panic("every message has a key")
   (kind, to, text) = (request.text_at("kind"), request.text_at("to"), request.text_at("text"))
   if @bad_numbers.has(to) { return FakeResponse { status: 422 } }
+  if kind != "call" and edit @failures_left.get(to) is some(left) and left > 0 {
+    left -= 1
+    return FakeResponse { status: 503 }
+  }
+
   if @sent.get(key) is some(first) {
     expect first.to == to and first.text == text  // A repeat says just the same.
     return FakeResponse { status: 202 }
@@ -663,5 +670,29 @@ test "a crew that has to set off now doesn't wait behind those that have an hour
     Peers.message_delay = 9s
     stopped_after(80s)
     expect crews_ready() == "41 of 41"
+  })
+}
+
+test "nor does it wait if it's dispatched after them, or a first try fails" {
+  (urgent, after, failures) = (each(0, 25, 50), each(0s, 5s), each(0, 1))
+  departures = List.filled_by(51, n => if n == urgent { 2m + 5s + after } else { 1h })
+  with_plan(separate_crews(departures), () => {
+    for n in 0..51 {
+      crew_accepts(n, if n == urgent { after } else { 0s })
+    }
+
+    Peers.failures_left["+{3 * urgent}"] = failures
+    Peers.message_delay = 9s
+    stopped_after(80s)
+    expect crews_ready() == "51 of 51"
+  })
+}
+
+test "urgent assignments that keep failing don't hold up the rest" {
+  with_plan(separate_crews(List.filled(12, 10m) + [1h]), () => {
+    for n in 0..13 { crew_accepts(n, 0s) }
+    for person in 0..36 { Peers.failures_left["+{person}"] = 1000 }
+    stopped_after(15s)
+    expect order_of(35) == "nothing" and order_of(36) == "C12 pilot"
   })
 }

@@ -24,6 +24,17 @@ pub proof fn keys_differ(one: Message, other: Message) {
   claim (one.key() == other.key()) == is_same(one, other)
 }
 
+// Both have assignments, and the first has to set off sooner.
+pub spec fn is_more_urgent(state: Callout, person: Int, other: Int) -> Bool {
+  state.orders.get(person) is some(some(:assignment(crew, _)))
+    and state.orders.get(other) is some(some(:assignment(other_crew, _)))
+    and state.plan.crews.get(crew) is some(first)
+    and state.plan.crews.get(other_crew) is some(second)
+    and state.plan.roster[person].travel_minutes.get(first.jetty) is some(minutes)
+    and state.plan.roster[other].travel_minutes.get(second.jetty) is some(other_minutes)
+    and first.departs.at - 1m * Int(minutes) < second.departs.at - 1m * Int(other_minutes)
+}
+
 pub fn unsent(state: Callout, now: Moment) -> List<Message> {
   // These are all the messages that are due, and no others.
   claim every person in 0..state.orders.size {

@@ -49,6 +49,12 @@ fn Trays.offer(edit self, due: [Message]) {
     }
   }
 
+  // Each tray is in the order of `due`, whatever was waiting before.
+  claim every kind, tray in @waiting {
+    tray.map(message => message)
+      == due.filter(message => Int(message.kind) == kind and not @busy.has(message.person))
+  }
+
   keys = Set.of(due.map(message => message.key()))
   var kept = Set<Size>()
   for at, edit tray in @waiting {

@@ -129,6 +129,16 @@ fn Worker.save_and_send(edit self, edit store: Folder, now: Moment) -> Size {
     }
   }
 
+  // An assignment that hasn't failed is never behind one whose member can set off later.
+  claim before Outbox.offer(offered) {
+    every at, message in offered {
+      every earlier in 0..at {
+        (old @failed).has(message.key())
+          or not messages.is_more_urgent(old @state, message.person, offered[earlier].person)
+      }
+    }
+  }
+
   store.keep(@state)
   due = messages.unsent(@state, now).filter(message => not @refused.has(message.key()))
   Outbox.offer(due)
