@@ -31,6 +31,8 @@
   the gateway took the call. Someone who said no isn't called again.
 - While the replies can't be read, nobody is called or dispatched. An outage that lasts through a
   held crew's last minute can therefore cost that crew.
+- Up to 16 assignments are on their way at a time, first to those who have to set off soonest. A
+  message that fails twice goes behind the others.
 - An assignment is sent however late it gets, since an earlier try may have arrived. If the gateway
   hasn't confirmed it by the time that they had to set off, the crew list says MAY BE LATE.
 - Once the callout is over, a failing gateway is tried until it has taken nothing for 5 minutes.

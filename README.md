@@ -90,7 +90,8 @@ program. A saved callout is checked again when it's loaded.
   step writes the whole state if any of it has changed, and a saved callout that can't be read isn't
   taken for a missing one.
 - Each time, every message that's due is queued, unless the gateway has refused it, or that person's
-  last message is still on its way. No two of a callout's calls and orders share a key. That the
+  last message is still on its way. An assignment that hasn't failed is never queued behind one
+  whose member can set off later. No two of a callout's calls and orders share a key. That the
   senders empty the queue, post what's in it and report back truly is only tested.
 - Someone only counts as told when a sender reports that the gateway accepted their order. A run only
   ends as crewed or short if everyone who accepted has been told, and the last replies were read.

@@ -97,6 +97,21 @@ pub fn unsent_to(state: Callout, person: Size, now: Moment) -> Message? {
   none
 }
 
+// When their message should have gone out. An assignment is wanted by the time that they have to
+// set off, and a call as soon as it's queued.
+pub fn wanted_by(state: Callout, person: Size, now: Moment) -> Moment {
+  match state.orders[person] {
+    some(:assignment(index, _)) => {
+      crew = state.plan.crews[index]
+      travel =
+        state.plan.roster[person].travel_time(crew) else panic("a member can reach the jetty")
+      crew.departs.at - travel
+    }
+    some(:stand_down) => now
+    none => state.contacts[person].last_call?.at else now
+  }
+}
+
 fn call_text(state: Callout) -> Text {
   "{state.plan.incident}: can you join a boat crew? Answer yes or no. If yes, be ready to leave, "
     + "but wait for an assignment or a stand-down."

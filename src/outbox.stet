@@ -14,7 +14,7 @@ pub data Receipt { message: Message, outcome: Outcome, at: Moment }
 pub shared port Outbox = Trays { offer, take_receipts, next, finish }
 
 pub type Trays {
-  // By kind, oldest first.
+  // By kind, with the next to go first.
   waiting: List<Deque<Message>> = List.filled(Kind.all.size, Deque<Message>()),
   // Those with a message on its way, or a receipt that hasn't been taken. They're sent nothing else
   // meanwhile, so that a stand-down doesn't overtake a call.
@@ -26,71 +26,22 @@ pub fn Trays.new() -> Trays { Trays {} }
 
 const offered = tasks.Notify.new()
 
-spec fn is_waiting(trays: [Deque<Message>], message: Message) -> Bool {
-  any tray in trays {
-    any waiting in tray { messages.is_same(waiting, message) }
-  }
-}
-
-// Makes `due` the messages that are waiting. Those that were already waiting keep their places, so
-// one that failed goes to the back.
+// Makes `due` the messages that are waiting.
 fn Trays.offer(edit self, due: [Message]) {
-  spec is_one_each = due.all_distinct(message => message.person)
-
   // Nothing that's due is left out, unless that person's last message is still on its way.
-  claim if is_one_each {
-    every message in due { @busy.has(message.person) or is_waiting(@waiting, message) }
+  claim every message in due {
+    @busy.has(message.person) or @waiting[Int(message.kind)].has(message)
   }
 
-  // And nothing stays that's no longer due.
-  claim every tray in @waiting {
-    every waiting in tray {
-      any message in due { message.key() == waiting.key() }
-    }
-  }
-
-  // Each tray is in the order of `due`, whatever was waiting before.
+  // Each tray is in the order of `due`, and nothing stays that's no longer due.
   claim every kind, tray in @waiting {
     tray.map(message => message)
       == due.filter(message => Int(message.kind) == kind and not @busy.has(message.person))
   }
 
-  keys = Set.of(due.map(message => message.key()))
-  var kept = Set<Size>()
-  for at, edit tray in @waiting {
-    invariant every message in due {
-      if is_one_each and kept.has(message.person) { is_waiting(@waiting[..at], message) }
-    }
-
-    tray.retain(message => keys.has(message.key()))
-    prove every waiting in tray {
-      every message in due {
-        if waiting.key() == message.key() { messages.is_same(waiting, message) }
-      }
-    } by {
-      messages.keys_differ(waiting, message)
-    }
-
-    prove every waiting in tray {
-      every message in due {
-        if is_one_each and waiting.person == message.person { messages.is_same(waiting, message) }
-      }
-    }
-
-    for message in tray { kept.add(message.person) }
-  }
-
-  for at, message in due {
-    invariant every i, each in due {
-      if is_one_each and (kept.has(each.person) or (i < at and not @busy.has(each.person))) {
-        is_waiting(@waiting, each)
-      }
-    }
-
-    if not kept.has(message.person) and not @busy.has(message.person) {
-      @waiting[Int(message.kind)].push_back(message)
-    }
-  }
+  @waiting = List.filled_by(Kind.all.size, kind => {
+    Deque.of(due.filter(message => Int(message.kind) == kind and not @busy.has(message.person)))
+  })
 
   offered.wake_all()
 }

@@ -17,15 +17,19 @@ const pause = 1s
 // How long it keeps trying a failing gateway once the callout is over.
 const patience = 5m
 
+// A message gives way to the others each time that it has failed this often, so that neither one
+// failure nor a few hopeless messages can hold up an urgent one.
+const tries_per_turn = 2
+
 pub type Ending = all_crewed | short | unconfirmed | interrupted | cannot_save(Text)
 
 type Worker {
   state: Callout,
   is_calling_off: Bool,
   by_phone: Map<Text, Size>,
-  // The keys of the messages that the gateway has refused, and of those that have failed.
+  // By their keys, the messages that the gateway has refused, and how often others have failed.
   refused: Set<Text> = Set(),
-  failed: Set<Text> = Set(),
+  failures: Map<Text, Size> = Map(),
   has_latest_replies: Bool = true,
   shown_crews: List<Text> = [],
 }
@@ -133,7 +137,7 @@ fn Worker.save_and_send(edit self, edit store: Folder, now: Moment) -> Size {
   claim before Outbox.offer(offered) {
     every at, message in offered {
       every earlier in 0..at {
-        (old @failed).has(message.key())
+        (old @failures).has(message.key())
           or not messages.is_more_urgent(old @state, message.person, offered[earlier].person)
       }
     }
@@ -141,8 +145,13 @@ fn Worker.save_and_send(edit self, edit store: Folder, now: Moment) -> Size {
 
   store.keep(@state)
   due = messages.unsent(@state, now).filter(message => not @refused.has(message.key()))
-  Outbox.offer(due)
+  Outbox.offer(due.sorted_by(message => @place_in_line(message, now)))
   due.size
+}
+
+fn Worker.place_in_line(self, message: messages.Message, now: Moment) -> (Size, Moment) {
+  turns_taken = (@failures.get(message.key()) else 0) / tries_per_turn
+  (turns_taken, messages.wanted_by(@state, message.person, now))
 }
 
 fn Worker.listen(edit self, phones: Gateway) {
@@ -241,8 +250,9 @@ fn Worker.note_receipt(edit self, receipt: Receipt) {
       @say("WARNING: the gateway refused {what}: {reason}")
       if message.kind is not :call { @say(@plea(message)) }
     }
-    :failed(reason) => if @failed.add(message.key()) {
-      @say("WARNING: still trying to send {what}: {reason}")
+    :failed(reason) => {
+      if not @failures.has(message.key()) { @say("WARNING: still trying to send {what}: {reason}") }
+      @failures.get_or_insert(message.key(), 0) += 1
     }
   }
 }
