@@ -432,6 +432,20 @@ test "a crew isn't sent anything if its dispatch can't be saved" {
   })
 }
 
+test "if the disk fills after a dispatch, the coordinator is told whom to phone" {
+  with_plan(one_crew(), () => {
+    first_three_accept()
+    says(3, "yes", 8s)
+    Peers.failures_left["+1"] = 1000
+    process = start_command(command)
+    wait(6s)
+    scenarios.set_disk_fault(:full)
+    expect process.wait_for_exit(10s) == 3 and process.stdout().contains("Alpha is DISPATCHED")
+    expect order_of(1) == "nothing"
+    expect process.stdout().contains("please tell Bo (+1): Kyle spill: set off now for Quay.")
+  })
+}
+
 // ## When messages get through, but the replies can't be read
 
 // Alpha is being held, and would be dispatched after four minutes. Its last chance is at five.
