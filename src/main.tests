@@ -446,6 +446,40 @@ test "if the disk fills after a dispatch, the coordinator is told whom to phone"
   })
 }
 
+test "whenever the disk fails, each volunteer is told or named, and a later run agrees" {
+  with_plan(one_crew(), () => {
+    names = ["Ann", "Bo", "Cy", "Di"]
+    for person in 0..4 { says(person, "yes", 2s + 2s * person) }
+    says(0, "no", 10s)
+    process = start_command(command)
+    wait(500ms)
+    Peers.are_messages_down = each(false, true)
+    wait(1s * each(0..9))
+    scenarios.set_disk_fault(:full)
+    expect process.wait_for_exit(10s) == 3
+
+    output = process.stdout()
+    for person, name in names {
+      named = output.lines().count(line => line.starts_with("NOT ") and line.contains(name))
+      if order_of(person) == "nothing" {
+        expect named == output.count("{name} (+{person}) accepted.")
+      }
+
+      if output.contains("Sent an assignment to {name}") { expect named == 0 }
+    }
+
+    // By now Ann has withdrawn, so a dispatch that wasn't saved comes out differently.
+    scenarios.set_disk_fault(:ok)
+    Peers.are_messages_down = false
+    wait(10s)
+    stopped_after(5s)
+    for person, name in names {
+      plea = output.cut_text("please tell {name} (+{person}): ").1 else continue
+      expect Peers.sent.any((_, sent) => sent.to == "+{person}" and sent.text == plea.cut('\n').0)
+    }
+  })
+}
+
 // ## When messages get through, but the replies can't be read
 
 // Alpha is being held, and would be dispatched after four minutes. Its last chance is at five.
