@@ -1,7 +1,7 @@
 // The loop that owns the state. Each round, it reads the replies, decides, and hands messages to
 // the senders, which work alongside it.
 import tasks
-import ./callout { Callout }
+import ./callout { Callout, Order }
 import ./contact { Reply }
 import ./display { Display }
 import ./folder { Folder }
@@ -87,6 +87,7 @@ fn Worker.work(edit self, edit store: Folder, phones: Gateway) -> Ending {
     @listen(phones)
     if tasks.is_canceled() { return :interrupted }
 
+    saved_orders = copy @state.orders
     now = Clock.now()
     if @is_calling_off {
       round.call_off(edit @state, now)
@@ -95,7 +96,9 @@ fn Worker.work(edit self, edit store: Folder, phones: Gateway) -> Ending {
     }
 
     due = @save_and_send(edit store, now) catch e {
-      return if tasks.is_canceled() { :interrupted } else { :cannot_save("{e}") }
+      if tasks.is_canceled() { return :interrupted }
+      @name_the_untold(saved_orders, now)
+      return :cannot_save("{e}")
     }
 
     @show_crews(now)
@@ -290,6 +293,20 @@ fn Worker.conclude(self, now: Moment) -> Ending {
   if not @has_latest_replies { Display.add("The last replies couldn't be read.") }
   if not untold.is_empty() or not @has_latest_replies { return :unconfirmed }
   if sound == @state.crews.size { :all_crewed } else { :short }
+}
+
+// An order that may not have been saved isn't shown, since a later run could decide otherwise.
+fn Worker.name_the_untold(self, saved_orders: [Order?], now: Moment) {
+  for person, contact in @state.contacts {
+    if not contact.has_ever_accepted() or contact.told_at is not none { continue }
+    if saved_orders[person] is none {
+      Display.add("NOT DECIDED: {report.person(@state, person)} has no assignment or stand-down.")
+    } else {
+      message =
+        messages.unsent_to(@state, person, now) else panic("an order is due until it's told")
+      Display.add(@plea(message))
+    }
+  }
 }
 
 fn Worker.plea(self, message: messages.Message) -> Text {
