@@ -36,3 +36,13 @@ test "replies are put in order, and old or odd ones do no harm" {
     expect gateway().replies(4) fails Unreadable { .. }
   }
 }
+
+test "a reply that isn't UTF-8 doesn't block those after it" {
+  page = concat([
+    `{"replies": [{"number": 1, "from": "+1", "reply": "s`,
+    [0xED],
+    `"},`,
+    `{"number": 2, "from": "+2", "reply": "yes"}]}`,
+  ])
+  expect parse_replies(page).map(heard => heard.reply) == ["s\u{FFFD}", "yes"]
+}
