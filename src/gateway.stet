@@ -56,7 +56,7 @@ pub fn Gateway.replies(self, after: Int) -> List<Heard> {
 }
 
 fn parse_replies(body: [u8]) -> List<Heard> {
-  page = json.parse(body)
+  page = json.parse(body.utf8_lossy())
   page.at("replies").list(entry => Heard {
     number: entry.at("number").int(min: 1),
     from: printf.replace_control_chars(entry.at("from").as_text() else ""),
