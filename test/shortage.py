@@ -73,4 +73,8 @@ def first_round(crew_count, handlers, people, seconds_left):
     print(f"{shape}: {gateway.rounds[1] - gateway.rounds[0]:.1f} s")
 
 
-first_round(100, 50, 5000, 3600)
+# Crews are held with an hour to go. They go at 410 s if they need someone who's five minutes away,
+# and at 175 s whoever they have.
+for size in [(500, 4, 2300), (100, 50, 5000), (20, 255, 5000)]:
+    for seconds_left in [3600, 410, 175]:
+        first_round(*size, seconds_left)
