@@ -13,8 +13,15 @@ pub spec fn are_apart(crews: [Crew]) -> Bool {
   }
 }
 
-pub type Matching { seats: List<Seat>, pub readonly holders: List<Size?>, seat_of: List<Size?> }
+pub type Matching {
+  seats: List<Seat>,
+  // For each seat, the first of the run of seats that have the same candidates.
+  first_alike: List<Size>,
+  pub readonly holders: List<Size?>,
+  seat_of: List<Size?>,
+}
   claim @holders.size == @seats.size
+  claim are_alike(@seats, @first_alike) and @first_alike.size == @seats.size
   claim every seat, holder in @holders {
     if holder is some(person) {
       @seats[seat].candidates.has(person) and person < @seat_of.size and @seat_of[person] == seat
@@ -67,8 +74,13 @@ pub fn fill(crews: [Crew], take seats: List<Seat>, people: Size) -> Matching {
   claim is_seating(old seats, result.holders)
   claim is_fair(old seats, crews, result.holders)
 
-  holders = List<Size?>.filled(seats.size, none)
-  var matching = Matching { seats, holders, seat_of: List<Size?>.filled(people, none) }
+  var matching = Matching {
+    first_alike: find_first_alike(seats),
+    holders: List<Size?>.filled(seats.size, none),
+    seat_of: List<Size?>.filled(people, none),
+    seats,
+  }
+
   for at, crew in crews {
     invariant every seat in 0..matching.holders.size {
       if is_filled(matching.holders, seat) {
@@ -86,11 +98,26 @@ pub fn fill(crews: [Crew], take seats: List<Seat>, people: Size) -> Matching {
 
   for crew in crews {
     for seat in crew.first..crew.end {
+      // If the seat before is just the same and couldn't be filled, then nor can this one.
+      if matching.first_alike[seat] < seat and matching.holders[seat - 1] is none { continue }
       if matching.holders[seat] is none { _ = matching.fill_seat(seat) }
     }
   }
 
   matching
+}
+
+fn find_first_alike(seats: [Seat]) -> List<Size> {
+  claim are_alike(seats, result) and result.size == seats.size
+
+  var firsts = List<Size>()
+  for at, seat in seats {
+    invariant are_alike(seats, firsts) and firsts.size == at
+
+    firsts.push(if at > 0 and seat == seats[at - 1] { firsts[at - 1] } else { at })
+  }
+
+  firsts
 }
 
 fn Matching.fill_all_or_none(edit self, crew: Crew) {
@@ -214,16 +241,22 @@ fn Matching.search_from(self, gaps: [Size]) -> Search {
     depth: proof_only(@seats.map(_ => 0)),
   }
 
-  var next = 0
+  // Going through the same candidates for each of a big crew's seats would take minutes.
+  var is_scanned = List.filled(@seats.size, false), next = 0
   while search.reached.get(next) is some(seat) {
     // The seats that are done have no candidate outside the search.
     invariant every done in 0..next {
       done < search.reached.size and @has_candidates_in(search.reached[done], search.reached)
     }
 
+    invariant is_scanned.size == @seats.size and every first, is_done in is_scanned {
+      if is_done { @has_candidates_in(first, search.reached) }
+    }
+
     invariant 0 <= next and every depth in search.depth { depth <= next }
 
     next += 1
+    if is_scanned[@first_alike[seat]] { continue }
     for at, person in @seats[seat].candidates {
       invariant every done in 0..at { @sits_in(@seats[seat].candidates[done], search.reached) }
       invariant @leads_to(search, gaps)
@@ -240,6 +273,8 @@ fn Matching.search_from(self, gaps: [Size]) -> Search {
         search.depth = proof_only(search.depth.with_item_at(held, next))
       }
     }
+
+    is_scanned[@first_alike[seat]] = true
   }
 
   search

@@ -54,8 +54,7 @@ fn widened(crews: SmallCrews) -> List<List<List<Size>>> {
   crews.map(crew => crew.map(seat => seat.map(person => Size(person))))
 }
 
-test "crews are completed in order, and no more seats could be filled" (small: SmallCrews) {
-  crews = widened(small)
+fn check_against_every_seating(crews: [List<List<Size>>]) {
   holders = fill_crews(crews).holders
   var seats = List<List<Size>>(), completed = List<List<Size>>()
   for crew in crews {
@@ -70,6 +69,17 @@ test "crews are completed in order, and no more seats could be filled" (small: S
     person = holder else continue
     expect seats[seat].has(person) and holders.count(other => other == person) == 1
   }
+}
+
+test "crews are completed in order, and no more seats could be filled" (small: SmallCrews) {
+  check_against_every_seating(widened(small))
+}
+
+type Post = Int where 0 <= it <= 2
+
+test "that holds when seats have the same candidates" (posts: [List<Person>; 3], picks: [Post; 7]) {
+  seats = picks.map(post => posts[post].map(person => Size(person)))
+  check_against_every_seating([copy seats[..3], copy seats[3..]])
 }
 
 test "the openings are just the seats in which a newcomer would help" (small: SmallCrews) {

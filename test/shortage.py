@@ -31,6 +31,9 @@ class TimedGateway(Gateway):
         self.rounds.append(time.monotonic())
         return super().replies_after(number)
 
+    def handle_error(self, *_):
+        pass  # The program is killed in the middle of its requests.
+
 
 def first_round(crew_count, handlers, people, seconds_left):
     rng = random.Random(1)

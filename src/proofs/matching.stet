@@ -7,6 +7,12 @@ spec fn keeps_filled(rival: [Size?], holders: [Size?]) -> Bool {
   }
 }
 
+spec fn are_alike(seats: [Seat], firsts: [Size]) -> Bool {
+  every seat, first in firsts {
+    first <= seat and seat < seats.size and seats[first].candidates == seats[seat].candidates
+  }
+}
+
 // From each seat that was reached, the moves lead to one of the gaps.
 spec fn Matching.leads_to(self, search: Search, gaps: [Size]) -> Bool {
   search.moves_to.size == @seats.size
