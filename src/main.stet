@@ -27,6 +27,7 @@ claim never uses Callout.dispatch except [worker.Worker.work]
 
 // A crew is only given up if it's hopeless, or is called off.
 claim never uses Callout.give_up except [dispatcher.give_up_hopeless_crews, round.call_off]
+claim never uses round.call_off except [worker.Worker.work]
 
 // Calls responders until every boat crew is complete.
 data Options {

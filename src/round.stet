@@ -45,6 +45,7 @@ pub fn decide(edit state: Callout, now: Moment, has_latest_replies: Bool) {
 
 // Gives up every crew that hasn't been dispatched, and stands down everyone who isn't in one.
 pub fn call_off(edit state: Callout, now: Moment) {
+  claim not state.has_open_crew()
   claim every person, contact in state.contacts {
     if contact.has_ever_accepted() { state.orders[person] is not none }
   }

@@ -72,9 +72,13 @@ fn Worker.work(edit self, edit store: Folder, phones: Gateway) -> Ending {
   claim before Callout.dispatch(_, _, _, _) { last Gateway.replies returned _ }
   claim before Callout.start_call(_, _, _) { last Gateway.replies returned _ }
 
-  // These two endings mean that everyone who accepted has been told where they stand.
+  // Only the coordinator can call it off.
+  claim before round.call_off(_, _) { old @is_calling_off }
+
+  // These two endings mean that every crew is settled, and everyone who accepted has been told
+  // where they stand.
   claim if result is :all_crewed | :short {
-    is_everyone_told(@state) and last Gateway.replies returned _
+    not @state.has_open_crew() and is_everyone_told(@state) and last Gateway.replies returned _
   }
 
   var last_busy = Clock.monotonic()
@@ -164,6 +168,10 @@ fn Worker.listen(edit self, phones: Gateway) {
   // Whoever has said no, and no yes after it, isn't counted on.
   claim every Gateway.replies returned batch { @has_heeded(batch, batch.size) }
 
+  // Every yes is recorded, and nobody else is taken to have said it.
+  claim every Gateway.replies returned batch { @has_just_the_yeses(old @state, batch, batch.size) }
+  claim if not @has_latest_replies { @state.contacts == old @state.contacts }
+
   replies = phones.replies(@state.last_reply) catch e {
     if @has_latest_replies and not tasks.is_canceled() {
       @say("WARNING: can't read replies, so nobody can be called or dispatched: {e.reason}")
@@ -177,6 +185,7 @@ fn Worker.listen(edit self, phones: Gateway) {
   @has_latest_replies = true
   for at, heard in replies {
     invariant @has_heeded(replies, at)
+    invariant @has_just_the_yeses(old @state, replies, at)
 
     @hear(heard)
   }
@@ -193,6 +202,19 @@ spec fn Worker.has_heeded(self, replies: [Heard], count: Int) -> Bool {
         replies[later].reply == "yes" and @by_phone.get(replies[later].from) == person
       }
     }
+  }
+}
+
+spec fn Worker.has_just_the_yeses(self, was: Callout, replies: [Heard], count: Int) -> Bool {
+  require count <= replies.size
+
+  was.contacts.size == @state.contacts.size and every person, contact in @state.contacts {
+    said_yes = any at in 0..count {
+      replies[at].reply == "yes" and @by_phone.get(replies[at].from) == person
+    }
+
+    contact.has_ever_accepted() == (said_yes or was.contacts[person].has_ever_accepted())
+      and (contact.answer is not :accepted or said_yes or was.contacts[person].answer is :accepted)
   }
 }
 
@@ -221,6 +243,11 @@ fn Worker.note_receipt(edit self, receipt: Receipt) {
       and receipt.message.kind is not :call
       and person == receipt.message.person
       and at == receipt.at
+  }
+
+  // A message is only given up on if the gateway has refused that very one.
+  claim every key in @refused {
+    (old @refused).has(key) or (receipt.outcome is :refused(_) and key == receipt.message.key())
   }
 
   // A call isn't dated before the gateway's word on it, so that the waits after it are whole.
