@@ -1,6 +1,17 @@
 # Notes
 
 ## Open questions
+- **Should a held crew go if the replies can't be read in its last minute?** Today it doesn't, in
+  case a member has withdrawn. So an outage of just over a minute can lose a crew whose members all
+  said yes, and they're stood down. The alternative is to send it on the last replies that were
+  read, and risk a crew that arrives one short.
+- **Should an assignment go out once it's too late to reach the boat?** Today it does, and still says
+  "set off now", even on a resume after the boat has left. An earlier try may have arrived, so a
+  stand-down could contradict it. The alternative is to hand it to the coordinator to phone.
+- **Should a crew wait to leave another a backup?** Today a complete crew is only held for another's
+  empty seats, and prefers the nearest people. So it may leave with the only stand-in for a seat
+  that's filled, though a spare pilot could have freed them, and a later withdrawal then costs the
+  other crew. The alternative is to hold more crews, or to seat the least versatile people first.
 - **Can the pilot also be the one who speaks the language?** The spec says that nobody fills two
   seats, so the speaker is taken to be a seat of its own. A crew with two barrier handlers has four
   people.
@@ -18,7 +29,8 @@
 4. A crew that was dispatched is never reshuffled, even after a crash.
 5. Everyone who accepted is sent an assignment or a stand-down, and never both.
 6. No crew is left short while the people who accepted could complete it without breaking up a crew
-   that comes before it, or one that was dispatched.
+   that comes before it, or one that was dispatched. This needs the program to be running, and the
+   replies to be readable.
 
 ## Other rules
 - A person's latest yes or no counts, even if they weren't called. But an assignment or a stand-down
@@ -29,12 +41,13 @@
 - The search stops counting on an answer after 2 minutes, though a later one still counts. Someone
   who hasn't answered may be called three times, at least 5 minutes apart. Both waits count from when
   the gateway took the call. Someone who said no isn't called again.
-- While the replies can't be read, nobody is called or dispatched. An outage that lasts through a
-  held crew's last minute can therefore cost that crew.
+- While the replies can't be read, nobody is called or dispatched.
 - Up to 16 assignments are on their way at a time, first to those who have to set off soonest. A
   message that fails twice goes behind the others.
-- An assignment is sent however late it gets, since an earlier try may have arrived. If the gateway
-  hasn't confirmed it by the time that they had to set off, the crew list says MAY BE LATE.
+- If the gateway hasn't confirmed an assignment by the time that its member had to set off, the crew
+  list says MAY BE LATE.
+- A save that fails ends the run. Each volunteer who hasn't been told is listed as NOT SENT, with the
+  message to pass on, or as NOT DECIDED if no order of theirs was saved.
 - Once the callout is over, a failing gateway is tried until it has taken nothing for 5 minutes.
 - Messages give a departure with the offset from UTC that the plan wrote it in. The running report
   uses the first crew's.

@@ -30,7 +30,7 @@ volunteers. Stop it before you call off.
 | 0 | Every crew was dispatched, and every member was told in time |
 | 1 | A crew couldn't be filled or was called off, or a member withdrew or may be late |
 | 2 | It couldn't start, and called nobody |
-| 3 | The gateway, the disk or the output failed. It lists the volunteers whom the gateway didn't reach. Run it again to retry |
+| 3 | The gateway, the disk or the output failed. It lists the volunteers who haven't been told. Run it again to retry |
 
 ## How it decides
 
@@ -38,9 +38,9 @@ volunteers. Stop it before you call off.
   last hour, 8 in the last half hour, and everyone in the last 15 minutes. Someone who's within
   3 minutes of being too far away is called regardless. It also calls people who would free a
   versatile volunteer for the empty seat.
-- **Dispatch.** A complete crew goes at once, unless a crew that's still short might need one of its
-  members. Then it's held until that's settled, or until a minute before waiting would break it.
-  Being in time means the travel time plus a minute for the message.
+- **Dispatch.** A complete crew goes at once, unless one of its members could help to fill another
+  crew's empty seat. Then it's held until that's settled, or until a minute before waiting would
+  break it. Being in time means the travel time plus a minute for the message.
 - **Giving up.** A crew is given up when it couldn't be filled even if everyone left said yes.
 
 NOTES.md has the finer rules and the open questions.
@@ -64,7 +64,8 @@ callout. [demo/gateway.py](demo/gateway.py) is a stand-in.
 **Checked at every dispatch, and proved to hold of every crew list that's recorded:** the crew is
 complete, nobody has two seats in it or across crews, and each member had accepted, is qualified,
 and could reach the jetty in time as of the dispatch. A seating that failed the check would stop the
-program. A saved callout is checked again when it's loaded.
+program. A saved callout is checked again when it's loaded. A dispatch is dated from the start of its
+round's decisions, and that this is the true time is only tested.
 
 **Proved about the crews:**
 - No change to a callout alters a dispatched crew, or anyone's assignment or stand-down.
@@ -76,9 +77,10 @@ program. A saved callout is checked again when it's loaded.
   [src/crewing.stet](src/crewing.stet) has the exact terms.
 - Unless you call off, a crew is only given up if everyone without an order couldn't fill it, and
   nobody is stood down who could still take a seat in an open crew.
-- Each round asks for the replies, and nobody is called or dispatched unless they came. Someone whose
-  last yes or no in them is a no isn't counted on. Parsing the replies, asking from the right number
-  and finding a person by their phone are only tested.
+- Each round asks for the replies, and nobody is called or dispatched unless they came. Every yes in
+  them is recorded, and nobody else is taken to have accepted. Someone whose last yes or no is a no
+  isn't counted on. That someone whose last word is yes stays counted on is only tested, as are
+  parsing the replies, asking from the right number and finding a person by their phone.
 
 **Proved about telling people:**
 - Once no crew is open, each round leaves everyone who ever accepted with an assignment or a
@@ -89,13 +91,13 @@ program. A saved callout is checked again when it's loaded.
 - Messages are handed to the senders only after the step that saves the state has succeeded. That
   step writes the whole state if any of it has changed, and a saved callout that can't be read isn't
   taken for a missing one.
-- Each time, every message that's due is queued, unless the gateway has refused it, or that person's
-  last message is still on its way. An assignment that hasn't failed is never queued behind one
-  whose member can set off later. No two of a callout's calls and orders share a key. That the
-  senders empty the queue, post what's in it and report back truly is only tested.
+- Each time, every message that's due is queued, unless a sender has reported it refused, or that
+  person's last message is still on its way. An assignment that hasn't failed is never queued behind
+  one whose member can set off later. No two of a callout's calls and orders share a key. That the
+  senders empty the queue in order, post what's in it and report back truly is only tested.
 - Someone only counts as told when a sender reports that the gateway accepted their order. A run only
-  ends as crewed or short if everyone who accepted has been told, and the last replies were read.
-  Turning those endings into exit codes 0 and 1 is only tested.
+  ends as crewed or short if no crew is open, everyone who accepted has been told, and the last
+  replies were read. Turning those endings into exit codes 0 and 1 is only tested.
 - A member who hasn't withdrawn is judged MAY BE LATE exactly when the time that they had to set off
   passed without the gateway's confirmation. A crew counts as ready exactly when it was dispatched,
   and no member has withdrawn or may be late. Printing that is only tested.
@@ -107,5 +109,9 @@ program. A saved callout is checked again when it's loaded.
   up or stand someone down.
 - What the calls, stand-downs and reports say, reading the plan, and that a saved callout survives a
   crash and resumes as it was. Simulations add kills, power cuts, disk failures and lost requests.
-- Size: 100 crews are filled from 5,000 people in about 5 seconds. At 500 crews and 20,000 people, a
-  round of decisions took up to 14 seconds, which comes out of the minute for the message.
+- That a run which can't save names everyone who's still waiting.
+- Size: 100 crews are filled from 5,000 people in about 5 seconds, and a round of decisions takes
+  about half a second even if they're crews of 50 with too few volunteers. At 500 crews and 20,000
+  people a round has taken up to 14 seconds, or with crews of over 30, 17 seconds and 3 GB. That comes
+  out of the minute for the message, and so does the queue: at half a second for each, the gateway
+  takes about 1,900 assignments in a minute.

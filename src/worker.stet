@@ -250,6 +250,11 @@ fn Worker.note_receipt(edit self, receipt: Receipt) {
     (old @refused).has(key) or (receipt.outcome is :refused(_) and key == receipt.message.key())
   }
 
+  // And it only loses its place in line by failing.
+  claim every key, _ in @failures {
+    (old @failures).has(key) or (receipt.outcome is :failed(_) and key == receipt.message.key())
+  }
+
   // A call isn't dated before the gateway's word on it, so that the waits after it are whole.
   claim if receipt.outcome is :sent
       and receipt.message.kind is :call
