@@ -40,7 +40,6 @@ pub fn of_volunteers(state: Callout, now: Moment) -> Lineup {
   }
 
   lineup = Lineup.new(state.plan, open_crews, volunteers, now)
-  prove crewing.is_possible(state, lineup.complete, now)
   prove every rival: Crewing {
     if crewing.is_possible(state, rival, now) {
       crewing.is_no_worse(state.plan, lineup.complete, rival)

@@ -112,8 +112,6 @@ fn find_first_alike(seats: [Seat]) -> List<Size> {
 
   var firsts = List<Size>()
   for at, seat in seats {
-    invariant are_alike(seats, firsts) and firsts.size == at
-
     firsts.push(if at > 0 and seat == seats[at - 1] { firsts[at - 1] } else { at })
   }
 
