@@ -17,12 +17,16 @@ data Line { phone: Text, after: Duration, reply: Text }
 data Said { at: Moment, phone: Text, reply: Text }
 data Sent { at: Moment, kind: Text, to: Text, text: Text }
 
+// What a request for the replies gets while they're down.
+type Outage = error | hang | nonsense
+
 shared type Phones {
   ids: Set<Text> = Set(),
   script: List<Line> = [],
   bad_numbers: List<Text> = [],
   are_messages_down: Bool = false,
   are_replies_down: Bool = false,
+  outage: Outage = :error,
   are_confirmations_lost: Bool = false,
   message_delay: Duration = 0s,
   // How many more orders to each number will fail.
@@ -77,7 +81,14 @@ fn Phones.take_message(edit self, request: PeerRequest) -> FakeResponse {
 }
 
 fn Phones.list_replies(edit self, request: PeerRequest) -> FakeResponse {
-  if @are_replies_down { return FakeResponse { status: 503 } }
+  if @are_replies_down {
+    return match @outage {
+      :error => FakeResponse { status: 503 }
+      :hang => FakeResponse { status: 504, delay_ms: 60_000 }
+      :nonsense => FakeResponse { body: "<html>" }
+    }
+  }
+
   @replies += @upcoming.filter(said => said.at <= request.at).sorted_by(said => said.at)
   @upcoming.retain(said => said.at > request.at)
   after = request.query.get("after")?.to_int() else panic("`after` is a number")
@@ -520,6 +531,69 @@ test "an outage that outlasts a held crew's last chance stands its members down"
     run = run_with_replies_down(10s, 7m)
     expect run.exit_code == 1 and run.stdout.contains("Alpha CAN'T SAIL.")
     expect orders(3) == "stand down, stand down, stand down"
+  })
+}
+
+// A is held for B, whose only speaker never answers. A's last chance begins at 20 s, and it can't
+// be dispatched after 80 s.
+fn with_short_notice(story: fn()) {
+  wanted = plan_of(
+    [crew("A", 200s), crew("B", 3h + 200s, "Polish")],
+    ["Ann pilot 1", "Bo barrier 1", "Cy Gaelic 1", "Di Polish 1"],
+  )
+  with_plan(Plan { ..wanted, incident: "X" }, () => {
+    for person in 0..3 { says(person, "yes", 1s) }
+    story()
+  })
+}
+
+const crew_a = "A pilot, A barrier handler, A Gaelic speaker"
+
+const unheard =
+  "WARNING: A was dispatched while the replies couldn't be read. A member may have withdrawn.\n"
+
+// Returns what was printed by the time that A has left, and the exit code if the run is over.
+fn run_through_outage(from: Duration, until: Duration) -> (Text, Int?) {
+  process = start_command(command)
+  wait(from)
+  Peers.are_replies_down = true
+  wait(until - from)
+  Peers.are_replies_down = false
+  code = process.wait_for_exit(205s - until)
+  if code is none { process.signal(:kill) }
+  (process.stdout(), code)
+}
+
+test "a held crew goes at its last chance, though the replies can't be read" {
+  with_short_notice(() => {
+    Peers.outage = each(Outage.all)
+    (output, code) = run_through_outage(5s, 100s)
+    expect orders(3) == crew_a and output.count(unheard) == 1
+    expect output.contains("Crews ready: 1 of 2.") and code == 1
+
+    // A request that hangs is given up after ten seconds.
+    latest = if Peers.outage is :hang { 31 } else { 21 }
+    for person in 0..3 { expect 20 <= times_of("assignment", person)[0] <= latest }
+  })
+}
+
+test "a withdrawal that an outage hid is reported once it's read" {
+  with_short_notice(() => {
+    says(0, "no", 10s)
+    (output, code) = run_through_outage(5s, 100s)
+    expect orders(3) == crew_a and output.count(unheard) == 1
+    expect output.contains("pilot: Ann (+0) WITHDREW\n") and code == 1
+    expect output.contains("Crews ready: 0 of 2.")
+  })
+}
+
+test "a withdrawal that's read before the last chance counts, whichever side of an outage" {
+  with_short_notice(() => {
+    (withdraws, from, until) = each((3s, 6s, 100s), (8s, 5s, 12s))
+    says(0, "no", withdraws)
+    (output, _) = run_through_outage(from, until)
+    expect not Peers.sent.any((_, sent) => sent.kind == "assignment")
+    expect output.contains("A CAN'T SAIL.") and not output.contains("was dispatched while")
   })
 }
 
