@@ -15,8 +15,9 @@ pub fn decide(edit state: Callout, now: Moment, has_latest_replies: Bool) {
     }
   }
 
-  // Every crew that the volunteers can complete is dispatched, or can safely wait for a minute.
-  claim if has_latest_replies { crewing.loses_no_crew(old state, state, now) }
+  // With the latest replies or without, every crew that the volunteers can complete is dispatched,
+  // or can safely wait for a minute.
+  claim crewing.loses_no_crew(old state, state, now)
 
   // Even without the replies, nobody is sent home whom an open crew could use.
   claim every person, order in state.orders {

@@ -108,13 +108,25 @@ fn entitled(boats: [Boat], state: Callout, people: [Person], now: Moment) -> Lis
 }
 
 test "the rules hold, whoever answers what and when" (boats: Boats, seed: u32) {
+  play(boats, seed, has_outages: false)
+}
+
+test "they hold too if the replies come and go" (boats: Boats, seed: u32) {
+  play(boats, seed, has_outages: true)
+}
+
+fn play(boats: [Boat], seed: u32, has_outages: Bool) {
   var rng = random.new(Int(seed))
   people = people_from(edit rng)
   var state = Callout.new("test", plan_from(boats, people))
   var willing = Set<Size>(), ever_willing = Set<Size>(), seated = Set<Size>()
+  var has_replies = true
   for minute in 0..=30 {
     now = start + 1m * minute
-    for person in state.people_where(person => state.contacts[person].last_call is not none) {
+    if has_outages and rng.below(4) == 0 { has_replies = not has_replies }
+    called = state.people_where(person => state.contacts[person].last_call is not none)
+    for person in called {
+      if not has_replies { break }
       reply: Reply = match rng.below(if willing.has(person) { 30 } else { 8 }) {
         0 => :no
         1 => :unanswered
@@ -131,8 +143,11 @@ test "the rules hold, whoever answers what and when" (boats: Boats, seed: u32) {
     }
 
     before = copy state
-    owed = entitled(boats, state, willing.difference(seated).map(person => people[person]), now)
-    decide(edit state, now, true)
+    free = willing.difference(seated).map(person => people[person])
+    owed = entitled(boats, state, free, now)
+    could_all_wait = can_crew(owed.map(crew => boats[crew]), free, now + 1m)
+    decide(edit state, now, has_replies)
+    if not has_replies { expect state.contacts == before.contacts }
 
     for crew, was in before.crews {
       if was is not :open { expect state.crews[crew] == was }
@@ -141,6 +156,12 @@ test "the rules hold, whoever answers what and when" (boats: Boats, seed: u32) {
         for seat, member in list.members {
           expect willing.has(member) and fits(people[member], boats[crew], seat, now)
           expect seated.add(member) and before.orders[member] is none
+        }
+
+        // Without the replies, a crew only goes if waiting would lose one, and its own time is up.
+        if not has_replies {
+          expect not could_all_wait
+          expect not can_crew([boats[crew]], list.members.map(member => people[member]), now + 1m)
         }
       }
     }
