@@ -1,10 +1,6 @@
 # Notes
 
 ## Open questions
-- **Should a held crew go if the replies can't be read in its last minute?** Today it doesn't, in
-  case a member has withdrawn. So an outage of just over a minute can lose a crew whose members all
-  said yes, and they're stood down. The alternative is to send it on the last replies that were
-  read, and risk a crew that arrives one short.
 - **Should an assignment go out once it's too late to reach the boat?** Today it does, and still says
   "set off now", even on a resume after the boat has left. An earlier try may have arrived, so a
   stand-down could contradict it. The alternative is to hand it to the coordinator to phone.
@@ -28,9 +24,8 @@
 3. A crew is dispatched only when it's complete, and every member can reach its jetty in time.
 4. A crew that was dispatched is never reshuffled, even after a crash.
 5. Everyone who accepted is sent an assignment or a stand-down, and never both.
-6. No crew is left short while the people who accepted could complete it without breaking up a crew
-   that comes before it, or one that was dispatched. This needs the program to be running, and the
-   replies to be readable.
+6. No crew is left short while the people whose yes has been read could complete it without breaking
+   up a crew that comes before it, or one that was dispatched. This needs the program to be running.
 
 ## Other rules
 - A person's latest yes or no counts, even if they weren't called. But an assignment or a stand-down
@@ -41,7 +36,6 @@
 - The search stops counting on an answer after 2 minutes, though a later one still counts. Someone
   who hasn't answered may be called three times, at least 5 minutes apart. Both waits count from when
   the gateway took the call. Someone who said no isn't called again.
-- While the replies can't be read, nobody is called or dispatched.
 - Up to 16 assignments are on their way at a time, first to those who have to set off soonest. A
   message that fails twice goes behind the others.
 - If the gateway hasn't confirmed an assignment by the time that its member had to set off, the crew

@@ -41,6 +41,9 @@ volunteers. Stop it before you call off.
 - **Dispatch.** A complete crew goes at once, unless one of its members could help to fill another
   crew's empty seat. Then it's held until that's settled, or until a minute before waiting would
   break it. Being in time means the travel time plus a minute for the message.
+- **Outages.** While the replies can't be read, nobody is called, and every complete crew is held,
+  since a withdrawal may yet be heard. At its last chance it goes on the replies already read, with a
+  warning that a member may have withdrawn.
 - **Giving up.** A crew is given up when it couldn't be filled even if everyone left said yes.
 
 NOTES.md has the finer rules and the open questions.
@@ -70,17 +73,17 @@ round's decisions, and that this is the true time is only tested.
 **Proved about the crews:**
 - No change to a callout alters a dispatched crew, or anyone's assignment or stand-down.
 - No crew is left short while the volunteers could complete it without breaking up one that was
-  dispatched, departs earlier, or departs with it and is listed first. Each round that has read the
-  replies dispatches every such crew, or holds it only if all the held crews could still go a minute
+  dispatched, departs earlier, or departs with it and is listed first. Each round, even in an
+  outage, dispatches every such crew, or holds it only if all the held crews could still go a minute
   later. No other crew goes in their place. That the next round comes within that minute is only
-  tested, and an outage of the replies can still cost a held crew.
-  [src/crewing.stet](src/crewing.stet) has the exact terms.
+  tested. [src/crewing.stet](src/crewing.stet) has the exact terms.
+- In an outage, a crew is only dispatched if one of its members couldn't go a minute later.
 - Unless you call off, a crew is only given up if everyone without an order couldn't fill it, and
   nobody is stood down who could still take a seat in an open crew.
-- Each round asks for the replies, and nobody is called or dispatched unless they came. Every yes in
-  them is recorded, and nobody else is taken to have accepted. Someone whose last yes or no is a no
-  isn't counted on. That someone whose last word is yes stays counted on is only tested, as are
-  parsing the replies, asking from the right number and finding a person by their phone.
+- Each round asks for the replies, and nobody is called unless they came. Every yes in them is
+  recorded, and nobody else is taken to have accepted. Someone whose last yes or no is a no isn't
+  counted on. That someone whose last word is yes stays counted on is only tested, as are parsing
+  the replies, asking from the right number and finding a person by their phone.
 
 **Proved about telling people:**
 - Once no crew is open, each round leaves everyone who ever accepted with an assignment or a

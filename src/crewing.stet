@@ -107,6 +107,19 @@ pub spec fn has_gone(was: Callout, state: Callout, crew: Int) -> Bool {
   was.crews.get(crew) is some(:open) and state.crews.get(crew) is some(:dispatched(_))
 }
 
+// Each crew that has gone has a member who couldn't have gone a minute later.
+pub spec fn hurries_no_crew(was: Callout, state: Callout, now: Moment) -> Bool {
+  every crew, status in state.crews {
+    if was.crews.get(crew) is some(:open) and status is :dispatched(list) {
+      not can_go(state.plan, crew, list.members, now + 1m)
+    }
+  }
+}
+
+pub spec fn can_go(wanted: Plan, crew: Int, members: [Size], at: Moment) -> Bool {
+  every seat, person in members { callout.fits(wanted, person, crew, seat, at) }
+}
+
 // No crew has been dispatched, and any that could go in a minute still can.
 pub spec fn keeps_every_chance(was: Callout, state: Callout, now: Moment) -> Bool {
   (every crew: Int {

@@ -9,14 +9,19 @@ pub const margin = 1m
 
 // A complete crew goes at once, unless a crew that's still short might come to need one of its
 // members. Then it's held, since it can't be reshuffled afterward, but only while that's safe.
-pub fn dispatch_ready_crews(edit state: Callout, now: Moment) {
+// Without the latest replies every crew is held, since a withdrawal may yet be heard.
+pub fn dispatch_ready_crews(edit state: Callout, now: Moment, has_latest_replies: Bool) {
   claim crewing.loses_no_crew(old state, state, now)
   claim every person, order in state.orders {
     order is some(:assignment(_, _)) or order == (old state).orders[person]
   }
 
+  // In an outage, a crew only goes if one of its members couldn't go a minute later.
+  claim has_latest_replies or crewing.hurries_no_crew(old state, state, now)
+
   proof crewing.owes_the_same_at_first(state, now)
   loop {
+    invariant has_latest_replies or crewing.hurries_no_crew(old state, state, now)
     invariant crewing.owes_the_same(old state, state, now)
     invariant state.crews.size == old state.crews.size
     invariant every crew, status in old state.crews {
@@ -40,9 +45,17 @@ pub fn dispatch_ready_crews(edit state: Callout, now: Moment) {
 
     if complete.is_empty() { return }
 
-    later = lineup.of_volunteers(state, now + margin)
+    later = if has_latest_replies {
+      lineup.of_volunteers(state, now + margin)
+    } else {
+      current.carried_on(state, now, now + margin)
+    }
+
     needed = current.unsettled_crews()
-    ready = complete.filter(((crew, _)) => not needed.has(crew) or later.members(crew) is none)
+    ready = complete.filter(((crew, _)) => {
+      (has_latest_replies and not needed.has(crew)) or later.members(crew) is none
+    })
+
     prove if ready.is_empty() {
       crewing.covers_the_rest(old state, state, later.complete, now)
     }

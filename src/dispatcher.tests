@@ -21,8 +21,8 @@ fn contested(accepted: [Size]) -> Callout {
   state
 }
 
-fn settle(edit state: Callout, after: Duration) {
-  dispatch_ready_crews(edit state, start + after)
+fn settle(edit state: Callout, after: Duration, has_replies: Bool = true) {
+  dispatch_ready_crews(edit state, start + after, has_replies)
   give_up_hopeless_crews(edit state, start + after)
   state.stand_down_extras(start + after)
 }
@@ -43,11 +43,12 @@ test "a complete crew is held while another may need its members, and is then re
 }
 
 test "a held crew goes before it would lose a member to the clock" {
+  has_replies = each(true, false)
   var state = contested([0, 1, 2])
-  settle(edit state, 38m)
+  settle(edit state, 38m, has_replies)
   expect state.is_open(0)
 
-  settle(edit state, 38m + 1s)
+  settle(edit state, 38m + 1s, has_replies)
   expect names(state, 0) == "Ann Bo Cy"
   expect state.crews[1] is :given_up(shortage) and shortage.out_of_reach == [:speaker]
 }
@@ -68,10 +69,59 @@ test "a held crew's last chance may come before that of a crew that departs earl
   expect names(state, 1) == "Ann Bo Cy"
 }
 
-test "a crew whose members nobody else needs goes at once" {
+test "in an outage, a crew isn't hurried off because an earlier one could use its member" {
+  var state = Callout.new(
+    "test",
+    plan_of(
+      [crew("Alpha", 1h), crew("Bravo", 2h, "Polish")],
+      [
+        "Ann pilot 10",
+        "Bo barrier 10",
+        "Cy Gaelic 50",
+        "Di pilot 10",
+        "Eve barrier 10",
+        "Fay Gaelic Polish 10",
+      ],
+    ),
+  )
+  for person in 0..6 { state.hear(person, :yes, start) }
+  settle(edit state, 8m + 1s, has_replies: false)
+  expect names(state, 0).ends_with("Cy") and state.is_open(1)
+
+  settle(edit state, 108m + 1s, has_replies: false)
+  expect names(state, 1).ends_with("Fay")
+}
+
+test "nor because a crew that's short could use it, once a third had gone" {
+  var state = Callout.new(
+    "test",
+    plan_of(
+      [crew("Alpha", 1h), crew("Bravo", 2h, "Polish"), crew("Charlie", 3h, "Scots")],
+      [
+        "Ann pilot 10",
+        "Bo barrier 10",
+        "Cy Gaelic 50",
+        "Di barrier 10",
+        "Eve Polish Scots 10",
+        "Fay pilot 150",
+      ],
+    ),
+  )
+  for person in 0..6 { state.hear(person, :yes, start) }
+  settle(edit state, 8m + 1s, has_replies: false)
+  expect names(state, 0).ends_with("Cy") and state.is_open(2)
+
+  settle(edit state, 28m + 1s, has_replies: false)
+  expect names(state, 2).ends_with("Eve")
+}
+
+test "a crew whose members nobody else needs goes at once, but not in an outage" {
   var state = contested([0, 1, 2, 3, 5])
   state.hear(0, :no, start)
   state.hear(4, :yes, start)
+  settle(edit state, 1m, has_replies: false)
+  expect state.open_crews() == [0, 1]
+
   settle(edit state, 1m)
   expect names(state, 0) == "Di Bo Cy" and state.is_open(1)
 }
@@ -94,7 +144,7 @@ test "the crew that departs first gets someone whom both need, wherever it's lis
     ),
   )
   for person in 0..3 { state.hear(person, :yes, start) }
-  settle(edit state, 48m + 1s)
+  settle(edit state, 48m + 1s, has_replies: each(true, false))
   expect names(state, 1) == "Ann Bo Cy" and state.crews[0] is :given_up(_)
 }
 
@@ -106,7 +156,7 @@ test "of crews that depart together, the one that's listed first gets someone wh
 
   var state = Callout.new("test", plan_of(crews, ["Ann pilot 10", "Bo barrier 10", "Cy Gaelic 10"]))
   for person in 0..3 { state.hear(person, :yes, start) }
-  settle(edit state, 48m + 1s)
+  settle(edit state, 48m + 1s, has_replies: each(true, false))
   expect names(state, 0) == "Ann Bo Cy" and not state.has_open_crew()
 }
 

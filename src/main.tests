@@ -167,7 +167,7 @@ test "it reshuffles as answers arrive, dispatches both crews and stands down the
     expect orders(8)
       == "Bravo Polish speaker, Alpha barrier handler, Alpha Gaelic speaker, "
         + "Bravo pilot, Alpha pilot, Bravo barrier handler, stand down, stand down"
-    expect run.exit_code == 0 and run.stderr == ""
+    expect run.exit_code == 0 and run.stderr == "" and not run.stdout.contains("WARNING")
     expect run.stdout.contains("Alpha is complete, but is being held.")
     expect run.stdout.contains("Gus (+6) withdrew.")
     expect run.stdout.contains("Crews ready: 2 of 2.\nAlpha is DISPATCHED")
@@ -514,23 +514,15 @@ fn run_with_replies_down(from: Duration, until: Duration) -> CommandResult {
   run
 }
 
-test "someone who withdrew while the replies couldn't be read isn't dispatched" {
+test "someone whose withdrawal is read just before the last chance isn't dispatched" {
   with_held_crew(() => {
     says(0, "no", 1m)
     says(3, "yes", 1m)
 
-    run = run_with_replies_down(10s, 4m + 30s)
+    run = run_with_replies_down(10s, 3m + 58s)
     expect run.stdout.contains("Alpha is complete, but is being held.")
     expect run.stdout.count("Replies can be read again.") == 1
     expect orders(4) == "stand down, Alpha barrier handler, Alpha Gaelic speaker, Alpha pilot"
-  })
-}
-
-test "an outage that outlasts a held crew's last chance stands its members down" {
-  with_held_crew(() => {
-    run = run_with_replies_down(10s, 7m)
-    expect run.exit_code == 1 and run.stdout.contains("Alpha CAN'T SAIL.")
-    expect orders(3) == "stand down, stand down, stand down"
   })
 }
 
@@ -594,6 +586,26 @@ test "a withdrawal that's read before the last chance counts, whichever side of 
     (output, _) = run_through_outage(from, until)
     expect not Peers.sent.any((_, sent) => sent.kind == "assignment")
     expect output.contains("A CAN'T SAIL.") and not output.contains("was dispatched while")
+  })
+}
+
+test "a crew that goes in an outage is only warned of once, and once it's saved" {
+  with_short_notice(() => {
+    stopped_after(5s)
+    Peers.are_replies_down = true
+    first = start_command(command)
+    wait(5s)
+    scenarios.set_disk_fault(:full)
+    expect first.wait_for_exit(15s) == 3 and not first.stdout().contains(unheard)
+
+    scenarios.set_disk_fault(:ok)
+    second = start_command(command)
+    wait(5s)
+    second.signal(:kill)
+    expect second.stdout().count(unheard) == 1 and orders(3) == crew_a
+
+    third = run_callout()
+    expect third.exit_code == 3 and not third.stdout.contains(unheard)
   })
 }
 

@@ -5,8 +5,7 @@ import ./dispatcher
 import ./lineup
 import ./search
 
-// If the latest replies couldn't be read, nobody is dispatched, since they may have withdrawn, and
-// nobody is called, since their answer wouldn't be heard.
+// If the latest replies couldn't be read, nobody is called, since their answer wouldn't be heard.
 pub fn decide(edit state: Callout, now: Moment, has_latest_replies: Bool) {
   // Once every crew is settled, nobody who ever accepted is left without an order.
   claim if not state.has_open_crew() {
@@ -19,6 +18,9 @@ pub fn decide(edit state: Callout, now: Moment, has_latest_replies: Bool) {
   // or can safely wait for a minute.
   claim crewing.loses_no_crew(old state, state, now)
 
+  // Without them, a crew doesn't go before its last chance, since a withdrawal may yet be heard.
+  claim has_latest_replies or crewing.hurries_no_crew(old state, state, now)
+
   // Even without the replies, nobody is sent home whom an open crew could use.
   claim every person, order in state.orders {
     if order is some(:stand_down) and (old state).orders[person] is none {
@@ -26,7 +28,7 @@ pub fn decide(edit state: Callout, now: Moment, has_latest_replies: Bool) {
     }
   }
 
-  if has_latest_replies { dispatcher.dispatch_ready_crews(edit state, now) }
+  dispatcher.dispatch_ready_crews(edit state, now, has_latest_replies)
 
   // Nothing from here on takes away a held crew's chance.
   spec dispatched = state

@@ -203,7 +203,7 @@ test "if everyone says yes, a crew that the roster can supply sails" (boat: Boat
   expect (state.crews[0] is :dispatched(_)) == can_crew([boat], people, start)
 }
 
-test "without the latest replies, nobody is called or dispatched" {
+test "without the latest replies, nobody is called, and a crew waits for its last chance" {
   var state = Callout.new(
     "test",
     examples.plan_of(
@@ -215,8 +215,12 @@ test "without the latest replies, nobody is called or dispatched" {
   expect state.contacts.all(contact => contact.last_call is none)
 
   for person in 0..3 { state.hear(person, :yes, start) }
-  decide(edit state, start, false)
+  decide(edit state, start + 48m, false)
   expect state.is_open(0)
+
+  var in_time = copy state
+  decide(edit in_time, start + 48m + 1s, false)
+  expect in_time.crews[0] is :dispatched(_)
 
   decide(edit state, start + 50m, false)
   expect state.orders.all(order => order == :stand_down)

@@ -63,13 +63,12 @@ spec fn is_everyone_told(state: Callout) -> Bool {
 }
 
 fn Worker.work(edit self, edit store: Folder, phones: Gateway) -> Ending {
-  // Each round asks for the replies, and nobody is dispatched or called unless they came.
+  // Each round asks for the replies, and nobody is called unless they came.
   claim before round.decide(_, _, has_replies) {
     Gateway.replies.calls.size > round.decide.calls.size
       and has_replies == last Gateway.replies returned _
   }
 
-  claim before Callout.dispatch(_, _, _, _) { last Gateway.replies returned _ }
   claim before Callout.start_call(_, _, _) { last Gateway.replies returned _ }
 
   // Only the coordinator can call it off.
@@ -92,6 +91,7 @@ fn Worker.work(edit self, edit store: Folder, phones: Gateway) -> Ending {
     if tasks.is_canceled() { return :interrupted }
 
     saved_orders = copy @state.orders
+    were_open = @state.open_crews()
     now = Clock.now()
     if @is_calling_off {
       round.call_off(edit @state, now)
@@ -106,6 +106,7 @@ fn Worker.work(edit self, edit store: Folder, phones: Gateway) -> Ending {
     }
 
     @show_crews(now)
+    if not @has_latest_replies { @warn_of_dispatches(were_open) }
 
     if not @is_calling_off and not @state.is_over(now) {
       last_busy = Clock.monotonic()
@@ -174,7 +175,7 @@ fn Worker.listen(edit self, phones: Gateway) {
 
   replies = phones.replies(@state.last_reply) catch e {
     if @has_latest_replies and not tasks.is_canceled() {
-      @say("WARNING: can't read replies, so nobody can be called or dispatched: {e.reason}")
+      @say("WARNING: can't read replies, so nobody can be called, and crews are held: {e.reason}")
     }
 
     @has_latest_replies = false
@@ -299,6 +300,17 @@ fn Worker.show_crews(edit self, now: Moment) {
   }
 
   @shown_crews = crews
+}
+
+fn Worker.warn_of_dispatches(self, were_open: [Size]) {
+  for crew in were_open {
+    if @state.crews[crew] is :dispatched(_) {
+      @say(
+        "WARNING: {@state.plan.crews[crew].name} was dispatched while the replies couldn't be "
+          + "read. A member may have withdrawn."
+      )
+    }
+  }
 }
 
 fn Worker.conclude(self, now: Moment) -> Ending {
