@@ -589,6 +589,28 @@ test "a withdrawal that's read before the last chance counts, whichever side of 
   })
 }
 
+// A's members have accepted, and the run is stopped until `at`. Returns what the next one prints.
+fn resumed_at(at: Duration, meanwhile: fn()) -> Text {
+  stopped_after(5s)
+  meanwhile()
+  wait(start + at - Clock.now())
+  process = start_command(command)
+  wait(start + 90s - Clock.now())
+  process.signal(:kill)
+  process.stdout()
+}
+
+test "a run that's resumed in a crew's last seconds doesn't spend them on a request that hangs" {
+  with_short_notice(() => {
+    output = resumed_at(75s, () => {
+      Peers.are_replies_down = true
+      Peers.outage = :hang
+    })
+
+    expect orders(3) == crew_a and output.count(unheard) == 1
+  })
+}
+
 test "a crew that goes in an outage is only warned of once, and once it's saved" {
   with_short_notice(() => {
     stopped_after(5s)
