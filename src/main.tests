@@ -29,6 +29,7 @@ shared type Phones {
   outage: Outage = :error,
   are_confirmations_lost: Bool = false,
   message_delay: Duration = 0s,
+  reply_delay: Duration = 0s,
   // How many more orders to each number will fail.
   failures_left: Map<Text, Int> = Map(),
   sent: Map<Text, Sent> = Map(),
@@ -98,7 +99,8 @@ fn Phones.list_replies(edit self, request: PeerRequest) -> FakeResponse {
     if at >= after { entries.push(entry.finish()) }
   }
 
-  FakeResponse { body: json.object().raw_list("replies", entries).finish() }
+  body = json.object().raw_list("replies", entries).finish()
+  FakeResponse { body, delay_ms: @reply_delay.ms() }
 }
 
 with Peers = Phones {}
@@ -608,6 +610,31 @@ test "a run that's resumed in a crew's last seconds doesn't spend them on a requ
     })
 
     expect orders(3) == crew_a and output.count(unheard) == 1
+  })
+}
+
+// How long A has left, from a tenth of a second to 74 s.
+type Tenths = Int where 1 <= it <= 740
+
+test "no outage costs a complete crew, whenever the run is resumed" (left: Tenths, outage: Outage) {
+  with_short_notice(() => {
+    output = resumed_at(80s - 100ms * left, () => {
+      Peers.are_replies_down = true
+      Peers.outage = outage
+    })
+
+    expect orders(3) == crew_a and output.count(unheard) == 1
+    for person in 0..3 { expect 20 <= times_of("assignment", person)[0] <= 80 }
+  })
+}
+
+test "a run that's resumed late still waits for replies that are only slow" {
+  with_short_notice(() => {
+    (at, delay) = each((30s, 9s), (72s, 6s), (79s, 300ms))
+    says(0, "no", 10s)
+    output = resumed_at(at, () => { Peers.reply_delay = delay })
+    expect not Peers.sent.any((_, sent) => sent.kind == "assignment")
+    expect output.contains("Ann (+0) withdrew.") and not output.contains("WARNING")
   })
 }
 
