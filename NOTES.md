@@ -36,6 +36,8 @@
 - The search stops counting on an answer after 2 minutes, though a later one still counts. Someone
   who hasn't answered may be called three times, at least 5 minutes apart. Both waits count from when
   the gateway took the call. Someone who said no isn't called again.
+- A request for the replies is given up after 10 seconds. In a run that's resumed in a complete
+  crew's last seconds, the first is given up sooner, so that the crew can still go.
 - Up to 16 assignments are on their way at a time, first to those who have to set off soonest. A
   message that fails twice goes behind the others.
 - If the gateway hasn't confirmed an assignment by the time that its member had to set off, the crew

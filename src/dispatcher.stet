@@ -74,6 +74,20 @@ pub fn dispatch_ready_crews(edit state: Callout, now: Moment, has_latest_replies
   }
 }
 
+// The last moment at which all the crews that are complete could still go as they're seated.
+pub fn deadline(state: Callout, now: Moment) -> Moment? {
+  current = lineup.of_volunteers(state, now)
+  var moments = List<Moment>()
+  for crew in state.open_crews() {
+    members = current.members(crew) else continue
+    for person in members {
+      moments.push(state.plan.roster[person].set_off_by(state.plan.crews[crew]) - plan.notice)
+    }
+  }
+
+  moments.min()
+}
+
 // Gives up each crew that couldn't be completed even if everyone without an order said yes. Those
 // who said no count too, since they may change their minds and this can't be undone.
 pub fn give_up_hopeless_crews(edit state: Callout, now: Moment) {

@@ -101,12 +101,7 @@ pub fn unsent_to(state: Callout, person: Size, now: Moment) -> Message? {
 // set off, and a call as soon as it's queued.
 pub fn wanted_by(state: Callout, person: Size, now: Moment) -> Moment {
   match state.orders[person] {
-    some(:assignment(index, _)) => {
-      crew = state.plan.crews[index]
-      travel =
-        state.plan.roster[person].travel_time(crew) else panic("a member can reach the jetty")
-      crew.departs.at - travel
-    }
+    some(:assignment(crew, _)) => state.plan.roster[person].set_off_by(state.plan.crews[crew])
     some(:stand_down) => now
     none => state.contacts[person].last_call?.at else now
   }

@@ -92,6 +92,11 @@ pub fn Responder.travel_time(self, crew: Crew) -> Duration? {
   1m * Int(try @travel_minutes.get(crew.jetty))
 }
 
+// The latest that one of the crew's members can set off.
+pub fn Responder.set_off_by(self, crew: Crew) -> Moment {
+  crew.departs.at - (@travel_time(crew) else panic("a member can reach the jetty"))
+}
+
 // Whether an assignment that's issued at `now` gets them to the jetty before the boat leaves.
 pub fn Responder.can_reach(self, crew: Crew, now: Moment) -> Bool {
   @travel_time(crew) is some(travel) and now + notice + travel <= crew.departs.at

@@ -3,6 +3,7 @@
 import tasks
 import ./callout { Callout, Order }
 import ./contact { Reply }
+import ./dispatcher
 import ./display { Display }
 import ./folder { Folder }
 import ./gateway { Gateway, Heard }
@@ -80,14 +81,15 @@ fn Worker.work(edit self, edit store: Folder, phones: Gateway) -> Ending {
     not @state.has_open_crew() and is_everyone_told(@state) and last Gateway.replies returned _
   }
 
-  var last_busy = Clock.monotonic()
+  var last_busy = Clock.monotonic(), longest_wait = @longest_first_wait()
   loop {
     for receipt in Outbox.take_receipts() {
       if receipt.outcome is :sent { last_busy = Clock.monotonic() }
       @note_receipt(receipt)
     }
 
-    @listen(phones)
+    @listen(phones, longest_wait)
+    longest_wait = forever
     if tasks.is_canceled() { return :interrupted }
 
     saved_orders = copy @state.orders
@@ -162,7 +164,16 @@ fn Worker.place_in_line(self, message: messages.Message, now: Moment) -> (Size, 
   (turns_taken, messages.wanted_by(@state, message.person, now))
 }
 
-fn Worker.listen(edit self, phones: Gateway) {
+// The dispatcher's margin outlasts any request for the replies, but a run may be resumed with less
+// than that in hand. Then it stops waiting for them just before a complete crew would be lost.
+fn Worker.longest_first_wait(self) -> Duration {
+  if @is_calling_off { return forever }
+  deadline = dispatcher.deadline(@state, Clock.now()) else return forever
+  left = deadline - Clock.now()
+  max(left - 1s, left / 2)
+}
+
+fn Worker.listen(edit self, phones: Gateway, longest_wait: Duration) {
   claim Gateway.replies.calls.size == 1
   claim @has_latest_replies == last Gateway.replies returned _
 
@@ -173,7 +184,7 @@ fn Worker.listen(edit self, phones: Gateway) {
   claim every Gateway.replies returned batch { @has_just_the_yeses(old @state, batch, batch.size) }
   claim if not @has_latest_replies { @state.contacts == old @state.contacts }
 
-  replies = phones.replies(@state.last_reply) catch e {
+  replies = tasks.limit_waits(longest_wait, () => phones.replies(@state.last_reply)) catch e {
     if @has_latest_replies and not tasks.is_canceled() {
       @say("WARNING: can't read replies, so nobody can be called, and crews are held: {e.reason}")
     }
