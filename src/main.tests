@@ -6,7 +6,7 @@ import server/scenarios {
   power_loss, read_file, set_peer_behavior, start_command, wait, write_file,
 }
 import ./examples { crew, plan_of, start }
-import ./plan { Crew, Plan }
+import ./plan { Crew, Departure, Plan }
 
 with scenarios
 
@@ -667,6 +667,65 @@ test "a crew isn't called ready until the last replies have been read" {
       each((5m, 1, "pilot: Ann (+0) WITHDREW"), (10m, 3, "The last replies couldn't be read."))
     run = run_with_replies_down(10s, until)
     expect run.exit_code == code and run.stdout.contains(said)
+  })
+}
+
+// ## When an assignment arrives late
+
+// Alpha leaves at 00:10:45 on 2 March, an hour ahead of UTC. Ann is 25 minutes away.
+fn with_night_boat(story: fn()) {
+  departs = Departure { at: start + 14h + 10m + 45s, offset: 60 }
+  wanted = plan_of(
+    [Crew { ..crew("Alpha", 0s), jetty: "Kyle", departs }],
+    ["Ann pilot 25", "Bo barrier 0", "Cy Gaelic 10"],
+  )
+  with_plan(wanted, () => {
+    first_three_accept()
+    story()
+  })
+}
+
+const to_ann =
+  "Kyle spill: you're in crew Alpha, as pilot. The boat leaves Kyle at 00:10 on 2 March. "
+    + "Set off by 23:45 on 1 March. If you can't get there in time, don't set off, and answer no."
+
+const to_bo =
+  "Kyle spill: you're in crew Alpha, as barrier handler. The boat leaves Kyle at 00:10 on 2 March. "
+    + "Set off by 00:10 on 2 March. If you can't get there in time, don't set off, and answer no."
+
+fn assignment_of(person: Int) -> Text? {
+  try Peers.sent.get("{Peers.ids.keys()[0]}-{person}-assignment-1")?.text
+}
+
+test "an assignment that's hours early says when to set off" {
+  with_night_boat(() => {
+    stopped_after(10s)
+    expect assignment_of(0) == to_ann and assignment_of(1) == to_bo
+  })
+}
+
+test "an assignment that only goes out after the boat has left has the same words and key" {
+  with_night_boat(() => {
+    Peers.failures_left["+0"] = 1000
+    stopped_after(10s)
+    expect assignment_of(0) is none
+
+    Peers.failures_left.clear()
+    wait(start + 14h + 20m - Clock.now())
+    run = run_callout()
+    expect assignment_of(0) == to_ann
+    expect run.exit_code == 1 and run.stdout.contains("pilot: Ann (+0) MAY BE LATE\n")
+  })
+}
+
+test "the coordinator is given the same words to pass on" {
+  with_night_boat(() => {
+    process = start_command(command)
+    wait(1s)
+    Peers.bad_numbers.push("+0")
+    wait(10s)
+    process.signal(:kill)
+    expect process.stdout().contains("NOT SENT, so please tell Ann (+0): {to_ann}\n")
   })
 }
 
