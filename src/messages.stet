@@ -1,6 +1,7 @@
 // What responders are sent. Messages are worked out from the state, so one that's lost on the way
 // comes up again until the gateway confirms it.
 import ./callout { Callout, Order }
+import ./plan { Departure }
 
 pub type Kind = call | assignment | stand_down
 
@@ -33,6 +34,10 @@ pub spec fn is_more_urgent(state: Callout, person: Int, other: Int) -> Bool {
     and state.plan.roster[person].travel_minutes.get(first.jetty) is some(minutes)
     and state.plan.roster[other].travel_minutes.get(second.jetty) is some(other_minutes)
     and first.departs.at - 1m * Int(minutes) < second.departs.at - 1m * Int(other_minutes)
+}
+
+spec fn minutes_before(departs: Departure, minutes: u16) -> Text {
+  Departure { at: departs.at - 1m * Int(minutes), offset: departs.offset }.local_time()
 }
 
 pub fn unsent(state: Callout, now: Moment) -> List<Message> {
@@ -71,12 +76,16 @@ pub fn unsent_to(state: Callout, person: Size, now: Moment) -> Message? {
       and (message.kind is :stand_down) == (state.orders[person] is some(:stand_down))
   }
 
-  // An assignment gives the jetty and the time of their own crew, and the role of their own seat.
+  // An assignment gives the jetty and the time of their own crew, the role of their own seat, and
+  // the time to set off that gets them there as the boat leaves. None of that depends on `now`.
   claim if result is some(message) and state.orders[person] is some(:assignment(crew, seat)) {
     own = state.plan.crews[crew]
-    message.text
-      == "{state.plan.incident}: set off now for {own.jetty}. You're in crew {own.name}, as "
-        + "{own.title_of(own.role_of(seat))}. The boat leaves at {own.departs.local_time()}."
+    state.plan.roster[person].travel_minutes.get(own.jetty) is some(minutes)
+      and message.text
+        == "{state.plan.incident}: you're in crew {own.name}, as "
+          + "{own.title_of(own.role_of(seat))}. The boat leaves {own.jetty} at "
+          + "{own.departs.local_time()}. Set off by {minutes_before(own.departs, minutes)}. "
+          + "If you can't get there in time, don't set off, and answer no."
   }
 
   contact = state.contacts[person]

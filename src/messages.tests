@@ -1,3 +1,4 @@
+import time
 import ./examples { crew, plan_of, start }
 import ./plan { Crew, Departure }
 
@@ -71,4 +72,47 @@ test "an assignment gives the jetty, the time and the role of that person's own 
     +2 Kyle spill: set off now for Slip. You're in crew Bravo, as pilot. The boat leaves at 00:30 on 2 March.
     +3 Kyle spill: set off now for Slip. You're in crew Bravo, as barrier handler. The boat leaves at 00:30 on 2 March.
     """
+}
+
+const months: [Str] = ["January", "February", "March", "April"]
+
+// Reads the time in 2027 that follows `words`, as someone would whose clock has that offset.
+fn time_after(text: Str, words: Str, offset: time.Offset) -> Moment {
+  rest = text.cut_text(words).1 else panic("it doesn't say \"{words}\": {text}")
+  [clock, "on", day, month] = rest.cut('.').0.words().list() else panic("it isn't a time: {rest}")
+  number = months.find(month) else panic("it isn't a month: {month}")
+  zero = if day.size == 1 { "0" } else { "" }
+  utc = Departure.read("2027-0{number + 1}-{zero}{day}T{clock}:00Z") else panic("no such time")
+  utc.at - 1m * offset
+}
+
+type MillisecondsInAMonth = Int where 0 <= it < 30 * 86_400_000
+
+test "whoever sets off when they're told to catches the boat, whenever the message goes out" (
+  departs_in: MillisecondsInAMonth,
+  offset: time.Offset,
+  travel: [u16; 3],
+  sent_after: u32,
+) {
+  departs = Departure { at: start + 1ms * departs_in, offset }
+  var wanted = plan_of(
+    [Crew { ..crew("Alpha", 0s), jetty: "Slip" }, Crew { ..crew("Bravo", 0s), departs }],
+    ["Ann pilot 1", "Bo barrier 1", "Cy Gaelic 1"],
+  )
+  for person in 0..3 {
+    wanted.roster[person].travel_minutes["Quay"] = travel[person]
+  }
+
+  dispatched = start - 1m * 65_536
+  var state = Callout.new("test", wanted)
+  for person in 0..3 { state.hear(person, :yes, dispatched) }
+  state.dispatch(1, [0, 1, 2], dispatched)
+
+  sent = unsent(state, dispatched + 1s * Int(sent_after))
+  expect sent.size == 3 and sent == unsent(state, dispatched)
+  for message in sent {
+    arrives = time_after(message.text, "Set off by ", offset) + 1m * Int(travel[message.person])
+    expect departs.at - 1m < arrives <= departs.at
+    expect arrives == time_after(message.text, "The boat leaves Quay at ", offset)
+  }
 }
