@@ -1,9 +1,6 @@
 # Notes
 
 ## Open questions
-- **Should an assignment go out once it's too late to reach the boat?** Today it does, and still says
-  "set off now", even on a resume after the boat has left. An earlier try may have arrived, so a
-  stand-down could contradict it. The alternative is to hand it to the coordinator to phone.
 - **Should a crew wait to leave another a backup?** Today a complete crew is only held for another's
   empty seats, and prefers the nearest people. So it may leave with the only stand-in for a seat
   that's filled, though a spare pilot could have freed them, and a later withdrawal then costs the
@@ -26,6 +23,7 @@
 5. Everyone who accepted is sent an assignment or a stand-down, and never both.
 6. No crew is left short while the people whose yes has been read could complete it without breaking
    up a crew that comes before it, or one that was dispatched. This needs the program to be running.
+7. No assignment tells anyone to set off too late to reach their boat.
 
 ## Other rules
 - A person's latest yes or no counts, even if they weren't called. But an assignment or a stand-down
@@ -45,8 +43,10 @@
 - A save that fails ends the run. Each volunteer who hasn't been told is listed as NOT SENT, with the
   message to pass on, or as NOT DECIDED if no order of theirs was saved.
 - Once the callout is over, a failing gateway is tried until it has taken nothing for 5 minutes.
-- Messages give a departure with the offset from UTC that the plan wrote it in. The running report
-  uses the first crew's.
+- An assignment goes out however late it is, with the same words on every try. Its time to set off is
+  the departure less that member's own travel time.
+- Messages give both times with the offset from UTC that the plan wrote the departure in, and drop
+  the seconds. The running report uses the first crew's offset.
 - A plan is refused if it has an unknown field, repeats a crew's name or a phone number, or spells a
   jetty or a language in two ways that differ only in case or surrounding spaces. A crew has 1 to 255
   barrier handlers, and a travel time is 0 to 65,535 minutes.

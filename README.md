@@ -41,6 +41,8 @@ volunteers. Stop it before you call off.
 - **Dispatch.** A complete crew goes at once, unless one of its members could help to fill another
   crew's empty seat. Then it's held until that's settled, or until a minute before waiting would
   break it. Being in time means the travel time plus a minute for the message.
+- **Assignments.** Each member is told their crew and role, where and when the boat leaves, and when
+  to set off by. If they can't get there in time, they're asked to stay put and answer no.
 - **Outages.** While the replies can't be read, nobody is called, and every complete crew is held,
   since a withdrawal may yet be heard. At its last chance it goes on the replies already read, with a
   warning that a member may have withdrawn.
@@ -90,7 +92,9 @@ round's decisions, and that this is the true time is only tested.
   stand-down, and so does calling off. Nobody has both.
 - The message that's worked out for a person is of the same kind as their assignment or stand-down,
   is addressed to their number, and stays due until it's noted as sent. An assignment has their own
-  crew's name, jetty and departure. How the time and the role are put into words is only tested.
+  crew's name, jetty and departure, and tells them to set off by the departure less their own travel
+  time. Its words are the same whenever it's sent. How the times and the role are put into words is
+  only tested.
 - Messages are handed to the senders only after the step that saves the state has succeeded. That
   step writes the whole state if any of it has changed, and a saved callout that can't be read isn't
   taken for a missing one.

@@ -74,7 +74,8 @@ fn Phones.take_message(edit self, request: PeerRequest) -> FakeResponse {
   } else {
     // Nobody gets two orders, and no two people get the same seat. Each crew here has one of each.
     expect not @sent.any((_, other) => other.kind != "call" and other.to == to)
-    expect kind == "stand_down" or not @sent.any((_, other) => other.text == text)
+    seat = text.cut('.').0
+    expect kind == "stand_down" or not @sent.any((_, other) => other.text.cut('.').0 == seat)
   }
 
   @sent[key] = Sent { at: request.at, kind, to, text }
@@ -152,6 +153,10 @@ const one_crew_roster: [Str] = ["Ann pilot 1", "Bo barrier 1", "Cy Gaelic 1", "D
 
 fn one_crew() -> Plan { plan_of([crew("Alpha", 4m)], one_crew_roster) }
 
+const plea_for_bo =
+  "please tell Bo (+1): Kyle spill: you're in crew Alpha, as barrier handler. The boat leaves Quay "
+    + "at 09:04 on 1 March. Set off by 09:03 on 1 March."
+
 fn first_three_accept() {
   for person in 0..3 { says(person, "yes", 2s) }
 }
@@ -179,7 +184,7 @@ test "it reshuffles as answers arrive, dispatches both crews and stands down the
       expect run.stdout.contains("{name} is DISPATCHED, to leave {jetty} at {time} on 1 March.")
       told = Peers.sent.values().filter(sent => sent.text.contains("in crew {name}"))
       expect told.size == 3
-      expect told.all(sent => sent.text.contains("for {jetty}.") and sent.text.contains(time))
+      expect told.all(sent => sent.text.contains("The boat leaves {jetty} at {time} on 1 March."))
     }
   })
 }
@@ -273,7 +278,7 @@ test "a refused assignment is handed to the coordinator, and is sent by a later 
     wait(1s)
     Peers.bad_numbers.push("+1")
     wait(10s)
-    expect process.stdout().contains("please tell Bo (+1): Kyle spill: set off now for Quay.")
+    expect process.stdout().contains(plea_for_bo)
     expect process.wait_for_exit(10m) == 3
 
     Peers.bad_numbers.clear()
@@ -455,7 +460,7 @@ test "if the disk fills after a dispatch, the coordinator is told whom to phone"
     scenarios.set_disk_fault(:full)
     expect process.wait_for_exit(10s) == 3 and process.stdout().contains("Alpha is DISPATCHED")
     expect order_of(1) == "nothing"
-    expect process.stdout().contains("please tell Bo (+1): Kyle spill: set off now for Quay.")
+    expect process.stdout().contains(plea_for_bo)
   })
 }
 

@@ -93,7 +93,7 @@ pub fn unsent_to(state: Callout, person: Size, now: Moment) -> Message? {
   if state.orders[person] is some(order) {
     if contact.told_at is not none { return none }
     kind: Kind = if order is :stand_down { :stand_down } else { :assignment }
-    return Message { person, kind, to, text: order_text(state, order) }
+    return Message { person, kind, to, text: order_text(state, person, order) }
   }
 
   call = try contact.last_call
@@ -121,11 +121,15 @@ fn call_text(state: Callout) -> Text {
     + "but wait for an assignment or a stand-down."
 }
 
-fn order_text(state: Callout, order: Order) -> Text {
+// A message can be delayed anywhere on its way, so these words have to be true at any time.
+fn order_text(state: Callout, person: Size, order: Order) -> Text {
   :assignment(index, seat) =
     order else return "{state.plan.incident}: stand down. You aren't needed. Thank you."
 
   crew = state.plan.crews[index]
-  "{state.plan.incident}: set off now for {crew.jetty}. You're in crew {crew.name}, as "
-    + "{crew.title_of(crew.role_of(seat))}. The boat leaves at {crew.departs.local_time()}."
+  set_off = Departure { ..crew.departs, at: state.plan.roster[person].set_off_by(crew) }
+  "{state.plan.incident}: you're in crew {crew.name}, as {crew.title_of(crew.role_of(seat))}. "
+    + "The boat leaves {crew.jetty} at {crew.departs.local_time()}. "
+    + "Set off by {set_off.local_time()}. "
+    + "If you can't get there in time, don't set off, and answer no."
 }

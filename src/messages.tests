@@ -43,7 +43,7 @@ test "an order is due until it's confirmed, however long that takes" {
   state.note_told(0, start)
   state.note_told(1, start)
   expect unsent(state, start + 24h).map(message => "{message.to} {message.text}").join("\n") == """
-    +2 Kyle spill: set off now for Quay. You're in crew Alpha, as Gaelic speaker. The boat leaves at 10:00 on 1 March.
+    +2 Kyle spill: you're in crew Alpha, as Gaelic speaker. The boat leaves Quay at 10:00 on 1 March. Set off by 09:50 on 1 March. If you can't get there in time, don't set off, and answer no.
     +3 Kyle spill: stand down. You aren't needed. Thank you.
     """
 }
@@ -67,10 +67,10 @@ test "an assignment gives the jetty, the time and the role of that person's own 
   for person in 0..4 { state.hear(person, :yes, start) }
   state.dispatch(1, [2, 3, 1, 0], start)
   expect unsent(state, start).map(message => "{message.to} {message.text}").join("\n") == """
-    +0 Kyle spill: set off now for Slip. You're in crew Bravo, as Polish speaker. The boat leaves at 00:30 on 2 March.
-    +1 Kyle spill: set off now for Slip. You're in crew Bravo, as barrier handler. The boat leaves at 00:30 on 2 March.
-    +2 Kyle spill: set off now for Slip. You're in crew Bravo, as pilot. The boat leaves at 00:30 on 2 March.
-    +3 Kyle spill: set off now for Slip. You're in crew Bravo, as barrier handler. The boat leaves at 00:30 on 2 March.
+    +0 Kyle spill: you're in crew Bravo, as Polish speaker. The boat leaves Slip at 00:30 on 2 March. Set off by 00:20 on 2 March. If you can't get there in time, don't set off, and answer no.
+    +1 Kyle spill: you're in crew Bravo, as barrier handler. The boat leaves Slip at 00:30 on 2 March. Set off by 00:20 on 2 March. If you can't get there in time, don't set off, and answer no.
+    +2 Kyle spill: you're in crew Bravo, as pilot. The boat leaves Slip at 00:30 on 2 March. Set off by 00:20 on 2 March. If you can't get there in time, don't set off, and answer no.
+    +3 Kyle spill: you're in crew Bravo, as barrier handler. The boat leaves Slip at 00:30 on 2 March. Set off by 00:20 on 2 March. If you can't get there in time, don't set off, and answer no.
     """
 }
 

@@ -76,9 +76,10 @@ for order in assignments():
     assert answers[order["to"]][0][1] == "yes"
     assert role.split()[0] in person["skills"] + person["languages"]
     travel = timedelta(minutes=person["travel_minutes"][crew["jetty"]])
-    assert start + travel < datetime.fromisoformat(crew["departs"])
-    assert f"set off now for {crew['jetty']}." in order["text"]
-    assert f"leaves at {datetime.fromisoformat(crew['departs']):%H:%M} " in order["text"]
+    departs = datetime.fromisoformat(crew["departs"])
+    assert start + travel < departs
+    assert f"leaves {crew['jetty']} at {departs:%H:%M} " in order["text"]
+    assert f"Set off by {departs - travel:%H:%M} " in order["text"]
     roles[name].append(role)
 
 for name, crew in crews.items():
