@@ -271,6 +271,20 @@ test "a bad plan is refused before anyone is called" {
   })
 }
 
+test "it won't start without a gateway, or with options that don't go together" {
+  (arguments, complaint) = each(
+    ("plan.json --state kyle", "CALLOUT_URL"),
+    ("--state kyle --call-off", "CALLOUT_URL"),
+    ("plan.json --state kyle --call-off", "--call-off"),
+    ("plan.json", "--state"),
+  )
+  source = json.encode(one_crew())
+  scenarios.run(main, autostart: false, files: [("plan.json", source.bytes)], () => {
+    run = run_command(arguments)
+    expect run.exit_code == 2 and run.stdout == "" and run.stderr.contains(complaint)
+  })
+}
+
 test "a refused assignment is handed to the coordinator, and is sent by a later run" {
   with_plan(one_crew(), () => {
     first_three_accept()
@@ -746,6 +760,30 @@ test "a callout keeps its id when it's resumed, and another callout has its own"
     wait(5s)
     other.signal(:kill)
     expect Peers.ids.size == 2 and Peers.sent.size == 8
+  })
+}
+
+// Only Bo hasn't been told. This was saved when an assignment had other words.
+const older_callout = """
+  \{"id":"older","plan":\{"incident":"Kyle spill","crews":[\{"name":"Alpha","jetty":"Kyle",
+  "departs":"2027-03-02T00:10:45+01:00","barrier_handlers":1,"language":"Gaelic"}],"roster":[
+  \{"name":"Ann","phone":"+0","skills":["pilot"],"languages":[],"travel_minutes":\{"Kyle":25}},
+  \{"name":"Bo","phone":"+1","skills":["barrier"],"languages":[],"travel_minutes":\{"Kyle":0}},
+  \{"name":"Cy","phone":"+2","skills":[],"languages":["Gaelic"],"travel_minutes":\{"Kyle":10}}]},
+  "crews":[\{"dispatched":\{"at":"2027-03-01T08:00:02Z","members":[0,1,2]}}],"contacts":[
+  \{"answer":"accepted","last_call":\{"number":1,"at":"2027-03-01T08:00:00Z","progress":"ringing"},
+  "told_at":"2027-03-01T08:00:02Z"},
+  \{"answer":"accepted","last_call":\{"number":1,"at":"2027-03-01T08:00:00Z","progress":"ringing"}},
+  \{"answer":"accepted","last_call":\{"number":1,"at":"2027-03-01T08:00:00Z","progress":"ringing"},
+  "told_at":"2027-03-01T08:00:02Z"}],
+  "orders":[\{"assignment":[0,0]},\{"assignment":[0,1]},\{"assignment":[0,2]}],"last_reply":3}
+  """
+
+test "a callout that an older version saved resumes, and only the untold are told" {
+  with_night_boat(() => {
+    write_file("state/callout.json", older_callout)
+    stopped_after(10s)
+    expect Peers.sent.keys() == ["older-1-assignment-1"] and assignment_of(1) == to_bo
   })
 }
 
