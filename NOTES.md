@@ -1,19 +1,7 @@
 # Notes
 
 ## Open questions
-- **Should a crew wait to leave another a backup?** Today a complete crew is only held for another's
-  empty seats, and prefers the nearest people. So it may leave with the only stand-in for a seat
-  that's filled, though a spare pilot could have freed them, and a later withdrawal then costs the
-  other crew. The alternative is to hold more crews, or to seat the least versatile people first.
-- **Can the pilot also be the one who speaks the language?** The spec says that nobody fills two
-  seats, so the speaker is taken to be a seat of its own. A crew with two barrier handlers has four
-  people.
-- **What if someone withdraws after their crew was dispatched?** The spec says that it's never
-  reshuffled, so nobody replaces them. The coordinator is told at once which seat is empty.
-- **Which crew goes short when there aren't enough people?** The one that departs later, or on a
-  tie the one that's listed later. A crew that can't be completed keeps nobody from one that can.
-- **How are people called?** The spec names no phone service, so the program talks to a small HTTP
-  gateway, which README.md describes. A real service needs an adapter.
+None.
 
 ## Rules that always hold
 1. Nobody fills two seats.
@@ -22,10 +10,18 @@
 4. A crew that was dispatched is never reshuffled, even after a crash.
 5. Everyone who accepted is sent an assignment or a stand-down, and never both.
 6. No crew is left short while the people whose yes has been read could complete it without breaking
-   up a crew that comes before it, or one that was dispatched. This needs the program to be running.
+   up a crew that comes before it, or one that was dispatched. This needs the program to be running,
+   and holds through any outage of the replies.
 7. No assignment tells anyone to set off too late to reach their boat.
 
 ## Other rules
+- The speaker is a seat of its own, so a crew with two barrier handlers has four people.
+- The crew that departs earlier comes first, and on a tie the one that's listed first. A crew that
+  can't be completed keeps nobody from one that can.
+- A crew prefers the nearest people, and isn't held to leave another a backup for a seat that's
+  filled.
+- Nobody replaces a member who withdraws after the dispatch. The coordinator is told which seat is
+  empty as soon as that's read.
 - A person's latest yes or no counts, even if they weren't called. But an assignment or a stand-down
   is final, so a yes after a stand-down changes nothing.
 - Volunteers without a seat stay in reserve until no open crew could use them.

@@ -48,12 +48,13 @@ volunteers. Stop it before you call off.
   warning that a member may have withdrawn.
 - **Giving up.** A crew is given up when it couldn't be filled even if everyone left said yes.
 
-NOTES.md has the finer rules and the open questions.
+NOTES.md has the finer rules.
 
 ## The gateway
 
-The program makes two kinds of HTTP request, with the token as a bearer token. ID is new for each
-callout. [demo/gateway.py](demo/gateway.py) is a stand-in.
+The gateway's interface is the program's own, so a real phone service needs an adapter. The program
+makes two kinds of HTTP request, with the token as a bearer token. ID is new for each callout.
+[demo/gateway.py](demo/gateway.py) is a stand-in.
 
 - `POST /callouts/ID/messages` with `{"kind": "call", "to": "+44…", "text": "…"}`. The other kinds
   are `assignment` and `stand_down`. Answer 2xx once the message is accepted, or 400 or 422 if it
@@ -78,7 +79,8 @@ round's decisions, and that this is the true time is only tested.
   dispatched, departs earlier, or departs with it and is listed first. Each round, even in an
   outage, dispatches every such crew, or holds it only if all the held crews could still go a minute
   later. No other crew goes in their place. That the next round comes within that minute is only
-  tested. [src/crewing.stet](src/crewing.stet) has the exact terms.
+  tested, and so is that a resumed run's first round comes in time.
+  [src/crewing.stet](src/crewing.stet) has the exact terms.
 - In an outage, a crew is only dispatched if one of its members couldn't go a minute later.
 - Unless you call off, a crew is only given up if everyone without an order couldn't fill it, and
   nobody is stood down who could still take a seat in an open crew.
@@ -114,8 +116,9 @@ round's decisions, and that this is the true time is only tested.
   that it leaves no needless gap in a crew that's short.
 - Whom it calls and when, and that it doesn't wait longer than it should to dispatch a crew, give one
   up or stand someone down.
-- What the calls, stand-downs and reports say, reading the plan, and that a saved callout survives a
-  crash and resumes as it was. Simulations add kills, power cuts, disk failures and lost requests.
+- What the calls, stand-downs, reports and warnings say, reading the plan, and that a saved callout
+  survives a crash and resumes as it was. Simulations add kills, power cuts, disk failures and lost
+  requests.
 - That a run which can't save names everyone who's still waiting.
 - Size: 100 crews are filled from 5,000 people in about 5 seconds, and a round of decisions takes
   about half a second even if they're crews of 50 with too few volunteers. At 500 crews and 20,000
