@@ -122,6 +122,6 @@ round's decisions, and that this is the true time is only tested.
 - That a run which can't save names everyone who's still waiting.
 - Size: 100 crews are filled from 5,000 people in about 5 seconds, and a round of decisions takes
   about half a second even if they're crews of 50 with too few volunteers. At 500 crews and 20,000
-  people a round has taken up to 14 seconds, or with crews of over 30, 17 seconds and 3 GB. That comes
+  people a round has taken up to 14 seconds, or with crews of over 30, 31 seconds and 3 GB. That comes
   out of the minute for the message, and so does the queue: at half a second for each, the gateway
   takes about 1,900 assignments in a minute.

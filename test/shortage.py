@@ -20,7 +20,8 @@ LIMIT = 15  # seconds
 
 
 class TimedGateway(Gateway):
-    """Everyone has accepted already. Each request for the replies begins a round."""
+    """Everyone has accepted already. Each request for the replies begins a round, and only the first
+    gets an answer that can be read."""
 
     def __init__(self, roster):
         self.rounds = []
@@ -29,13 +30,13 @@ class TimedGateway(Gateway):
 
     def replies_after(self, number):
         self.rounds.append(time.monotonic())
-        return super().replies_after(number)
+        return super().replies_after(number) if len(self.rounds) == 1 else None
 
     def handle_error(self, *_):
         pass  # The program is killed in the middle of its requests.
 
 
-def first_round(crew_count, handlers, people, seconds_left):
+def first_rounds(crew_count, handlers, people, seconds_left):
     rng = random.Random(1)
     departs = datetime.now(timezone.utc) + timedelta(seconds=seconds_left)
     crews = [
@@ -65,19 +66,24 @@ def first_round(crew_count, handlers, people, seconds_left):
         Path(folder, "plan").write_text(json.dumps({"incident": "Drill", "crews": crews, "roster": roster}))
         command = [os.environ["PROGRAM"], "plan", "--state", "state"]
         callout = subprocess.Popen(command, cwd=folder, env=env, stdout=subprocess.DEVNULL)
-        deadline = time.monotonic() + LIMIT
-        while len(gateway.rounds) < 2 and callout.poll() is None and time.monotonic() < deadline:
-            time.sleep(0.05)
+        for count in [2, 3]:
+            deadline = time.monotonic() + LIMIT
+            while len(gateway.rounds) < count and callout.poll() is None and time.monotonic() < deadline:
+                time.sleep(0.05)
+            if len(gateway.rounds) < count:
+                break
         callout.kill()
         callout.wait()
 
     shape = f"{crew_count} crews of {handlers + 2}, {people} volunteers, {seconds_left} s to go"
     assert len(gateway.rounds) >= 2, f"{shape}: no second round in {LIMIT} s"
-    print(f"{shape}: {gateway.rounds[1] - gateway.rounds[0]:.1f} s")
+    assert len(gateway.rounds) >= 3, f"{shape}: a round in an outage took over {LIMIT} s"
+    first, second, third = gateway.rounds[:3]
+    print(f"{shape}: {second - first:.1f} s, and {third - second:.1f} s in an outage")
 
 
 # Crews are held with an hour to go. They go at 410 s if they need someone who's five minutes away,
 # and at 175 s whoever they have.
 for size in [(500, 4, 2300), (100, 50, 5000), (20, 255, 5000)]:
     for seconds_left in [3600, 410, 175]:
-        first_round(*size, seconds_left)
+        first_rounds(*size, seconds_left)
