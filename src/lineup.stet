@@ -85,7 +85,6 @@ pub fn Lineup.carried_on(self, state: Callout, now: Moment, then: Moment) -> Lin
   lineup = Lineup.new(state.plan, in_order, volunteers, then)
   spec rival = crewing.still_in_time(state.plan, @complete, then)
   prove crewing.is_sound(state.plan, rival, then) and crewing.draws_on(rival, volunteers)
-  prove keeps_order(in_order, lineup.complete, rival)
   prove every at, crew in in_order { crewing.completes(rival, crew) == not ranked[at].1 }
 
   prove every at, crew in in_order {

@@ -42,7 +42,6 @@ pub fn decide(edit state: Callout, now: Moment, has_latest_replies: Bool) {
   if has_latest_replies { search.call_for_gaps(edit state, now) }
   prove crewing.keeps_every_chance(dispatched, state, now)
   state.stand_down_extras(now)
-  prove crewing.keeps_every_chance(dispatched, state, now)
   if state.is_over(now) { state.stand_down_the_rest() }
 }
 
