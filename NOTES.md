@@ -1,18 +1,30 @@
 # Notes
 
 ## Open questions
-None.
+- Does someone who was stood down, and whose latest answer is no, count toward whether a crew could
+  still be filled after a revision? They do, like anyone who said no, since they may yet say yes and
+  be called. So such a crew stays open, and isn't given up at once.
+- Should a crew that can't sail be forgotten once a revision leaves it out? It's still reported and
+  counted, like one that the revision called off, so that callout exits with 1.
+- What should a revision do beside a `--call-off` that's still sending? It counts as coming after it.
+  That run leaves the new and reopened crews open, and the revision says to resume.
 
 ## Rules that always hold
 1. Nobody fills two seats.
 2. Nobody fills a role that they aren't qualified for.
 3. A crew is dispatched only when it's complete, and every member can reach its jetty in time.
 4. A crew that was dispatched is never reshuffled, even after a crash.
-5. Everyone who accepted is sent an assignment or a stand-down, and never both.
+5. Every yes that counts is followed by an assignment or a stand-down. No order follows an
+   assignment, and none follows a stand-down unless that person is called again.
 6. No crew is left short while the people whose yes has been read could complete it without breaking
    up a crew that comes before it, or one that was dispatched. This needs the program to be running,
    and holds through any outage of the replies.
 7. No assignment tells anyone to set off too late to reach their boat.
+8. Nobody is seated on a yes from before their last stand-down.
+9. A revision takes effect whole or not at all, even in a crash, and is never lost once it has exited
+   with 0.
+10. No revision alters a dispatched crew or an assignment, and the other rules hold of the latest
+    plan.
 
 ## Other rules
 - The speaker is a seat of its own, so a crew with two barrier handlers has four people.
@@ -22,8 +34,8 @@ None.
   filled.
 - Nobody replaces a member who withdraws after the dispatch. The coordinator is told which seat is
   empty as soon as that's read.
-- A person's latest yes or no counts, even if they weren't called. But an assignment or a stand-down
-  is final, so a yes after a stand-down changes nothing.
+- A person's latest yes or no counts, even if they weren't called. But a yes after a stand-down
+  doesn't count, until a revision has had them called again.
 - Volunteers without a seat stay in reserve until no open crew could use them.
 - When the callout ends, everyone who was called and has no seat is stood down, even if they declined
   or never answered, in case they say yes later.
@@ -46,5 +58,19 @@ None.
 - A plan is refused if it has an unknown field, repeats a crew's name or a phone number, or spells a
   jetty or a language in two ways that differ only in case or surrounding spaces. A crew has 1 to 255
   barrier handlers, and a travel time is 0 to 65,535 minutes.
-- A plan can't be changed once its callout has begun. Only one run at a time may use a state folder,
-  and two callouts know nothing of each other's people.
+- Once a callout has begun, its plan only changes by `--revise`. Only one run at a time may use a
+  state folder, and two callouts know nothing of each other's people.
+- A revision matches crews by name, whatever the case or the surrounding spaces, and people by phone.
+  Crews that it leaves out are reported after those that it lists. Of two people who are equally
+  near, the one who joined the callout first is preferred.
+- Whether a crew's departure has passed, so that it can't be reopened, goes by the new plan.
+- Someone who's left out is no longer called or seated. If they were called or accepted, and have no
+  order, they're stood down in the next round.
+- Anyone on the new roster who was stood down before a revision may be called again, like someone
+  never called, unless their latest answer is no. That call waits until the gateway has taken their
+  stand-down.
+- Their yes doesn't count while the new call is known not to have reached the gateway. If that isn't
+  known, as after a timeout or a restart, it counts. Once the call is queued they get one more order,
+  even if it never goes out.
+- A revision waits a minute for a run to take it, and then exits with 3. One that has ended before a
+  run took it is dropped.
