@@ -4,7 +4,10 @@ import json { Json }
 import ./contact { Contact, Reply }
 import ./plan { Crew, Plan, Responder, Role }
 
-// People and crews are known by their positions in the plan.
+part replanning
+
+// People and crews are known by their positions in `plan`, which has all that were ever listed. Its
+// crews are in the latest plan's order, and then come those that were left out.
 pub type Callout {
   // The gateway keeps each callout's messages and replies apart by this.
   pub readonly id: Text,
@@ -14,8 +17,9 @@ pub type Callout {
   pub readonly orders: List<Order?>,
   // The number of the last reply that was read from the gateway.
   pub last_reply: Int = 0,
+  pub readonly left_out_crews: Size = 0,
 }
-  claim @crews.size == @plan.crews.size
+  claim @crews.size == @plan.crews.size and @left_out_crews <= @crews.size
   claim @contacts.size == @plan.roster.size and @orders.size == @plan.roster.size
   // A dispatched crew is complete. Each member had accepted, is qualified, could get there in time,
   // and has that very seat as their one order.
@@ -105,6 +109,11 @@ pub fn Callout.new(id: Str, take wanted: Plan) -> Callout {
     orders: List<Order?>.filled(wanted.roster.size, none),
     plan: wanted,
   }
+}
+
+// The plan as the coordinator last gave it.
+pub fn Callout.latest_plan(self) -> Plan {
+  Plan { ..@plan, crews: @plan.crews[..@crews.size - @left_out_crews] }
 }
 
 pub fn Callout.is_open(self, crew: Size) -> Bool { @crews[crew] is :open }

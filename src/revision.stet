@@ -1,0 +1,61 @@
+// Works out what a new plan does to a callout, or why it's refused.
+import unicode
+import ./callout { Callout, Shortage }
+import ./lineup
+import ./plan { Crew, Plan }
+
+// `lines` tell the coordinator what changed.
+pub data Revised { state: Callout, lines: List<Text> }
+
+pub data Refusal { reason: Text }
+
+pub fn apply(was: Callout, wanted: Plan, now: Moment) -> Revised {
+  if wanted.incident != was.plan.incident {
+    fail Refusal { reason: "the incident is {was.plan.incident}, and not {wanted.incident}" }
+  }
+
+  revise_crews(was, wanted.crews, now)
+}
+
+fn refusal_for(dispatched: Crew, rule: Str) -> Refusal {
+  Refusal { reason: "crew {dispatched.name} has been dispatched, so {rule}" }
+}
+
+fn revise_crews(take state: Callout, listed: [Crew], now: Moment) -> Revised {
+  names = listed.map(crew => unicode.name_key(crew.name))
+  var crews = copy listed, places = List<Size>()
+  for index, crew in state.plan.crews {
+    place = names.find(unicode.name_key(crew.name))
+    if state.crews[index] is :dispatched(_) {
+      at = place else fail refusal_for(crew, "it can't be left out")
+      if listed[at] != crew { fail refusal_for(crew, "it can't be changed") }
+    }
+
+    places.push(place else crews.size)
+    if place is none { crews.push(crew) }
+  }
+
+  var called_off = List<Text>()
+  current = lineup.of_volunteers(state, now)
+  for index, place in places {
+    if place >= listed.size and state.is_open(index) {
+      state.give_up(index, Shortage { missing: current.missing(index), out_of_reach: [] })
+      called_off.push("Called off crew {crews[place].name}.")
+    }
+  }
+
+  revised = callout.with_crews(state, crews, crews.size - listed.size, places, now)
+  var lines = List<Text>()
+  for place, crew in listed {
+    match places.find(place) {
+      none => lines.push("Added crew {crew.name}.")
+      some(index) => if revised.is_open(place) and not state.is_open(index) {
+        lines.push("Reopened crew {crew.name}.")
+      } else if crew != state.plan.crews[index] {
+        lines.push("Changed crew {crew.name}.")
+      }
+    }
+  }
+
+  Revised { state: revised, lines: lines + called_off }
+}

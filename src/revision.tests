@@ -1,0 +1,116 @@
+import ./examples { crew, plan_of, start }
+import ./messages
+import ./report
+import ./round
+
+// Alpha has Ann, Bo and Cy. Bravo can't sail, and Charlie and Delta are open. Di has accepted.
+fn under_way() -> Callout {
+  var state = Callout.new(
+    "test",
+    plan_of(
+      [crew("Alpha", 1h), crew("Bravo", 2h, "Polish"), crew("Charlie", 4h), crew("Delta", 3h)],
+      [
+        "Ann pilot 10", "Bo barrier 10", "Cy Gaelic 10", "Di pilot 10", "Eve barrier 10",
+        "Fay Gaelic 10",
+      ],
+    ),
+  )
+  for person in 0..4 { state.hear(person, :yes, start) }
+  state.dispatch(0, [0, 1, 2], start)
+  state.give_up(1, Shortage { missing: [:speaker], out_of_reach: [:speaker] })
+  state
+}
+
+fn with_crews(state: Callout, take crews: List<Crew>, after: Duration = 0s) -> Revised {
+  apply(state, Plan { ..state.latest_plan(), crews }, start + after)
+}
+
+fn Revised.crew_lines(self) -> Text {
+  @lines.filter(line => not line.starts_with("Roster")).join(" ")
+}
+
+// ## Crews
+
+test "crews are added, reopened, changed and called off" {
+  crews: List<Crew> = [crew("Echo", 5h), crew("Bravo", 3h), crew("Alpha", 1h), crew("Delta", 6h)]
+  revised = with_crews(under_way(), crews)
+  expect revised.crew_lines()
+    == "Added crew Echo. Reopened crew Bravo. Changed crew Delta. Called off crew Charlie."
+  expect revised.state.latest_plan().crews == crews and revised.state.open_crews() == [1, 0, 3]
+  expect report.crews(revised.state, start)[4].starts_with("Charlie was CALLED OFF.\n  Missing: ")
+}
+
+test "a dispatched crew that moves in the list keeps its members, and they their messages" {
+  was = under_way()
+  revised = with_crews(was, was.plan.crews.reversed())
+  expect revised.state.crews[3] == was.crews[0]
+  expect messages.unsent(revised.state, start) == messages.unsent(was, start)
+}
+
+test "crews are called off in the last plan's order, and only once" {
+  first = with_crews(under_way(), [crew("Alpha", 1h)])
+  expect first.crew_lines() == "Called off crew Charlie. Called off crew Delta."
+  expect report.crews(first.state, start)[1].starts_with("Bravo CAN'T SAIL.")
+
+  again = with_crews(first.state, [crew("Alpha", 1h)])
+  expect again.crew_lines() == "" and again.state == first.state
+  expect with_crews(again.state, [crew("Delta", 3h), crew("Alpha", 1h)]).crew_lines()
+    == "Reopened crew Delta."
+}
+
+test "a crew isn't reopened if its departure in the new plan has passed" {
+  (departs, after, lines) = each(
+    (2h, 2h - 1us, "Reopened crew Bravo."),
+    (2h, 2h, ""),
+    (3h, 2h, "Reopened crew Bravo."),
+    (1h, 1h, "Changed crew Bravo."),
+  )
+  var crews = copy under_way().plan.crews
+  crews[1].departs.at = start + departs
+  revised = with_crews(under_way(), crews, after)
+  expect revised.crew_lines() == lines
+  expect revised.state.is_open(1) == lines.starts_with("Reopened")
+}
+
+test "a name that only differs in case is the same crew's" {
+  var crews = copy under_way().plan.crews
+  crews[2].name = "CHARLIE"
+  expect with_crews(under_way(), crews).crew_lines() == "Reopened crew Bravo. Changed crew CHARLIE."
+}
+
+test "a tie goes by the new plan's order" {
+  roster: [Str] = ["Ann pilot 10", "Bo barrier 10", "Cy Gaelic 10"]
+  var state = Callout.new("test", plan_of([crew("A", 1h), crew("B", 1h)], roster))
+  for person in 0..3 { state.hear(person, :yes, start) }
+  state = with_crews(state, [crew("B", 1h), crew("A", 1h)]).state
+  round.decide(edit state, start + 48m + 1s, true)
+  expect report.crews(state, start)[0].starts_with("B is DISPATCHED")
+}
+
+fn reason_to_refuse(wanted: Plan) -> Text {
+  _ = apply(under_way(), wanted, start) catch e { return e.reason }
+  "none"
+}
+
+test "another incident is refused" {
+  expect reason_to_refuse(Plan { ..under_way().plan, incident: "Skye spill" })
+    == "the incident is Kyle spill, and not Skye spill"
+}
+
+test "a dispatched crew can't be left out or changed" {
+  var wanted = copy under_way().plan
+  alpha = wanted.crews.remove(0)
+  expect reason_to_refuse(wanted) == "crew Alpha has been dispatched, so it can't be left out"
+
+  wanted.crews.push(
+    each(
+      Crew { ..alpha, name: "ALPHA" },
+      Crew { ..alpha, jetty: "Slip" },
+      Crew { ..alpha, departs: plan.Departure { at: start + 2h } },
+      Crew { ..alpha, departs: plan.Departure { at: start + 1h, offset: 60 } },
+      Crew { ..alpha, barrier_handlers: 2 },
+      Crew { ..alpha, language: "Polish" },
+    )
+  )
+  expect reason_to_refuse(wanted) == "crew Alpha has been dispatched, so it can't be changed"
+}
