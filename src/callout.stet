@@ -7,7 +7,8 @@ import ./plan { Crew, Plan, Responder, Role }
 part replanning
 
 // People and crews are known by their positions in `plan`, which has all that were ever listed. Its
-// crews are in the latest plan's order, and then come those that were left out.
+// crews are in the latest plan's order, and then come those that were left out. People never
+// move, since their messages' keys have their positions. One who's left out can get to no jetty.
 pub type Callout {
   // The gateway keeps each callout's messages and replies apart by this.
   pub readonly id: Text,
@@ -18,9 +19,14 @@ pub type Callout {
   // The number of the last reply that was read from the gateway.
   pub last_reply: Int = 0,
   pub readonly left_out_crews: Size = 0,
+  // The latest plan's roster, in its order. It's none until there's a revision.
+  pub readonly listed_people: List<Size>? = none,
 }
   claim @crews.size == @plan.crews.size and @left_out_crews <= @crews.size
   claim @contacts.size == @plan.roster.size and @orders.size == @plan.roster.size
+  claim if @listed_people is some(people) {
+    every person in people { person < @plan.roster.size }
+  }
   // A dispatched crew is complete. Each member had accepted, is qualified, could get there in time,
   // and has that very seat as their one order.
   claim every crew, state in @crews {
@@ -113,7 +119,16 @@ pub fn Callout.new(id: Str, take wanted: Plan) -> Callout {
 
 // The plan as the coordinator last gave it.
 pub fn Callout.latest_plan(self) -> Plan {
-  Plan { ..@plan, crews: @plan.crews[..@crews.size - @left_out_crews] }
+  people = @listed_people else @people_where(_ => true)
+  Plan {
+    incident: @plan.incident,
+    crews: @plan.crews[..@crews.size - @left_out_crews],
+    roster: people.map(person => @plan.roster[person]),
+  }
+}
+
+pub fn Callout.people_by_phone(self) -> Map<Text, Size> {
+  Map.of(@people_where(_ => true), person => (Text(@plan.roster[person].phone), person))
 }
 
 pub fn Callout.is_open(self, crew: Size) -> Bool { @crews[crew] is :open }
@@ -224,7 +239,8 @@ pub fn Callout.give_up(edit self, crew: Size, take shortage: Shortage) {
   @crews[crew] = :given_up(shortage)
 }
 
-// Those who accepted are kept in reserve for as long as an open crew could use them.
+// Those who accepted are kept in reserve for as long as an open crew could use them. Someone who
+// was called, and has since been left out, goes home without waiting for their answer.
 pub fn Callout.stand_down_extras(edit self, now: Moment) {
   // Once every crew is settled, nobody who ever accepted is left without an order.
   claim if not @has_open_crew() {
@@ -239,8 +255,10 @@ pub fn Callout.stand_down_extras(edit self, now: Moment) {
   }
 
   for person in 0..@orders.size {
+    contact = @contacts[person]
+    was_dropped = contact.standing is :left_out and contact.last_call is not none
     if @orders[person] is none
-        and @contacts[person].has_ever_accepted()
+        and (contact.has_ever_accepted() or was_dropped)
         and not @has_use_for(person, now) {
       @orders[person] = :stand_down
     }

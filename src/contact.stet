@@ -10,7 +10,11 @@ pub data Contact {
   last_call: Call? = none,
   // When the gateway confirmed their assignment or stand-down.
   told_at: Moment? = none,
+  standing: Standing = :listed,
 }
+
+// Where the latest revision leaves them.
+pub type Standing = listed | left_out
 
 // A call is `placing` until the gateway confirms it. `at` is when it was queued, and then when it
 // was known to have gone out, which may be much later.

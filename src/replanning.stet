@@ -39,3 +39,35 @@ pub fn with_crews(
     left_out_crews: left_out,
   }
 }
+
+// Whether a dispatched member's new details leave their seat and their assignment as they are.
+pub fn keeps_seat(was: Responder, member: Responder, crew: Crew, seat: Int) -> Bool {
+  member.phone == was.phone
+    and member.is_qualified(crew, crew.role_of(seat))
+    and member.travel_time(crew) == was.travel_time(crew)
+}
+
+// `details` has the new plan's entry for each person, or none if they're left out, and then the
+// newcomers. `listed` puts those entries in the new plan's order.
+pub fn with_roster(was: Callout, details: [Responder?], take listed: List<Size>) -> Callout {
+  require details.size >= was.orders.size and every person in listed { person < details.size }
+  require every person in was.orders.size..details.size { details[person] is not none }
+  require every person, order in was.orders {
+    if order is some(:assignment(crew, seat)) {
+      details[person] is some(member)
+        and keeps_seat(was.plan.roster[person], member, was.plan.crews[crew], seat)
+    }
+  }
+
+  roster = List.filled_by(details.size, person => {
+    details[person] else Responder { ..was.plan.roster[person], travel_minutes: Map() }
+  })
+
+  orders = List<Order?>.filled_by(details.size, person => was.orders.get(person) else none)
+  contacts = List.filled_by(details.size, person => Contact {
+    ..(was.contacts.get(person) else Contact {}),
+    standing: if details[person] is none { :left_out } else { :listed },
+  })
+
+  Callout { ..was, plan: Plan { ..was.plan, roster }, contacts, orders, listed_people: listed }
+}

@@ -2,7 +2,7 @@
 import unicode
 import ./callout { Callout, Shortage }
 import ./lineup
-import ./plan { Crew, Plan }
+import ./plan { Crew, Plan, Responder }
 
 // `lines` tell the coordinator what changed.
 pub data Revised { state: Callout, lines: List<Text> }
@@ -14,7 +14,9 @@ pub fn apply(was: Callout, wanted: Plan, now: Moment) -> Revised {
     fail Refusal { reason: "the incident is {was.plan.incident}, and not {wanted.incident}" }
   }
 
-  revise_crews(was, wanted.crews, now)
+  crews = revise_crews(was, wanted.crews, now)
+  roster = revise_roster(crews.state, wanted.roster)
+  Revised { state: roster.state, lines: crews.lines + roster.lines }
 }
 
 fn refusal_for(dispatched: Crew, rule: Str) -> Refusal {
@@ -58,4 +60,40 @@ fn revise_crews(take state: Callout, listed: [Crew], now: Moment) -> Revised {
   }
 
   Revised { state: revised, lines: lines + called_off }
+}
+
+fn revise_roster(was: Callout, listed: [Responder]) -> Revised {
+  by_phone = was.people_by_phone()
+  var details = List<Responder?>.filled(was.orders.size, none), people = List<Size>()
+  for responder in listed {
+    person = by_phone.get(responder.phone) else details.size
+    if person == details.size { details.push(responder) } else { details[person] = responder }
+    people.push(person)
+  }
+
+  for person, order in was.orders {
+    some(:assignment(index, seat)) = order else continue
+    (member, crew) = (was.plan.roster[person], was.plan.crews[index])
+    entry = details[person] else fail refusal_for(crew, "{member.name} can't be left out")
+    if not callout.keeps_seat(member, entry, crew, seat) {
+      fail refusal_for(
+        crew,
+        "{member.name} has to stay a {crew.title_of(crew.role_of(seat))}, with the same travel "
+          + "time to {crew.jetty}",
+      )
+    }
+  }
+
+  Revised {
+    state: callout.with_roster(was, details, people),
+    lines: [roster_line(was.latest_plan().roster, listed)],
+  }
+}
+
+fn roster_line(last: [Responder], listed: [Responder]) -> Text {
+  by_phone = Map.of(last, responder => (Text(responder.phone), responder))
+  kept = listed.count(responder => by_phone.has(responder.phone))
+  changed =
+    listed.count(responder => by_phone.get(responder.phone) is some(was) and was != responder)
+  "Roster: {listed.size - kept} added, {changed} changed, {last.size - kept} removed."
 }

@@ -114,3 +114,64 @@ test "a dispatched crew can't be left out or changed" {
   )
   expect reason_to_refuse(wanted) == "crew Alpha has been dispatched, so it can't be changed"
 }
+
+// ## People
+
+fn newcomer(phone: Str) -> Responder { Responder { ..under_way().plan.roster[3], phone } }
+
+test "people are matched by phone, and keep their answers, their calls and their messages" {
+  var was = under_way(), wanted = copy was.plan
+  was.start_call(4, start)
+  wanted.roster[3].name = "Diana"
+  wanted.roster[5] = newcomer("+9")
+  wanted.roster.push(newcomer("+10"))
+  wanted.roster.reverse()
+
+  revised = apply(was, wanted, start)
+  expect revised.lines == ["Reopened crew Bravo.", "Roster: 2 added, 1 changed, 1 removed."]
+  expect revised.state.latest_plan() == wanted and revised.state.contacts[..5] == was.contacts[..5]
+  expect report.person(revised.state, 3) == "Diana (+3)"
+  expect messages.unsent(revised.state, start) == messages.unsent(was, start)
+}
+
+test "the roster is compared with the last plan's, so someone who comes back is added" {
+  was = under_way()
+  without = Plan { ..was.plan, roster: was.plan.roster[..3] }
+  first = apply(was, without, start)
+  expect first.lines.last() == "Roster: 0 added, 0 changed, 3 removed."
+  expect apply(first.state, without, start).lines == ["Roster: 0 added, 0 changed, 0 removed."]
+
+  back = apply(first.state, was.plan, start)
+  expect back.lines == ["Roster: 3 added, 0 changed, 0 removed."]
+  expect back.state.is_standing_by(3) and back.state.plan == was.plan
+}
+
+test "whoever is left out is stood down if they were called or accepted, and is never called" {
+  var was = under_way()
+  was.start_call(4, start)
+  if each(false, true) { was.hear(4, :no, start) }
+  roster = copy was.plan.roster[..3] + [newcomer("+9")]
+  var state = apply(was, Plan { ..was.plan, roster }, start).state
+  round.decide(edit state, start, each(true, false))
+  expect state.orders[3..6] == [:stand_down, :stand_down, none]
+  expect state.contacts[5].last_call is none
+}
+
+test "a dispatched member has to keep their seat and their travel time, but may change otherwise" {
+  var wanted = copy under_way().plan
+  wanted.roster[0].name = "Anna"
+  wanted.roster[0].skills.push(:barrier)
+  wanted.roster[0].travel_minutes["Slip"] = 5
+  expect reason_to_refuse(wanted) == "none"
+
+  match each(0..6) {
+    0 => _ = wanted.roster.remove(1)
+    1 => wanted.roster[0].skills = [:barrier]
+    2 => wanted.roster[1].skills = [:pilot]
+    3 => wanted.roster[2].languages = ["Polish"]
+    4 => wanted.roster[2].travel_minutes["Quay"] = each(9, 11)
+    else => wanted.roster[2].travel_minutes.clear()
+  }
+
+  expect reason_to_refuse(wanted).starts_with("crew Alpha has been dispatched, so ")
+}

@@ -41,10 +41,7 @@ pub fn run(
   phones: Gateway,
   is_calling_off: Bool,
 ) -> Ending {
-  by_phone = Map.of(state.people_where(_ => true), person => {
-    (Text(state.plan.roster[person].phone), person)
-  })
-
+  by_phone = state.people_by_phone()
   var worker = Worker { state, is_calling_off, by_phone }
   with Outbox = outbox.Trays.new() {
     tasks.cancel_when(
