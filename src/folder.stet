@@ -20,7 +20,12 @@ InUse is Shown {
 // Two runs on one callout could dispatch different crews, so only one may have the folder.
 pub fn open(path: Path) -> Folder {
   io.make_private_folders(path)
-  lock = io.lock("{path}/", 0s) catch io.Error { reason: :busy, .. } { fail InUse {} }
+  try_open(path) else fail InUse {}
+}
+
+// Returns none if it's in use.
+pub fn try_open(path: Path) -> Folder? {
+  lock = io.lock("{path}/", 0s) catch io.Error { reason: :busy, .. } { return none }
   Folder { path, _lock: lock }
 }
 

@@ -1,4 +1,4 @@
-// callout [PLAN] --state FOLDER [--call-off]
+// callout [PLAN] --state FOLDER [--call-off | --revise]
 //
 // CALLOUT_URL says where the phone gateway is, and CALLOUT_TOKEN is its token.
 import cli
@@ -15,6 +15,8 @@ import ./folder { Folder }
 import ./gateway { Gateway }
 import ./outbox
 import ./plan { Plan }
+import ./reviser
+import ./revision
 import ./round
 import ./worker { Ending }
 
@@ -26,7 +28,12 @@ claim never uses Callout.note_told except [worker.Worker.note_receipt]
 claim never uses Callout.dispatch except [worker.Worker.work]
 
 // A crew is only given up if it's hopeless, or is called off.
-claim never uses Callout.give_up except [dispatcher.give_up_hopeless_crews, round.call_off]
+claim never uses Callout.give_up except [
+  dispatcher.give_up_hopeless_crews,
+  round.call_off,
+  revision.revise_crews,
+]
+
 claim never uses round.call_off except [worker.Worker.work]
 
 // Calls responders until every boat crew is complete.
@@ -34,7 +41,11 @@ data Options {
   plan: cli.File?,  // the crews and the roster, which can be left out to resume
   state: cli.File,  // where this callout is saved
   call_off: Bool,   // stand down everyone who hasn't been dispatched, and end
-} where plan is none or not call_off, "--call-off takes no plan"
+  revise: Bool,     // make PLAN the callout's plan, even while it runs
+}
+  where not (revise and call_off), "--revise can't go with --call-off",
+    plan is none or not call_off, "--call-off takes no plan",
+    plan is not none or not revise, "--revise needs a PLAN"
 
 Options is cli.Cli { plan as "PLAN", state as "--state FOLDER" }
 
@@ -96,8 +107,28 @@ fn run(options: Options) -> u8 {
   }
 }
 
+fn revise(options: Options) -> u8 {
+  file = options.plan else panic("--revise has a plan")
+  wanted = read_plan(file) catch e { return complain(2, e.reason) }
+  verdict = reviser.revise(options.state.path(), wanted) catch e {
+    return complain(3, "the revision may not have been saved: {e.reason}. It's safe to repeat it.")
+  }
+
+  match verdict {
+    :refused(reason) => complain(2, "the revision is refused: {reason}")
+    :saved(lines) => {
+      io.write_stdout("{lines.join("\n")}\n") catch _ {
+        return complain(3, "the revision was saved, but its output was lost")
+      }
+
+      0
+    }
+  }
+}
+
 fn main() -> u8 {
   options = cli.read<Options>("callout") catch e { return cli.report(e) }
+  if options.revise { return revise(options) }
   (code, received) = sockets.until_signal([:int, :term, :hup], 5s, () => run(options))
   if received is some(signal) { Signals.exit_with_signal(signal) }
   code

@@ -6,7 +6,7 @@ import server/scenarios {
   power_loss, read_file, set_peer_behavior, start_command, wait, write_file,
 }
 import ./examples { crew, plan_of, start }
-import ./plan { Crew, Departure, Plan }
+import ./plan { Crew, Departure, Plan, Responder }
 
 with scenarios
 
@@ -930,7 +930,7 @@ fn separate_crews(departures: [Duration]) -> Plan {
     own = plan_of([Crew { ..crew("C{n}", departs_in), jetty: "J{n}" }], one_crew_roster[..3])
     wanted.crews += own.crews
     for member in own.roster {
-      wanted.roster.push(plan.Responder { ..member, phone: "+{wanted.roster.size}" })
+      wanted.roster.push(Responder { ..member, phone: "+{wanted.roster.size}" })
     }
   }
 
@@ -979,5 +979,199 @@ test "urgent assignments that keep failing don't hold up the rest" {
     for person in 0..36 { Peers.failures_left["+{person}"] = 1000 }
     stopped_after(15s)
     expect order_of(35) == "nothing" and order_of(36) == "C12 pilot"
+  })
+}
+
+// ## Revising a callout that's stopped
+
+// Alpha is dispatched, Bravo can't sail, Charlie is open and Di was stood down. This was saved
+// before there were revisions.
+const unrevised_callout = """
+  \{"id":"5d1c7317-b6ab-4e8a-b241-529ada0b2546","plan":\{"incident":"Kyle spill",
+  "crews":[\{"name":"Alpha","jetty":"Kyle","departs":"2037-03-01T14:00:00+01:00",
+  "barrier_handlers":1,"language":"Gaelic"},\{"name":"Bravo","jetty":"Kyle",
+  "departs":"2037-03-01T15:00:00+01:00","barrier_handlers":1,"language":"Polish"},
+  \{"name":"Charlie","jetty":"Ferry Slip","departs":"2037-03-01T16:00:00+01:00",
+  "barrier_handlers":1,"language":"Gaelic"}],"roster":[\{"name":"Ann","phone":"+447700900001",
+  "skills":["pilot"],"languages":[],"travel_minutes":\{"Kyle":5}},\{"name":"Bo",
+  "phone":"+447700900002","skills":["barrier"],"languages":[],"travel_minutes":\{"Kyle":10}},
+  \{"name":"Cy","phone":"+447700900003","skills":[],"languages":["Gaelic"],
+  "travel_minutes":\{"Kyle":10}},\{"name":"Di","phone":"+447700900004","skills":["pilot"],
+  "languages":[],"travel_minutes":\{"Kyle":20}},\{"name":"Eve","phone":"+447700900005",
+  "skills":["pilot"],"languages":[],"travel_minutes":\{"Ferry Slip":5}},\{"name":"Fay",
+  "phone":"+447700900006","skills":["barrier"],"languages":[],"travel_minutes":\{"Ferry Slip":5}},
+  \{"name":"Gus","phone":"+447700900007","skills":[],"languages":["Gaelic"],
+  "travel_minutes":\{"Ferry Slip":5}}]},
+  "crews":[\{"dispatched":\{"at":"2027-01-08T00:21:46.663652Z","members":[0,1,2]}},
+  \{"given_up":\{"missing":["pilot","barrier_handler","speaker"],"out_of_reach":["speaker"]}},
+  "open"],"contacts":[\{"answer":"accepted","last_call":\{"number":1,
+  "at":"2027-01-08T00:21:45.663149Z","progress":"ringing"},
+  "told_at":"2027-01-08T00:21:46.668231Z"},\{"answer":"accepted","last_call":\{"number":1,
+  "at":"2027-01-08T00:21:45.663121Z","progress":"ringing"},
+  "told_at":"2027-01-08T00:21:46.666051Z"},\{"answer":"accepted","last_call":\{"number":1,
+  "at":"2027-01-08T00:21:45.664354Z","progress":"ringing"},
+  "told_at":"2027-01-08T00:21:46.669789Z"},\{"answer":"accepted","last_call":\{"number":1,
+  "at":"2027-01-08T00:21:45.664192Z","progress":"ringing"},
+  "told_at":"2027-01-08T00:21:46.669838Z"},\{"answer":"silent","last_call":\{"number":1,
+  "at":"2027-01-08T00:21:45.664795Z","progress":"ringing"}},\{"answer":"silent",
+  "last_call":\{"number":1,"at":"2027-01-08T00:21:45.665174Z","progress":"ringing"}},
+  \{"answer":"silent","last_call":\{"number":1,"at":"2027-01-08T00:21:45.665778Z",
+  "progress":"ringing"}}],"orders":[\{"assignment":[0,0]},\{"assignment":[0,1]},
+  \{"assignment":[0,2]},"stand_down",null,null,null],"last_reply":4}
+  """
+
+fn kyle_crew(name: Str, jetty: Str, hour: Int, language: Str) -> Crew {
+  departs = Departure.read("2037-03-01T{hour}:00:00+01:00") else panic("it's a time")
+  Crew { name, jetty, departs, barrier_handlers: 1, language }
+}
+
+fn kyle_person(number: Int, line: Str, travel: [(Text, u16)]) -> Responder {
+  Responder {
+    ..plan_of([], ["{line} 0"]).roster[0],
+    phone: "+44770090000{number}",
+    travel_minutes: Map.of_pairs(travel),
+  }
+}
+
+fn second_plan() -> Plan {
+  Plan {
+    incident: "Kyle spill",
+    crews: [
+      kyle_crew("Delta", "Kyle", 18, "Polish"),
+      kyle_crew("Alpha", "Kyle", 14, "Gaelic"),
+      kyle_crew("Bravo", "Kyle", 15, "Polish"),
+      kyle_crew("Charlie", "Ferry Slip", 17, "Gaelic"),
+    ],
+    roster: [
+      kyle_person(9, "Ida barrier", [("Kyle", 15), ("Ferry Slip", 10)]),
+      kyle_person(8, "Hal Polish", [("Kyle", 15)]),
+      kyle_person(7, "Gus Gaelic", [("Ferry Slip", 5)]),
+      kyle_person(5, "Eve pilot", [("Ferry Slip", 5)]),
+      kyle_person(4, "Di pilot", [("Kyle", 20)]),
+      kyle_person(3, "Cy Gaelic", [("Kyle", 10)]),
+      kyle_person(2, "Bo barrier", [("Kyle", 10)]),
+      kyle_person(1, "Ann pilot", [("Kyle", 5), ("Ferry Slip", 25)]),
+    ],
+  }
+}
+
+// There's no gateway here.
+fn with_unrevised_callout(story: fn()) {
+  scenarios.run(
+    main,
+    autostart: false,
+    files: [("state/callout.json", unrevised_callout.bytes)],
+    story,
+  )
+}
+
+const revise_command = "revised --state state --revise"
+
+fn revise_to(wanted: Plan) -> CommandResult {
+  write_file("revised", json.encode(wanted))
+  run_command(revise_command)
+}
+
+fn printing(lines: [Str]) -> CommandResult {
+  CommandResult { exit_code: 0, stdout: "{lines.join("\n")}\n" }
+}
+
+fn is_refusal(result: CommandResult, reason: Str) -> Bool {
+  result.exit_code == 2 and result.stdout == "" and result.stderr.contains(reason)
+}
+
+const same_roster = "Roster: 0 added, 0 changed, 0 removed."
+const no_run = "No run is going, so resume the callout."
+
+test "a callout that an older version saved is revised several times, with no gateway" {
+  with_unrevised_callout(() => {
+    second = second_plan()
+    expect revise_to(second) == printing([
+      "Added crew Delta.",
+      "Reopened crew Bravo.",
+      "Changed crew Charlie.",
+      "Roster: 2 added, 1 changed, 1 removed.",
+      no_run,
+    ])
+    expect revise_to(second) == printing([same_roster, no_run])
+
+    third = Plan { ..second, crews: second.crews[..3] }
+    expect revise_to(third) == printing(["Called off crew Charlie.", same_roster, no_run])
+
+    saved = read_file("state/callout.json")
+    var moved = copy third, farther = copy third
+    moved.crews[1].jetty = "Ferry Slip"
+    moved.crews.push(kyle_crew("Echo", "Kyle", 19, "Gaelic"))
+    farther.roster[6].travel_minutes["Kyle"] = 11
+    expect is_refusal(revise_to(moved), "Alpha") and is_refusal(revise_to(farther), "Alpha")
+    expect is_refusal(revise_to(Plan { ..third, incident: "Skye spill" }), "incident")
+    expect read_file("state/callout.json") == saved
+
+    expect revise_to(second) == printing(["Reopened crew Charlie.", same_roster, no_run])
+  })
+}
+
+test "a revision needs a sound plan and a callout, and can't call off" {
+  with_unrevised_callout(() => {
+    write_file("revised", json.encode(second_plan()))
+    write_file("empty", json.encode(Plan { ..second_plan(), crews: [] }))
+    write_file("damaged/callout.json", "[")
+    (arguments, reason) = each(
+      ("--state state", "PLAN"),
+      ("empty --state state", "there are no crews"),
+      ("missing --state state", "no such file"),
+      ("revised --state state --call-off", "--call-off"),
+      ("--state state --call-off", "--call-off"),
+      ("revised --state kyle", "no callout"),
+      ("revised --state empty", "no callout"),
+      ("revised --state .", "no callout"),
+      ("revised --state damaged", "can't read the callout"),
+    )
+    expect is_refusal(run_command("{arguments} --revise"), reason)
+    expect read_file("state/callout.json") == unrevised_callout
+  })
+}
+
+test "a revision is saved whole or not at all, whatever fails" {
+  with_unrevised_callout(() => {
+    write_file("revised", json.encode(second_plan()))
+    scenarios.check_all_or_nothing(revise_command)
+  })
+}
+
+test "a revision that can't be saved exits with 3, and can be repeated" {
+  with_unrevised_callout(() => {
+    write_file("revised", json.encode(second_plan()))
+    scenarios.set_disk_fault(:full)
+    failed = run_command(revise_command)
+    expect failed.exit_code == 3 and failed.stdout == ""
+
+    scenarios.set_disk_fault(:ok)
+    expect run_command(revise_command).stdout.starts_with("Added crew Delta.\n")
+  })
+}
+
+// The plan with more people, whose phones go on from the last one's.
+fn joined_by(take wanted: Plan, people: [Str]) -> Plan {
+  for responder in plan_of(wanted.crews, people).roster {
+    wanted.roster.push(Responder { ..responder, phone: "+{wanted.roster.size}" })
+  }
+
+  wanted
+}
+
+test "a crew that couldn't sail is reopened, and sails when the callout is resumed" {
+  first = plan_of([crew("A", 3h, "Polish")], ["Ann pilot 1", "Bo barrier 1"])
+  with_plan(first, () => {
+    first_three_accept()
+    expect run_callout().exit_code == 1
+    expect revise_to(joined_by(first, ["Cy Polish 1"]))
+      == printing(["Reopened crew A.", "Roster: 1 added, 0 changed, 0 removed.", no_run])
+    expect Peers.sent.is_empty()
+
+    process = start_command("--state state")
+    wait(10s)
+    process.signal(:kill)
+    expect orders(3) == "A pilot, A barrier handler, A Polish speaker"
   })
 }
