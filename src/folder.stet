@@ -2,9 +2,10 @@
 import io
 import json
 import ./callout { Callout }
+import ./handover
 
 pub type Folder {
-  path: Path,
+  pub readonly path: Path,
   _lock: io.Lock,
   // What this run last saved. It starts as none even when resuming, since a run that was killed may
   // have left a file that a power cut could still undo.
@@ -20,6 +21,10 @@ InUse is Shown {
 // Two runs on one callout could dispatch different crews, so only one may have the folder.
 pub fn open(path: Path) -> Folder {
   io.make_private_folders(path)
+  if try_open(path) is some(store) { return store }
+
+  // It may only be a revision that has it, for a moment.
+  _lock = handover.between_revisions(path, handover.patience) else fail InUse {}
   try_open(path) else fail InUse {}
 }
 

@@ -31,7 +31,7 @@ claim never uses Callout.dispatch except [worker.Worker.work]
 claim never uses Callout.give_up except [
   dispatcher.give_up_hopeless_crews,
   round.call_off,
-  revision.revise_crews,
+  revision.call_off,
 ]
 
 claim never uses round.call_off except [worker.Worker.work]
@@ -84,13 +84,15 @@ const unfinished =
 
 fn run(options: Options) -> u8 {
   api = gateway.client_from_env() catch e { return complain(2, "{e}") }
-  var (state, store) = start_or_resume(options) catch e { return complain(2, e.reason) }
+  (state, opened) = start_or_resume(options) catch e { return complain(2, e.reason) }
+  var store: Folder? = opened
   phones = Gateway.new(api, state.id)
 
   // The worker reports the gateway's failures itself.
   with Http = client.new_pool(quiet: true), Display = display.Backlog.new() {
     (ending, was_printed) = tasks.all(() => {
-      result = worker.run(state, edit store, phones, options.call_off)
+      owned = store.take() else panic("the worker only starts once")
+      result = worker.run(state, owned, phones, options.call_off)
       Display.close()
       result
     }, display.print_all)

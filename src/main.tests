@@ -1,9 +1,10 @@
 // These tests run the real main against a fake gateway, on a simulated disk, network and clock.
 import json
+import sim
 import tasks
 import server/scenarios {
-  Behavior, CommandResult, FakeResponse, PeerRequest, Peers, peer_address, run_command, set_peer,
-  power_loss, read_file, set_peer_behavior, start_command, wait, write_file,
+  Behavior, CommandResult, FakeResponse, HostProcess, PeerRequest, Peers, peer_address, run_command,
+  set_peer, power_loss, read_file, set_peer_behavior, start_command, wait, write_file,
 }
 import ./examples { crew, plan_of, start }
 import ./plan { Crew, Departure, Plan, Responder }
@@ -1173,5 +1174,215 @@ test "a crew that couldn't sail is reopened, and sails when the callout is resum
     wait(10s)
     process.signal(:kill)
     expect orders(3) == "A pilot, A barrier handler, A Polish speaker"
+  })
+}
+
+// ## Revising a callout that's running
+
+// Starts the callout, and lets it run for ten seconds before the story.
+fn while_running(story: fn(HostProcess)) {
+  process = start_command(command)
+  wait(10s)
+  story(process)
+  process.signal(:kill)
+}
+
+fn says_now(person: Int, reply: Str) {
+  Peers.upcoming.push(Said { at: Clock.now(), phone: "+{person}", reply })
+}
+
+// The kinds of message that they were sent, in order. Each had a key of its own.
+fn messages_to(person: Int) -> Text {
+  Peers.sent.values().filter(sent => sent.to == "+{person}").map(sent => sent.kind).join(" ")
+}
+
+fn crew_of_three() -> Plan {
+  plan_of([crew("A", 3h)], ["Eve pilot 1", "Bo barrier 1", "Cy Gaelic 1"])
+}
+
+fn with_crew_b(take wanted: Plan) -> Plan {
+  wanted.crews.push(crew("B", 4h))
+  wanted
+}
+
+test "a pilot who's left out is stood down, and the others carry on with a new one" {
+  with_plan(crew_of_three(), () => {
+    for person in [0, 1, 3] { says(person, "yes", 2s) }
+    while_running(process => {
+      var wanted = joined_by(crew_of_three(), ["Di pilot 1"])
+      _ = wanted.roster.remove(0)
+      wanted.roster.reverse()
+      expect revise_to(wanted) == printing(["Roster: 1 added, 0 changed, 1 removed."])
+      wait(5s)
+      expect process.stdout().contains(" Roster: 1 added, 0 changed, 1 removed.\n")
+      expect messages_to(0) == "call stand_down" and messages_to(3) == "call"
+
+      says_now(2, "yes")
+      wait(5s)
+      expect orders(4) == "stand down, A barrier handler, A Gaelic speaker, A pilot"
+      expect messages_to(1) == "call assignment"
+    })
+  })
+}
+
+test "of two crews that leave together, the one that's now listed first sails" {
+  first = plan_of(
+    [crew("A", 6m), crew("B", 6m)],
+    ["Ann pilot 1", "Bo barrier 1", "Cy barrier 1", "Di Gaelic 1"],
+  )
+  with_plan(first, () => {
+    first_three_accept()
+    while_running(process => {
+      expect revise_to(Plan { ..first, crews: first.crews.reversed() }) == printing([same_roster])
+      says_now(3, "yes")
+      wait(5s)
+      expect process.stdout().contains("B is complete, but is being held.")
+      expect process.wait_for_exit(10m) == 1 and order_of(0) == "B pilot"
+    })
+  })
+}
+
+test "a callout that's killed just after a revision resumes by the new plan" {
+  with_plan(crew_of_three(), () => {
+    while_running(_ => {
+      expect revise_to(with_crew_b(crew_of_three())).exit_code == 0
+      if each(false, true) { power_loss() }
+    })
+
+    expect is_refusal(run_command(command), "another plan")
+    process = start_command(each("--state state", "revised --state state"))
+    wait(2s)
+    expect process.stdout().contains("B is missing")
+    process.signal(:kill)
+  })
+}
+
+test "a crew that a revision leaves out is reported and counted as called off" {
+  with_plan(with_crew_b(one_crew()), () => {
+    first_three_accept()
+    while_running(process => {
+      expect revise_to(one_crew()) == printing(["Called off crew B.", same_roster])
+      expect process.wait_for_exit(10m) == 1 and process.stdout().contains("Crews ready: 1 of 2.")
+      expect process.stdout()
+        .ends_with("B was CALLED OFF.\n  Missing: pilot, barrier handler, Gaelic speaker\n")
+    })
+  })
+}
+
+test "a run decides by the new plan even in an outage" {
+  with_short_notice(() => {
+    Peers.outage = each(Outage.all)
+    process = start_command(command)
+    wait(5s)
+    Peers.are_replies_down = true
+    var delayed = plan.parse(read_file("plan") else panic("it's there"))
+    delayed.crews[0].departs.at += 2m
+    expect revise_to(delayed) == printing(["Changed crew A.", same_roster])
+
+    wait(start + 160s - Clock.now())
+    expect orders(3) == crew_a and times_of("assignment", 0)[0] >= 140
+    process.signal(:kill)
+  })
+}
+
+test "a revision that's overtaken by a dispatch is refused, and the run carries on" {
+  with_plan(crew_of_three(), () => {
+    var moved = crew_of_three()
+    moved.crews[0].departs.at += 1h
+    write_file("revised", json.encode(moved))
+    while_running(process => {
+      operation = each(1..=40)
+      (result, _) = sim.pause_at_file_operation(
+        operation,
+        1m,
+        () => run_command(revise_command),
+        _ => {
+          for person in 0..3 { says_now(person, "yes") }
+          wait(3s)
+        },
+      )
+
+      for person in 0..3 { says_now(person, "yes") }
+      wait(3s)
+      if operation == 1 { expect result.exit_code == 2 }
+      if result.exit_code != 0 { expect is_refusal(result, "crew A has been dispatched") }
+      time = if result.exit_code == 0 { "13:00" } else { "12:00" }
+      expect Peers.sent.count((_, sent) => sent.text.contains("leaves Quay at {time}")) == 3
+      expect process.exit_code() is none
+    })
+  })
+}
+
+test "revisions that come together take turns, with a run or as one starts" {
+  with_plan(crew_of_three(), () => {
+    stopped_after(2s)
+    for n in 0..3 {
+      write_file("plan{n}", json.encode(Plan { ..crew_of_three(), crews: [crew("N{n}", 3h)] }))
+    }
+
+    var commands = List.filled_by(3, n => "plan{n} --state state --revise")
+    resume_at = each(0..=3)
+    commands.insert(resume_at, "--state state")
+    var processes = commands.map(line => start_command(line))
+    wait(10s)
+    run = processes.remove(resume_at)
+    expect run.exit_code() is none
+    run.signal(:kill)
+    expect processes.all(process => process.exit_code() == 0)
+
+    // Each one saw the one before it.
+    output = processes.map(process => process.stdout()).join("")
+    expect output.count("Added crew N") == 3 and output.count("Called off crew N") == 2
+    expect crews_ready() == "0 of 4"
+  })
+}
+
+test "a revision as a run ends is either acted on, or says to resume" {
+  with_plan(one_crew(), () => {
+    first_three_accept()
+    process = start_command(command)
+    wait(4m - 2s + 250ms * each(0..16))
+    result = revise_to(joined_by(with_crew_b(one_crew()), [
+      "Eve pilot 1", "Fay barrier 1", "Gus Gaelic 1",
+    ]))
+    wait(5s)
+    expect result.exit_code == 0 and result.stdout.starts_with("Added crew B.\n")
+    expect result.stdout.contains(no_run) == (process.exit_code() is not none)
+    expect result.stdout.contains(no_run) == (messages_to(5) == "")
+    process.signal(:kill)
+    expect crews_ready() == "1 of 2"
+  })
+}
+
+test "whatever fails beside a run, a revision is whole, and is kept if it exited with 0" {
+  with_plan(crew_of_three(), () => {
+    write_file("revised", json.encode(joined_by(with_crew_b(crew_of_three()), ["Di pilot 1"])))
+    stopped_after(2s)
+    first = simulate(() => {
+      process = start_command("--state state")
+      wait(500ms)
+      result = run_command(revise_command)
+      process.signal(:kill)
+      result
+    })
+
+    power_loss()
+    again = run_command(revise_command)
+    whole = printing(["Added crew B.", "Roster: 1 added, 0 changed, 0 removed.", no_run])
+    expect again == printing([same_roster, no_run]) or (again == whole and first.exit_code != 0)
+  })
+}
+
+test "a revision that a run doesn't answer exits with 3, and isn't taken later" {
+  with_plan(crew_of_three(), () => {
+    while_running(process => {
+      process.signal(:stop)
+      write_file("revised", json.encode(with_crew_b(crew_of_three())))
+      expect start_command(revise_command).wait_for_exit(61s) == 3
+
+      process.signal(:cont)
+      wait(15s)
+      expect run_command(revise_command).stdout == "Added crew B.\n{same_roster}\n"
+    })
   })
 }

@@ -1,26 +1,63 @@
-// What --revise does: it gets a new plan into the saved callout.
+// What --revise does: it gets a new plan into the saved callout, by itself or through the run that
+// has the folder.
 import io
 import json
+import tasks
+import uuid
 import ./folder { Folder }
+import ./handover { Request, Verdict }
 import ./plan { Plan }
 import ./revision
-
-pub type Verdict = saved(lines: List<Text>) | refused(reason: Text)
 
 // The revision wasn't saved, or it can't be known whether it was.
 pub data Unconfirmed { reason: Text }
 
-const no_run = "No run is going, so resume the callout."
+pub const no_run = "No run is going, so resume the callout."
 const no_callout = "that folder has no callout to revise"
 
 pub fn revise(path: Path, wanted: Plan) -> Verdict {
-  deliver(path, wanted) catch io.Error(e) { fail Unconfirmed { reason: "{e}" } }
+  deliver(path, wanted) catch e {
+    fail match e {
+      Unconfirmed(failure) => failure
+      io.Error(failure) => Unconfirmed { reason: "{failure}" }
+      json.Error(failure) => Unconfirmed { reason: "the run's answer can't be read: {failure}" }
+    }
+  }
 }
 
 fn deliver(path: Path, wanted: Plan) -> Verdict {
   if io.stat(path)?.kind is not some(:folder) { return :refused(no_callout) }
-  store = folder.try_open(path) else fail Unconfirmed { reason: "a run is using that folder" }
+  _turn = handover.take_turn(path)
+  store = folder.try_open(path) else return hand_over(path, wanted)
   save_alone(store, wanted)
+}
+
+fn hand_over(path: Path, wanted: Plan) -> Verdict {
+  id = "{uuid.v4(Random.bytes(16))}"
+  handover.post(path, Request { id, plan: wanted })
+  deadline = Clock.monotonic() + handover.patience
+  loop {
+    if folder.try_open(path) is some(store) { return take_over(store, id, wanted) }
+    if handover.answer_to(path, id) is some(verdict) { return verdict }
+    if Clock.monotonic() > deadline or tasks.sleep(100ms) is not :woke {
+      fail Unconfirmed { reason: "the run that's using that folder hasn't answered" }
+    }
+  }
+}
+
+// The run has ended since the request was posted.
+fn take_over(take store: Folder, id: Str, wanted: Plan) -> Verdict {
+  match handover.answer_to(store.path, id) {
+    some(:saved(lines)) => :saved(lines + [no_run])
+    some(refusal) => refusal
+    none => {
+      if not handover.withdraw(store.path) {
+        fail Unconfirmed { reason: "the run ended as it took the revision" }
+      }
+
+      save_alone(store, wanted)
+    }
+  }
 }
 
 fn save_alone(take store: Folder, wanted: Plan) -> Verdict {

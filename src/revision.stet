@@ -37,14 +37,8 @@ fn revise_crews(take state: Callout, listed: [Crew], now: Moment) -> Revised {
     if place is none { crews.push(crew) }
   }
 
-  var called_off = List<Text>()
-  current = lineup.of_volunteers(state, now)
-  for index, place in places {
-    if place >= listed.size and state.is_open(index) {
-      state.give_up(index, Shortage { missing: current.missing(index), out_of_reach: [] })
-      called_off.push("Called off crew {crews[place].name}.")
-    }
-  }
+  dropped = state.open_crews().filter(index => places[index] >= listed.size).sorted()
+  call_off(edit state, dropped, now)
 
   revised = callout.with_crews(state, crews, crews.size - listed.size, places, now)
   var lines = List<Text>()
@@ -59,7 +53,21 @@ fn revise_crews(take state: Callout, listed: [Crew], now: Moment) -> Revised {
     }
   }
 
-  Revised { state: revised, lines: lines + called_off }
+  for index in dropped {
+    lines.push("Called off crew {state.plan.crews[index].name}.")
+  }
+
+  Revised { state: revised, lines }
+}
+
+fn call_off(edit state: Callout, crews: [Size], now: Moment) {
+  // A lineup can take seconds, and a run has crews waiting.
+  if crews.is_empty() { return }
+
+  current = lineup.of_volunteers(state, now)
+  for crew in crews {
+    state.give_up(crew, Shortage { missing: current.missing(crew), out_of_reach: [] })
+  }
 }
 
 fn revise_roster(was: Callout, listed: [Responder]) -> Revised {

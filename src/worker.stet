@@ -7,9 +7,11 @@ import ./dispatcher
 import ./display { Display }
 import ./folder { Folder }
 import ./gateway { Gateway, Heard }
+import ./handover { Verdict }
 import ./messages
 import ./outbox { Outbox, Receipt }
 import ./report
+import ./revision
 import ./round
 
 // This has to be well under the dispatcher's margin, and so does the gateway's timeout.
@@ -33,11 +35,13 @@ type Worker {
   failures: Map<Text, Size> = Map(),
   has_latest_replies: Bool = true,
   shown_crews: List<Text> = [],
+  shown_warnings: Set<Text> = Set(),
 }
 
+// The folder is let go as soon as this ends, however long the output takes to print.
 pub fn run(
   take state: Callout,
-  edit store: Folder,
+  take store: Folder,
   phones: Gateway,
   is_calling_off: Bool,
 ) -> Ending {
@@ -89,6 +93,14 @@ fn Worker.work(edit self, edit store: Folder, phones: Gateway) -> Ending {
     longest_wait = forever
     if tasks.is_canceled() { return :interrupted }
 
+    if not @is_calling_off {
+      was_revised = @take_revision(edit store) catch e {
+        return @end_unsaved("{e}", @state.orders, Clock.now())
+      }
+
+      if was_revised { last_busy = Clock.monotonic() }
+    }
+
     saved_orders = copy @state.orders
     were_open = @state.open_crews()
     now = Clock.now()
@@ -98,11 +110,7 @@ fn Worker.work(edit self, edit store: Folder, phones: Gateway) -> Ending {
       round.decide(edit @state, now, @has_latest_replies)
     }
 
-    due = @save_and_send(edit store, now) catch e {
-      if tasks.is_canceled() { return :interrupted }
-      @name_the_untold(saved_orders, now)
-      return :cannot_save("{e}")
-    }
+    due = @save_and_send(edit store, now) catch e { return @end_unsaved("{e}", saved_orders, now) }
 
     @show_crews(now)
     if not @has_latest_replies { @warn_of_dispatches(were_open) }
@@ -115,6 +123,32 @@ fn Worker.work(edit self, edit store: Folder, phones: Gateway) -> Ending {
 
     if tasks.sleep(pause) is not :woke { return :interrupted }
   }
+}
+
+// Returns whether the plan was revised. It only fails if the new state can't be saved.
+fn Worker.take_revision(edit self, edit store: Folder) -> Bool {
+  waiting = handover.take_request(store.path) catch e {
+    @warn_once("can't take a revision: {e}")
+    return false
+  }
+
+  request = waiting else return false
+  revised = revision.apply(@state, request.plan, Clock.now()) catch e {
+    @answer(store, request.id, :refused(e.reason))
+    return false
+  }
+
+  store.keep(revised.state)
+  @state = revised.state
+  @by_phone = @state.people_by_phone()
+  @shown_crews.clear()
+  for line in revised.lines { @say(line) }
+  @answer(store, request.id, :saved(revised.lines))
+  true
+}
+
+fn Worker.answer(edit self, store: Folder, id: Str, take verdict: Verdict) {
+  handover.answer(store.path, id, verdict) catch e { @warn_once("can't answer a revision: {e}") }
 }
 
 // Returns how many messages are due.
@@ -347,6 +381,12 @@ fn Worker.conclude(self, now: Moment) -> Ending {
   if sound == @state.crews.size { :all_crewed } else { :short }
 }
 
+fn Worker.end_unsaved(self, reason: Str, saved_orders: [Order?], now: Moment) -> Ending {
+  if tasks.is_canceled() { return :interrupted }
+  @name_the_untold(saved_orders, now)
+  :cannot_save(reason)
+}
+
 // An order that may not have been saved isn't shown, since a later run could decide otherwise.
 fn Worker.name_the_untold(self, saved_orders: [Order?], now: Moment) {
   for person, contact in @state.contacts {
@@ -366,3 +406,7 @@ fn Worker.plea(self, message: messages.Message) -> Text {
 }
 
 fn Worker.say(self, text: Str) { Display.add("{report.clock(@state, Clock.now())} {text}") }
+
+fn Worker.warn_once(edit self, text: Str) {
+  if @shown_warnings.add(text) { @say("WARNING: {text}") }
+}
