@@ -8,8 +8,10 @@ import ./plan { Plan }
 pub data Request { id: Text, plan: Plan }
 pub Request is Json
 
-pub type Verdict = saved(lines: List<Text>) | refused(reason: Text)
+pub type Verdict = saved(lines: List<Text>, needs_resuming: Bool) | refused(reason: Text)
 pub Verdict is Json
+
+pub const no_run = "No run is going, so resume the callout."
 
 data Answer is Json { id: Text, verdict: Verdict }
 

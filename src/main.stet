@@ -13,6 +13,7 @@ import ./dispatcher
 import ./display { Display }
 import ./folder { Folder }
 import ./gateway { Gateway }
+import ./handover
 import ./outbox
 import ./plan { Plan }
 import ./reviser
@@ -99,7 +100,7 @@ fn run(options: Options) -> u8 {
 
     code: u8 = match ending {
       :all_crewed => 0
-      :short => 1
+      :short | :revised => 1
       :unconfirmed => 3
       :interrupted => return complain(3, "stopped. {unfinished}")
       :cannot_save(reason) => complain(3, "can't save: {reason}. {unfinished}")
@@ -118,8 +119,9 @@ fn revise(options: Options) -> u8 {
 
   match verdict {
     :refused(reason) => complain(2, "the revision is refused: {reason}")
-    :saved(lines) => {
-      io.write_stdout("{lines.join("\n")}\n") catch _ {
+    :saved(lines, needs_resuming) => {
+      advice = if needs_resuming { "{handover.no_run}\n" } else { "" }
+      io.write_stdout("{lines.join("\n")}\n{advice}") catch _ {
         return complain(3, "the revision was saved, but its output was lost")
       }
 

@@ -1386,3 +1386,23 @@ test "a revision that a run doesn't answer exits with 3, and isn't taken later" 
     })
   })
 }
+
+test "a revision beside a call-off that's still sending comes after it" {
+  with_plan(crew_of_three(), () => {
+    stopped_after(2s)
+    Peers.are_messages_down = true
+    process = start_command("--state state --call-off")
+    wait(each(0s, 5s))
+    expect revise_to(joined_by(crew_of_three(), ["Di pilot 1", "Fay barrier 1", "Gus Gaelic 1"]))
+      == printing(["Reopened crew A.", "Roster: 3 added, 0 changed, 0 removed.", no_run])
+
+    Peers.are_messages_down = false
+    expect process.wait_for_exit(10s) == 1 and process.stdout().ends_with("resume the callout.\n")
+    expect messages_to(0) == "call stand_down" and messages_to(3) == ""
+
+    resumed = start_command("--state state")
+    wait(2s)
+    expect messages_to(3) == "call"
+    resumed.signal(:kill)
+  })
+}

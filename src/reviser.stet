@@ -12,7 +12,6 @@ import ./revision
 // The revision wasn't saved, or it can't be known whether it was.
 pub data Unconfirmed { reason: Text }
 
-pub const no_run = "No run is going, so resume the callout."
 const no_callout = "that folder has no callout to revise"
 
 pub fn revise(path: Path, wanted: Plan) -> Verdict {
@@ -48,7 +47,7 @@ fn hand_over(path: Path, wanted: Plan) -> Verdict {
 // The run has ended since the request was posted.
 fn take_over(take store: Folder, id: Str, wanted: Plan) -> Verdict {
   match handover.answer_to(store.path, id) {
-    some(:saved(lines)) => :saved(lines + [no_run])
+    some(:saved(lines, _)) => :saved(lines, needs_resuming: true)
     some(refusal) => refusal
     none => {
       if not handover.withdraw(store.path) {
@@ -65,5 +64,5 @@ fn save_alone(take store: Folder, wanted: Plan) -> Verdict {
   was = saved else return :refused(no_callout)
   revised = revision.apply(was, wanted, Clock.now()) catch e { return :refused(e.reason) }
   store.keep(revised.state)
-  :saved(revised.lines + [no_run])
+  :saved(revised.lines, needs_resuming: true)
 }

@@ -24,7 +24,8 @@ const patience = 5m
 // failure nor a few hopeless messages can hold up an urgent one.
 const tries_per_turn = 2
 
-pub type Ending = all_crewed | short | unconfirmed | interrupted | cannot_save(Text)
+// `revised` is a call-off that a revision followed, which left crews open for the next run.
+pub type Ending = all_crewed | short | revised | unconfirmed | interrupted | cannot_save(Text)
 
 type Worker {
   state: Callout,
@@ -82,7 +83,7 @@ fn Worker.work(edit self, edit store: Folder, phones: Gateway) -> Ending {
     not @state.has_open_crew() and is_everyone_told(@state) and last Gateway.replies returned _
   }
 
-  var last_busy = Clock.monotonic(), longest_wait = @longest_first_wait()
+  var last_busy = Clock.monotonic(), longest_wait = @longest_first_wait(), has_called_off = false
   loop {
     for receipt in Outbox.take_receipts() {
       if receipt.outcome is :sent { last_busy = Clock.monotonic() }
@@ -93,7 +94,8 @@ fn Worker.work(edit self, edit store: Folder, phones: Gateway) -> Ending {
     longest_wait = forever
     if tasks.is_canceled() { return :interrupted }
 
-    if not @is_calling_off {
+    // A call-off comes before any revision, and doesn't undo one.
+    if not @is_calling_off or has_called_off {
       was_revised = @take_revision(edit store) catch e {
         return @end_unsaved("{e}", @state.orders, Clock.now())
       }
@@ -104,10 +106,11 @@ fn Worker.work(edit self, edit store: Folder, phones: Gateway) -> Ending {
     saved_orders = copy @state.orders
     were_open = @state.open_crews()
     now = Clock.now()
-    if @is_calling_off {
-      round.call_off(edit @state, now)
-    } else {
+    if not @is_calling_off {
       round.decide(edit @state, now, @has_latest_replies)
+    } else if not has_called_off or not @state.has_open_crew() {
+      round.call_off(edit @state, now)
+      has_called_off = true
     }
 
     due = @save_and_send(edit store, now) catch e { return @end_unsaved("{e}", saved_orders, now) }
@@ -143,7 +146,7 @@ fn Worker.take_revision(edit self, edit store: Folder) -> Bool {
   @by_phone = @state.people_by_phone()
   @shown_crews.clear()
   for line in revised.lines { @say(line) }
-  @answer(store, request.id, :saved(revised.lines))
+  @answer(store, request.id, :saved(revised.lines, needs_resuming: @is_calling_off))
   true
 }
 
@@ -378,6 +381,11 @@ fn Worker.conclude(self, now: Moment) -> Ending {
 
   if not @has_latest_replies { Display.add("The last replies couldn't be read.") }
   if not untold.is_empty() or not @has_latest_replies { return :unconfirmed }
+  if @state.has_open_crew() {
+    Display.add("The plan was revised after the call-off, so resume the callout.")
+    return :revised
+  }
+
   if sound == @state.crews.size { :all_crewed } else { :short }
 }
 
