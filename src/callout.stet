@@ -51,13 +51,18 @@ pub type Callout {
         and list.members[seat] == person
     }
   }
-  // A dispatched crew never changes, and nor does an order.
+  // A dispatched crew never changes, and nor does an order, except that a recall lifts a
+  // stand-down. Then nothing that they said before it is counted on.
   claim every method {
     @crews.size == old @crews.size
       and @orders.size == old @orders.size
       and identical(@plan, old @plan)
       and (every crew, state in old @crews { state is :open or @crews[crew] == state })
-      and (every person, order in old @orders { order is none or @orders[person] == order })
+      and every person, order in old @orders {
+        order is none
+          or @orders[person] == order
+          or is_recall((old @contacts)[person], order, @contacts[person], @orders[person])
+      }
   }
 
 pub Callout is Json { is_saved = true }
@@ -91,6 +96,20 @@ pub spec fn fits(wanted: Plan, person: Int, crew: Int, seat: Int, at: Moment) ->
   0 <= person < wanted.roster.size
     and 0 <= crew < wanted.crews.size
     and suits(wanted.roster[person], wanted.crews[crew], seat, at)
+}
+
+// They were stood down before a revision, the gateway had taken that, and their latest answer
+// wasn't no. Now they have a first call, under a new key, and no answer and no order.
+pub spec fn is_recall(was: Contact, lifted: Order?, contact: Contact, order: Order?) -> Bool {
+  lifted is some(:stand_down)
+    and was.standing is :recallable
+    and was.told_at is not none
+    and was.answer is :silent | :accepted
+    and order is none
+    and contact.answer is :silent
+    and contact.told_at is none
+    and contact.last_call?.number == 1
+    and contact.recalls == was.recalls + 1
 }
 
 pub proof fn nobody_fills_two_seats(callout: Callout) {
@@ -175,6 +194,21 @@ pub fn Callout.is_standing_by(self, person: Size) -> Bool {
   @contacts[person].answer is :accepted and @orders[person] is none
 }
 
+// Whether they could still come to have a seat, whatever they've answered so far.
+pub fn Callout.could_serve(self, person: Size) -> Bool {
+  @orders[person] is none
+    or (@orders[person] is some(:stand_down) and @contacts[person].standing is :recallable)
+}
+
+// A recall waits for the gateway to take the stand-down, so that it can't arrive first.
+pub fn Callout.can_recall(self, person: Size) -> Bool {
+  contact = @contacts[person]
+  @orders[person] is some(:stand_down)
+    and contact.standing is :recallable
+    and contact.told_at is not none
+    and contact.answer is not :declined | :withdrew
+}
+
 pub spec fn Callout.could_use(self, person: Int, now: Moment) -> Bool {
   any crew, wanted in @plan.crews {
     @crews[crew] is :open
@@ -201,6 +235,11 @@ pub fn Callout.hear(edit self, person: Size, reply: Reply, now: Moment) {
 }
 
 pub fn Callout.start_call(edit self, person: Size, now: Moment) {
+  if @can_recall(person) {
+    @contacts[person] = Contact { recalls: @contacts[person].recalls + 1 }
+    @orders[person] = none
+  }
+
   @contacts[person].start_call(now)
 }
 

@@ -1,4 +1,5 @@
-// What one responder has been asked, and what they've answered.
+// What one responder has been asked, and what they've answered. It starts afresh when they're
+// recalled, which is to be called again after a stand-down.
 
 pub type Reply = yes | no | unanswered
 
@@ -11,10 +12,11 @@ pub data Contact {
   // When the gateway confirmed their assignment or stand-down.
   told_at: Moment? = none,
   standing: Standing = :listed,
+  recalls: Size = 0,
 }
 
-// Where the latest revision leaves them.
-pub type Standing = listed | left_out
+// Where the latest revision leaves them. Someone who's `recallable` was stood down before it.
+pub type Standing = listed | left_out | recallable
 
 // A call is `placing` until the gateway confirms it. `at` is when it was queued, and then when it
 // was known to have gone out, which may be much later.

@@ -46,6 +46,19 @@ pub spec fn has_no_orders(state: Callout, crewing: Crewing) -> Bool {
   }
 }
 
+// Each of its members has no order, or was stood down before the latest revision and is on its
+// roster.
+pub spec fn is_still_to_be_had(state: Callout, crewing: Crewing) -> Bool {
+  every members in crewing {
+    every person in members {
+      person < state.orders.size
+        and (state.orders[person] is none
+          or (state.orders[person] is some(:stand_down)
+            and state.contacts[person].standing is :recallable))
+    }
+  }
+}
+
 // Its crews are open, and its members' latest answer is yes, and they have no order yet.
 pub spec fn is_available(state: Callout, crewing: Crewing) -> Bool {
   every crew, members in crewing {

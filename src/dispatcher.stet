@@ -88,11 +88,11 @@ pub fn deadline(state: Callout, now: Moment) -> Moment? {
   moments.min()
 }
 
-// Gives up each crew that couldn't be completed even if everyone without an order said yes. Those
+// Gives up each crew that couldn't be completed even if everyone who could serve said yes. Those
 // who said no count too, since they may change their minds and this can't be undone.
 pub fn give_up_hopeless_crews(edit state: Callout, now: Moment) {
   claim every hope: Crewing {
-    if crewing.is_sound(state.plan, hope, now) and crewing.has_no_orders(old state, hope) {
+    if crewing.is_sound(state.plan, hope, now) and crewing.is_still_to_be_had(old state, hope) {
       every crew in 0..state.crews.size {
         if crewing.completes(hope, crew) { state.crews[crew] == (old state).crews[crew] }
       }
@@ -106,9 +106,9 @@ pub fn give_up_hopeless_crews(edit state: Callout, now: Moment) {
     status is :given_up(_) or status == (old state).crews[crew]
   }
 
-  free = state.people_where(person => state.orders[person] is none)
+  free = state.people_where(person => state.could_serve(person))
   prove every person in 0..state.orders.size {
-    if state.orders[person] is none { free.has(person) }
+    if state.could_serve(person) { free.has(person) }
   }
 
   hopeless = state.open_crews().filter_map(crew => {
@@ -117,7 +117,7 @@ pub fn give_up_hopeless_crews(edit state: Callout, now: Moment) {
   })
 
   prove every hope: Crewing {
-    if crewing.is_sound(state.plan, hope, now) and crewing.has_no_orders(state, hope) {
+    if crewing.is_sound(state.plan, hope, now) and crewing.is_still_to_be_had(state, hope) {
       every lost in hopeless { not crewing.completes(hope, lost.0) }
     }
   } by {
@@ -129,7 +129,9 @@ pub fn give_up_hopeless_crews(edit state: Callout, now: Moment) {
   // The clock may have only just ruled out people who were ready to go, and it would mislead the
   // coordinator to call their skills missing.
   willing = state.people_where(person => {
-    state.contacts[person].answer is :accepted and state.orders[person] is none | some(:stand_down)
+    state.contacts[person].answer is :accepted
+      and state.contacts[person].standing is :listed
+      and state.orders[person] is none | some(:stand_down)
   })
 
   recent = Lineup.new(state.plan, state.open_crews(), willing, now - margin)

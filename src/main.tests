@@ -33,6 +33,7 @@ shared type Phones {
   reply_delay: Duration = 0s,
   // How many more orders to each number will fail.
   failures_left: Map<Text, Int> = Map(),
+  expects_recalls: Bool = false,
   sent: Map<Text, Sent> = Map(),
   upcoming: List<Said> = [],
   replies: List<Said> = [],
@@ -73,8 +74,12 @@ fn Phones.take_message(edit self, request: PeerRequest) -> FakeResponse {
       @upcoming.push(Said { at: request.at + line.after, phone: to, reply: line.reply })
     }
   } else {
-    // Nobody gets two orders, and no two people get the same seat. Each crew here has one of each.
-    expect not @sent.any((_, other) => other.kind != "call" and other.to == to)
+    // Nobody gets two orders, unless they were stood down and then called again.
+    earlier = @sent.values().filter(other => other.to == to).map(other => other.kind)
+    is_recalled = @expects_recalls and earlier.last() == "call" and not earlier.has("assignment")
+    expect is_recalled or earlier.all(other => other == "call")
+
+    // No two people get the same seat. Each crew here has one of each.
     seat = text.cut('.').0
     expect kind == "stand_down" or not @sent.any((_, other) => other.text.cut('.').0 == seat)
   }
@@ -111,11 +116,11 @@ fn says(person: Int, reply: Str, after: Duration) {
   Peers.script.push(Line { phone: "+{person}", after, reply })
 }
 
-// What they were told, as "Alpha pilot", "stand down" or "nothing".
+// What they were last told, as "Alpha pilot", "stand down" or "nothing".
 fn order_of(person: Int) -> Text {
   sent = Peers.sent.values()
   order =
-    sent.first_where(each => each.to == "+{person}" and each.kind != "call") else return "nothing"
+    sent.last_where(each => each.to == "+{person}" and each.kind != "call") else return "nothing"
   if order.kind == "stand_down" { return "stand down" }
   seat = order.text.cut_text("in crew ").1 else panic("an assignment names its crew")
   seat.cut('.').0.replace(", as", "")
@@ -1339,6 +1344,7 @@ test "revisions that come together take turns, with a run or as one starts" {
 
 test "a revision as a run ends is either acted on, or says to resume" {
   with_plan(one_crew(), () => {
+    Peers.expects_recalls = true  // Di is stood down in the last round.
     first_three_accept()
     process = start_command(command)
     wait(4m - 2s + 250ms * each(0..16))
@@ -1404,5 +1410,91 @@ test "a revision beside a call-off that's still sending comes after it" {
     wait(2s)
     expect messages_to(3) == "call"
     resumed.signal(:kill)
+  })
+}
+
+// ## Calling again those who were sent home
+
+// A is dispatched after three seconds, and Di is its spare pilot.
+fn with_spare_pilot(story: fn()) {
+  with_plan(plan_of([crew("A", 3h)], one_crew_roster), () => {
+    Peers.expects_recalls = true
+    for person in [0, 1, 2, 4, 5] { says(person, "yes", 2s) }
+    Peers.upcoming.push(Said { at: start + 1s, phone: "+3", reply: "yes" })
+    story()
+  })
+}
+
+// B's only pilot would be Di.
+fn add_crew_b() {
+  wanted = with_crew_b(plan_of([crew("A", 3h)], one_crew_roster))
+  expect revise_to(joined_by(wanted, ["Fay barrier 1", "Gus Gaelic 1"]))
+    == printing(["Added crew B.", "Roster: 2 added, 0 changed, 0 removed."])
+}
+
+fn is_b_short_of_a_pilot(process: HostProcess) -> Bool {
+  process.stdout().lines().last_where(line => line.contains(" B ")) is some(line)
+    and line.ends_with("B is missing: pilot")
+}
+
+test "a new crew calls the pilot who was stood down, and waits for a new yes" {
+  with_spare_pilot(() => while_running(process => {
+    add_crew_b()
+    wait(10s)
+    expect is_b_short_of_a_pilot(process)
+
+    says_now(3, "yes")
+    wait(5s)
+    expect orders(6) == "{crew_a}, B pilot, B barrier handler, B Gaelic speaker"
+    expect messages_to(3) == "call stand_down call assignment"
+    for person in 0..3 { expect messages_to(person) == "call assignment" }
+  }))
+}
+
+test "a yes to the stand-down doesn't count, and calling off stands them down again" {
+  with_spare_pilot(() => {
+    while_running(process => {
+      says_now(3, "yes")
+      wait(each(0s, 5s))
+      add_crew_b()
+      wait(10s)
+      expect is_b_short_of_a_pilot(process)
+    })
+
+    expect crews_ready() == "1 of 2" and messages_to(3) == "call stand_down call stand_down"
+  })
+}
+
+test "someone who withdrew isn't called again, unless they've said yes since" {
+  with_spare_pilot(() => {
+    Peers.upcoming.push(Said { at: start + 2s, phone: "+3", reply: "no" })
+    has_relented = each(false, true)
+    while_running(process => {
+      add_crew_b()
+      wait(10s)
+      if has_relented { says_now(3, "yes") }
+      wait(10s)
+      expect is_b_short_of_a_pilot(process)
+    })
+
+    expect crews_ready() == "1 of 2"
+    expect messages_to(3)
+      == if has_relented { "call stand_down call stand_down" } else { "call stand_down" }
+  })
+}
+
+test "the new call waits until the gateway has taken the stand-down" {
+  with_spare_pilot(() => {
+    Peers.failures_left["+3"] = 1000
+    while_running(process => {
+      add_crew_b()
+      wait(1m)
+      expect is_b_short_of_a_pilot(process) and messages_to(3) == "call"
+
+      says_now(3, "yes")
+      Peers.failures_left.clear()
+      wait(10s)
+      expect is_b_short_of_a_pilot(process) and messages_to(3) == "call stand_down call"
+    })
   })
 }

@@ -8,17 +8,28 @@ pub type Kind = call | assignment | stand_down
 pub data Message {
   person: Size,
   kind: Kind,
-  // Which of their calls this is. Nobody gets a second order, so an order's is always 1.
+  // Which of their calls this is, since any recall. They get one order for those, whose number
+  // is 1.
   number: Int = 1,
+  recalls: Size = 0,
   to: Text,
   text: Text,
 }
 
 // A message has the same key each time that it's sent, and no other in the callout has that key.
-pub fn Message.key(self) -> Text { "{@person}-{@kind.name}-{@number}" }
+pub fn Message.key(self) -> Text {
+  if @recalls == 0 {
+    "{@person}-{@kind.name}-{@number}"
+  } else {
+    "{@person}-recall-{@recalls}-{@kind.name}-{@number}"
+  }
+}
 
 pub spec fn is_same(one: Message, other: Message) -> Bool {
-  one.person == other.person and one.kind == other.kind and one.number == other.number
+  one.person == other.person
+    and one.kind == other.kind
+    and one.number == other.number
+    and one.recalls == other.recalls
 }
 
 pub proof fn keys_differ(one: Message, other: Message) {
@@ -71,6 +82,7 @@ pub fn unsent_to(state: Callout, person: Size, now: Moment) -> Message? {
 
   claim if result is some(message) {
     message.person == person
+      and message.recalls == state.contacts[person].recalls
       and message.to == state.plan.roster[person].phone
       and (message.kind is :assignment) == (state.orders[person] is some(:assignment(_, _)))
       and (message.kind is :stand_down) == (state.orders[person] is some(:stand_down))
@@ -89,18 +101,18 @@ pub fn unsent_to(state: Callout, person: Size, now: Moment) -> Message? {
   }
 
   contact = state.contacts[person]
-  to = state.plan.roster[person].phone
+  (to, recalls) = (state.plan.roster[person].phone, contact.recalls)
   if state.orders[person] is some(order) {
     if contact.told_at is not none { return none }
     kind: Kind = if order is :stand_down { :stand_down } else { :assignment }
-    return Message { person, kind, to, text: order_text(state, person, order) }
+    return Message { person, kind, recalls, to, text: order_text(state, person, order) }
   }
 
   call = try contact.last_call
   if call.progress is :placing
       and contact.is_expected_to_answer(now)
       and state.has_use_for(person, now) {
-    return Message { person, kind: :call, number: call.number, to, text: call_text(state) }
+    return Message { person, kind: :call, number: call.number, recalls, to, text: call_text(state) }
   }
 
   none

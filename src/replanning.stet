@@ -66,7 +66,13 @@ pub fn with_roster(was: Callout, details: [Responder?], take listed: List<Size>)
   orders = List<Order?>.filled_by(details.size, person => was.orders.get(person) else none)
   contacts = List.filled_by(details.size, person => Contact {
     ..(was.contacts.get(person) else Contact {}),
-    standing: if details[person] is none { :left_out } else { :listed },
+    standing: if details[person] is none {
+      :left_out
+    } else if orders[person] is some(:stand_down) {
+      :recallable
+    } else {
+      :listed
+    },
   })
 
   Callout { ..was, plan: Plan { ..was.plan, roster }, contacts, orders, listed_people: listed }

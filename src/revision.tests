@@ -175,3 +175,53 @@ test "a dispatched member has to keep their seat and their travel time, but may 
 
   expect reason_to_refuse(wanted).starts_with("crew Alpha has been dispatched, so ")
 }
+
+// ## Recalls
+
+// Alpha was called off. Everyone had accepted, and was told to stand down.
+fn sent_home(pilots: Size) -> Callout {
+  lines = [Text("Bo barrier 1"), "Cy Gaelic 1"] + List.filled_by(pilots, n => "P pilot {n + 1}")
+  var state = Callout.new("test", plan_of([crew("Alpha", 2h)], lines.map(line => line[..])))
+  for person in 0..state.orders.size {
+    state.start_call(person, start)
+    state.hear(person, :yes, start)
+  }
+
+  round.call_off(edit state, start)
+  for person in 0..state.orders.size { state.note_told(person, start) }
+  state
+}
+
+fn keys(state: Callout, now: Moment) -> Text {
+  messages.unsent(state, now).map(message => message.key()).join(" ")
+}
+
+test "only as many are recalled as the gaps need, and the rest get nothing more" {
+  var state = apply(sent_home(3), sent_home(3).plan, start).state
+  round.decide(edit state, start, true)
+  expect keys(state, start)
+    == "0-recall-1-call-1 1-recall-1-call-1 2-recall-1-call-1 3-recall-1-call-1"
+
+  round.call_off(edit state, start)
+  expect keys(state, start).count("-recall-1-stand_down-1") == 4
+  expect messages.unsent_to(state, 4, start) is none
+}
+
+test "someone who's stood down after a revision waits for the next, and then has new keys" {
+  var state = sent_home(1)
+  for recall in 1..=3 {
+    expect not state.could_serve(2)
+    state = apply(state, state.plan, start).state
+    round.decide(edit state, start, true)
+    expect messages.unsent_to(state, 2, start)?.key() == "2-recall-{recall}-call-1"
+    round.call_off(edit state, start)
+    for person in 0..3 { state.note_told(person, start) }
+  }
+}
+
+test "a crew that's lost waiting for those who were sent home doesn't count their old yeses" {
+  var state = apply(sent_home(1), sent_home(1).plan, start).state
+  round.decide(edit state, start + 1h + 58m + 1s, false)
+  expect report.crews(state, start)[0].contains("Missing: pilot, barrier handler, Gaelic speaker\n")
+  expect keys(state, start) == ""
+}

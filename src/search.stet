@@ -25,12 +25,13 @@ data Prospects {
 }
 
 pub fn call_for_gaps(edit state: Callout, now: Moment) {
-  // Calling people changes no crew, order or answer.
-  claim state.crews == old state.crews
-    and state.orders == old state.orders
-    and identical(state.plan, old state.plan)
+  // Calling people changes no crew, and no order or answer but that of someone who's recalled.
+  claim state.crews == old state.crews and identical(state.plan, old state.plan)
   claim every person, called in state.contacts {
-    called.answer == (old state).contacts[person].answer
+    was = (old state).contacts[person]
+    order = (old state).orders[person]
+    (called.answer == was.answer and state.orders[person] == order)
+      or callout.is_recall(was, order, called, state.orders[person])
   }
 
   gaps = lineup.of_volunteers(state, now).gaps()
@@ -61,6 +62,7 @@ fn find_prospects(state: Callout, gaps: [Gap], now: Moment) -> Map<Post, Prospec
   free = state.people_where(person => state.orders[person] is none)
   awaited = free.filter(person => state.contacts[person].is_expected_to_answer(now))
   callable = free.filter(person => state.contacts[person].next_call(now) is not none)
+    + state.people_where(person => state.can_recall(person))
   Map.of(
     Set.of(gaps.flat_map(gap => gap.openings)).keys(),
     post => (
@@ -68,10 +70,15 @@ fn find_prospects(state: Callout, gaps: [Gap], now: Moment) -> Map<Post, Prospec
       Prospects {
         awaited: lineup.candidates(state.plan, post, awaited, now),
         callable: lineup.candidates(state.plan, post, callable, now)
-          .sorted_by(person => state.contacts[person].last_call?.number else 0),
+          .sorted_by(person => calls_so_far(state, person)),
       },
     ),
   )
+}
+
+// Someone who can be recalled is like someone who was never called.
+fn calls_so_far(state: Callout, person: Size) -> Int {
+  if state.can_recall(person) { 0 } else { state.contacts[person].last_call?.number else 0 }
 }
 
 // Takes the first people who haven't been counted yet, for as long as there's room.
