@@ -59,7 +59,7 @@ makes two kinds of HTTP request, with the token as a bearer token. ID is new for
 - `POST /callouts/ID/messages` with `{"kind": "call", "to": "+44…", "text": "…"}`. The other kinds
   are `assignment` and `stand_down`. Answer 2xx once the message is accepted, or 400 or 422 if it
   can never be sent. Anything else is retried with the same `idempotency-key` header, and the
-  gateway must not send a repeat.
+  gateway must not send a repeat. A 4xx or a 503 is taken to mean that the message wasn't sent.
 - `GET /callouts/ID/replies?after=N`, about once a second. Answer with all the replies that are
   numbered above N, counting from 1, as in
   `{"replies": [{"number": 1, "from": "+44…", "reply": "yes"}]}`. The list is empty for a new ID. A

@@ -234,6 +234,8 @@ pub fn Callout.hear(edit self, person: Size, reply: Reply, now: Moment) {
   @contacts[person].hear(reply, now)
 }
 
+pub fn Callout.take_back_no(edit self, person: Size) { @contacts[person].take_back_no() }
+
 pub fn Callout.start_call(edit self, person: Size, now: Moment) {
   if @can_recall(person) {
     @contacts[person] = Contact { recalls: @contacts[person].recalls + 1 }

@@ -14,8 +14,18 @@ pub fn client_from_env() -> web.Client {
 pub fn Gateway.new(take api: web.Client, callout_id: Str) -> Gateway { Gateway { api, callout_id } }
 
 // A message that's `refused` is at fault itself, as with a bad number, so it's no use repeating.
-// One that `failed` may or may not have gone out.
-pub type Outcome = sent | refused(Text) | failed(Text)
+// One that `failed` is tried again.
+pub type Outcome = sent | refused(Text) | failed(Failure)
+
+pub data Failure { reason: Text, may_have_gone: Bool }
+
+pub fn Outcome.may_have_gone(self) -> Bool {
+  match self {
+    :sent => true
+    :refused(_) => false
+    :failed(failure) => failure.may_have_gone
+  }
+}
 
 data Body is Json { kind: messages.Kind, to: Text, text: Text }
 
@@ -28,7 +38,11 @@ pub fn Gateway.send(self, message: Message) -> Outcome {
   request = web.Request { method: "POST", headers: [("idempotency-key", key)], body: :json(body) }
   _ = @api.request("/callouts/{@callout_id}/messages", request) catch e {
     reason = reason_for(e)
-    return if e.code == "400" or e.code == "422" { :refused(reason) } else { :failed(reason) }
+    if e.code == "400" or e.code == "422" { return :refused(reason) }
+
+    // The client doesn't assume what a 503 means, but README.md does.
+    was_turned_away = e.had_no_effect() or e.code == "503"
+    return :failed(Failure { reason, may_have_gone: not was_turned_away })
   }
 
   :sent

@@ -23,6 +23,11 @@ test "only a fault in the message itself is final" {
   expect outcome_of(each(302, 401, 404, 429, 500, 503)) is :failed(_)
 }
 
+test "a message that failed may have gone out, unless the gateway turned it away" {
+  expect not outcome_of(each(401, 422, 429, 503)).may_have_gone()
+  expect outcome_of(each(202, 500, 502, 504)).may_have_gone()
+}
+
 test "replies are put in order, and old or odd ones do no harm" {
   page = """
     \{"replies": [

@@ -1498,3 +1498,39 @@ test "the new call waits until the gateway has taken the stand-down" {
     })
   })
 }
+
+test "a reply doesn't count while the gateway is turning the new call away" {
+  with_spare_pilot(() => while_running(process => {
+    Peers.are_messages_down = true
+    add_crew_b()
+    wait(250ms * each(0..4))
+    for reply in each(["yes", "yes"], ["no", "yes"], ["yes", "unanswered"]) { says_now(3, reply) }
+    wait(10s)
+    Peers.are_messages_down = false
+    wait(10s)
+    expect is_b_short_of_a_pilot(process) and messages_to(3) == "call stand_down call"
+
+    says_now(3, "yes")
+    wait(5s)
+    expect order_of(3) == "B pilot"
+  }))
+}
+
+test "a yes to the new call counts, though its confirmation is late or lost, or the run is killed" {
+  with_spare_pilot(() => {
+    (delay, is_lost, is_killed) = each((8s, false, false), (0s, true, false), (8s, false, true))
+    while_running(_ => {
+      says(3, "yes", 0s)
+      Peers.message_delay = delay
+      Peers.are_confirmations_lost = is_lost
+      add_crew_b()
+      wait(if is_killed { 200ms } else { 5s })
+    })
+
+    Peers.are_confirmations_lost = false
+    resumed = start_command("--state state")
+    wait(20s)
+    resumed.signal(:kill)
+    expect order_of(3) == "B pilot" and messages_to(3) == "call stand_down call assignment"
+  })
+}

@@ -11,7 +11,7 @@ const rest = 2s
 
 pub data Receipt { message: Message, outcome: Outcome, at: Moment }
 
-pub shared port Outbox = Trays { offer, take_receipts, next, finish }
+pub shared port Outbox = Trays { offer, take_receipts, next, finish, may_be_reaching }
 
 pub type Trays {
   // By kind, with the next to go first.
@@ -57,6 +57,13 @@ fn Trays.finish(edit self, take receipt: Receipt) { @receipts.push(receipt) }
 fn Trays.take_receipts(edit self) -> List<Receipt> {
   for receipt in @receipts { @busy.swap_remove(receipt.message.person) }
   replace(edit @receipts, [])
+}
+
+// Whether they may have been sent something that no receipt has been taken for.
+fn Trays.may_be_reaching(self, person: Size) -> Bool {
+  receipt =
+    @receipts.first_where(each => each.message.person == person) else return @busy.has(person)
+  receipt.outcome.may_have_gone()
 }
 
 // Sends what's offered, until the task is canceled.

@@ -34,6 +34,9 @@ type Worker {
   // By their keys, the messages that the gateway has refused, and how often others have failed.
   refused: Set<Text> = Set(),
   failures: Map<Text, Size> = Map(),
+  // Those whom this run has recalled, and whose new call is known not to have reached the gateway.
+  // What they say isn't an answer to it.
+  unreached: Set<Size> = Set(),
   has_latest_replies: Bool = true,
   shown_crews: List<Text> = [],
   shown_warnings: Set<Text> = Set(),
@@ -111,6 +114,10 @@ fn Worker.work(edit self, edit store: Folder, phones: Gateway) -> Ending {
     } else if not has_called_off or not @state.has_open_crew() {
       round.call_off(edit @state, now)
       has_called_off = true
+    }
+
+    for person, order in saved_orders {
+      if order is some(:stand_down) and @state.orders[person] is none { @unreached.add(person) }
     }
 
     due = @save_and_send(edit store, now) catch e { return @end_unsaved("{e}", saved_orders, now) }
@@ -214,7 +221,8 @@ fn Worker.listen(edit self, phones: Gateway, longest_wait: Duration) {
   // Whoever has said no, and no yes after it, isn't counted on.
   claim every Gateway.replies returned batch { @has_heeded(batch, batch.size) }
 
-  // Every yes is recorded, and nobody else is taken to have said it.
+  // Every yes is recorded, unless it came before a recall's call, and nobody else is taken to have
+  // said it.
   claim every Gateway.replies returned batch { @has_just_the_yeses(old @state, batch, batch.size) }
   claim if not @has_latest_replies { @state.contacts == old @state.contacts }
 
@@ -229,6 +237,14 @@ fn Worker.listen(edit self, phones: Gateway, longest_wait: Duration) {
 
   if not @has_latest_replies { @say("Replies can be read again.") }
   @has_latest_replies = true
+  for heard in replies {
+    if @by_phone.get(heard.from) is some(person)
+        and @unreached.has(person)
+        and Outbox.may_be_reaching(person) {
+      @unreached.swap_remove(person)
+    }
+  }
+
   for at, heard in replies {
     invariant @has_heeded(replies, at)
     invariant @has_just_the_yeses(old @state, replies, at)
@@ -255,7 +271,7 @@ spec fn Worker.has_just_the_yeses(self, was: Callout, replies: [Heard], count: I
   require count <= replies.size
 
   was.contacts.size == @state.contacts.size and every person, contact in @state.contacts {
-    said_yes = any at in 0..count {
+    said_yes = not @unreached.has(person) and any at in 0..count {
       replies[at].reply == "yes" and @by_phone.get(replies[at].from) == person
     }
 
@@ -272,6 +288,12 @@ fn Worker.hear(edit self, heard: Heard) {
   name = report.person(@state, person)
   reply = Reply.from_name(heard.reply)
     else return @say("WARNING: reply {heard.number}, from {name}, is neither a yes nor a no.")
+
+  if @unreached.has(person) and reply is not :no {
+    if reply is :unanswered { return }
+    @state.take_back_no(person)
+    return @say("{name} said yes before their new call went out, so it doesn't count.")
+  }
 
   @state.hear(person, reply, Clock.now())
   @say(match reply {
@@ -312,6 +334,7 @@ fn Worker.note_receipt(edit self, receipt: Receipt) {
 
   message = receipt.message
   what = "{report.message_name(message.kind)} to {report.person(@state, message.person)}"
+  if receipt.outcome.may_have_gone() { @unreached.swap_remove(message.person) }
   match receipt.outcome {
     :sent => {
       if message.kind is :call {
@@ -331,8 +354,11 @@ fn Worker.note_receipt(edit self, receipt: Receipt) {
       @say("WARNING: the gateway refused {what}: {reason}")
       if message.kind is not :call { @say(@plea(message)) }
     }
-    :failed(reason) => {
-      if not @failures.has(message.key()) { @say("WARNING: still trying to send {what}: {reason}") }
+    :failed(failure) => {
+      if not @failures.has(message.key()) {
+        @say("WARNING: still trying to send {what}: {failure.reason}")
+      }
+
       @failures.get_or_insert(message.key(), 0) += 1
     }
   }
