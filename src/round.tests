@@ -1,10 +1,13 @@
 // Plays whole callouts on generated rosters and replies, and checks NOTES.md's rules in the test's
 // own terms.
+import json
 import random
 import ./contact { Reply }
 import ./examples { start }
+import ./messages
 import ./plan { Crew, Departure, Plan, Responder }
 import ./report
+import ./revision
 
 type Minutes = near | middling | far | unreachable
 
@@ -224,4 +227,128 @@ test "without the latest replies, nobody is called, and a crew waits for its las
 
   decide(edit state, start + 50m, false)
   expect state.orders.all(order => order == :stand_down)
+}
+
+// ## With revisions
+
+// What one phone has been sent and has said, as the gateway would see it.
+data Handset {
+  is_called: Bool = false,
+  is_stood_down: Bool = false,
+  // Whether a revision has listed them since that stand-down.
+  is_wanted_back: Bool = false,
+  last_said: Reply? = none,
+  has_counting_yes: Bool = false,
+  assignment: Text? = none,
+}
+
+// Drops, changes and shuffles the crews and people of `all`.
+fn variation_of(all: Plan, edit rng: random.Rng) -> Plan {
+  var varied = Plan { ..all, crews: [], roster: [] }
+  for crew in all.crews {
+    delay = if rng.below(8) == 0 { 5m } else { 0s }
+    if varied.crews.is_empty() or rng.below(3) > 0 {
+      varied.crews.push(Crew { ..crew, departs: Departure { at: crew.departs.at + delay } })
+    }
+  }
+
+  for responder in all.roster {
+    match rng.below(16) {
+      0 | 1 => {}
+      2 => varied.roster.push(Responder { ..responder, skills: [:pilot] })
+      3 => varied.roster.push(Responder {
+        ..responder,
+        travel_minutes: Map.of_pairs([("jetty 1", u16(2))]),
+      })
+      else => varied.roster.push(responder)
+    }
+  }
+
+  rng.shuffle(edit varied.crews)
+  rng.shuffle(edit varied.roster)
+  varied
+}
+
+// Whether the plan has the crew and the member that this assignment was made for.
+fn bears_out(wanted: Plan, boat: Crew, member: Responder, text: Str) -> Bool {
+  wanted.crews.has(boat) and wanted.roster.any(entry => {
+    entry.phone == member.phone
+      and entry.travel_minutes.get(boat.jetty) == member.travel_minutes.get(boat.jetty)
+      and (entry.skills.any(skill => text.contains("as {skill}"))
+        or entry.languages.any(language => text.contains("as {language}")))
+  })
+}
+
+test "the rules hold of the latest plan, however it's revised" (boats: Boats, seed: u32) {
+  var rng = random.new(Int(seed))
+  all = plan_from(boats, people_from(edit rng))
+  var latest = variation_of(all, edit rng), state = Callout.new("test", latest)
+  var handsets = Map.of(all.roster, responder => (Text(responder.phone), Handset {}))
+  var keys = Set<Text>(), seats = List<(Crew, Responder, Text)>()
+  for minute in 0..=36 {
+    now = start + 1m * minute
+    for phone, person in state.people_by_phone() {
+      edit handset = handsets.get(phone) else panic("everyone has one")
+      if rng.below(if handset.is_called { 2 } else { 12 }) > 0 { continue }
+      reply: Reply = if rng.below(6) == 0 { :no } else { :yes }
+      state.hear(person, reply, now)
+      handset.last_said = reply
+      if reply is :yes and not handset.is_stood_down { handset.has_counting_yes = true }
+    }
+
+    if minute < 25 and rng.below(3) == 0 {
+      wanted = variation_of(all, edit rng)
+      is_allowed = seats.all(((boat, member, text)) => bears_out(wanted, boat, member, text))
+      if is_allowed {
+        state = json.decode_saved<Callout>(json.encode(revision.apply(state, wanted, now).state))
+        latest = wanted
+        for phone, edit handset in handsets {
+          is_listed = wanted.roster.any(entry => entry.phone == phone)
+          handset.is_wanted_back = is_listed and handset.is_stood_down
+        }
+      } else {
+        expect revision.apply(state, wanted, now) fails revision.Refusal { .. }
+      }
+    }
+
+    expect state.latest_plan() == latest
+    if rng.below(20) == 0 { call_off(edit state, now) } else { decide(edit state, now, true) }
+
+    for message in messages.unsent(state, now) {
+      edit handset = handsets.get(message.to) else panic("everyone has one")
+      entry = latest.roster.first_where(each => each.phone == message.to)
+      expect keys.add(message.key()) and handset.assignment is none
+      match message.kind {
+        :call => {
+          expect entry is not none and handset.last_said != :no
+          expect handset.is_wanted_back or not handset.is_stood_down
+          if handset.is_stood_down { handset = Handset {} }
+          handset.is_called = true
+          state.note_call(message.person, message.number, :ringing, now)
+        }
+        :stand_down => {
+          expect not handset.is_stood_down
+          handset = Handset { is_stood_down: true, last_said: handset.last_said }
+          state.note_told(message.person, now)
+        }
+        :assignment => {
+          boat = latest.crews.first_where(crew => message.text.contains("in crew {crew.name},"))
+            else panic("it's a crew of the latest plan")
+          member = entry else panic("they're on the latest roster")
+          expect handset.has_counting_yes and handset.last_said == :yes
+          expect bears_out(latest, boat, member, message.text)
+          seats.push((boat, member, message.text))
+          handset.assignment = message.text
+          state.note_told(message.person, now)
+        }
+      }
+    }
+
+    // Whoever is left out, or is there at the end, isn't kept waiting.
+    for phone, handset in handsets {
+      if minute == 36 or not latest.roster.any(entry => entry.phone == phone) {
+        expect handset.assignment is not none or not (handset.is_called or handset.has_counting_yes)
+      }
+    }
+  }
 }
