@@ -27,6 +27,10 @@ pub type Callout {
   claim if @listed_people is some(people) {
     every person in people { person < @plan.roster.size }
   }
+  // Someone who's left out fits no seat.
+  claim every person, contact in @contacts {
+    if contact.standing is :left_out { @plan.roster[person].travel_minutes.is_empty() }
+  }
   // A dispatched crew is complete. Each member had accepted, is qualified, could get there in time,
   // and has that very seat as their one order.
   claim every crew, state in @crews {
@@ -237,6 +241,11 @@ pub fn Callout.hear(edit self, person: Size, reply: Reply, now: Moment) {
 pub fn Callout.take_back_no(edit self, person: Size) { @contacts[person].take_back_no() }
 
 pub fn Callout.start_call(edit self, person: Size, now: Moment) {
+  claim every other, contact in @contacts {
+    other == person
+      or (contact == (old @contacts)[other] and @orders[other] == (old @orders)[other])
+  }
+
   if @can_recall(person) {
     @contacts[person] = Contact { recalls: @contacts[person].recalls + 1 }
     @orders[person] = none
@@ -287,6 +296,14 @@ pub fn Callout.stand_down_extras(edit self, now: Moment) {
   claim if not @has_open_crew() {
     every person, contact in @contacts {
       if contact.has_ever_accepted() { @orders[person] is not none }
+    }
+  }
+
+  // Nor is anyone who's left out, if they were called or accepted.
+  claim every person, contact in @contacts {
+    if contact.standing is :left_out
+        and (contact.last_call is not none or contact.has_ever_accepted()) {
+      @orders[person] is not none
     }
   }
 

@@ -21,7 +21,7 @@ pub fn Message.key(self) -> Text {
   if @recalls == 0 {
     "{@person}-{@kind.name}-{@number}"
   } else {
-    "{@person}-recall-{@recalls}-{@kind.name}-{@number}"
+    "{@person}-{@kind.name}-{@number}-{@recalls}"
   }
 }
 
@@ -33,7 +33,10 @@ pub spec fn is_same(one: Message, other: Message) -> Bool {
 }
 
 pub proof fn keys_differ(one: Message, other: Message) {
-  claim (one.key() == other.key()) == is_same(one, other)
+  claim (one.key() == other.key()) == is_same(one, other) by {
+    cases one.recalls == 0
+    cases other.recalls == 0
+  }
 }
 
 // Both have assignments, and the first has to set off sooner.

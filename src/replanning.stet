@@ -17,6 +17,10 @@ pub fn with_crews(
       and (was.crews[crew] is not :dispatched(_) or crews[place] == was.plan.crews[crew])
   }
 
+  claim every crew, place in places {
+    if was.crews[crew] is :dispatched(_) { result.crews[place] == was.crews[crew] }
+  }
+
   states = List.filled_by(crews.size, place => {
     crew = places.find(place) else return CrewState.open
     is_wanted = place < crews.size - left_out and now < crews[place].departs.at

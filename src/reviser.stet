@@ -60,6 +60,15 @@ fn take_over(take store: Folder, id: Str, wanted: Plan) -> Verdict {
 }
 
 fn save_alone(take store: Folder, wanted: Plan) -> Verdict {
+  // It only says that it's saved once the revised callout has been written, and a refusal writes
+  // nothing.
+  claim if succeeds and result is :saved(_, _) {
+    last Folder.keep(_, kept) returned _
+      and any revision.apply returned revised { identical(kept, revised.state) }
+  }
+
+  claim if succeeds and result is :refused(_) { Folder.keep never called }
+
   saved = store.load() catch json.Error(e) { return :refused("can't read the callout: {e}") }
   was = saved else return :refused(no_callout)
   revised = revision.apply(was, wanted, Clock.now()) catch e { return :refused(e.reason) }

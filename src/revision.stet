@@ -1,6 +1,7 @@
 // Works out what a new plan does to a callout, or why it's refused.
 import unicode
 import ./callout { Callout, Shortage }
+import ./contact { Contact }
 import ./lineup
 import ./plan { Crew, Plan, Responder }
 
@@ -9,7 +10,70 @@ pub data Revised { state: Callout, lines: List<Text> }
 
 pub data Refusal { reason: Text }
 
+// Each crew that's dispatched in one is in the other, with the same details and the same members.
+spec fn has_every_dispatch_of(state: Callout, other: Callout) -> Bool {
+  every crew, status in other.crews {
+    if status is :dispatched(_) {
+      any place, same in state.crews {
+        same == status and state.plan.crews[place] == other.plan.crews[crew]
+      }
+    }
+  }
+}
+
+// They have the same order or none, and an assignment has all that goes into its words.
+spec fn has_same_order(was: Callout, state: Callout, person: Int) -> Bool {
+  require 0 <= person < was.orders.size <= state.orders.size
+
+  if was.orders[person] is some(:assignment(crew, seat)) {
+    boat = was.plan.crews[crew]
+    state.orders[person] is some(:assignment(place, same_seat))
+      and same_seat == seat
+      and state.plan.crews[place] == boat
+      and state.plan.roster[person].phone == was.plan.roster[person].phone
+      and state.plan.roster[person].travel_minutes.get(boat.jetty)
+        == was.plan.roster[person].travel_minutes.get(boat.jetty)
+  } else {
+    state.orders[person] == was.orders[person]
+  }
+}
+
+// Everyone keeps their order, their answer and their calls, and a newcomer has none.
+spec fn carries_people_over(was: Callout, state: Callout) -> Bool {
+  was.orders.size <= state.orders.size and every person, contact in state.contacts {
+    if person < was.orders.size {
+      Contact { ..was.contacts[person], standing: contact.standing } == contact
+        and has_same_order(was, state, person)
+    } else {
+      contact.answer is :silent and contact.last_call is none and state.orders[person] is none
+    }
+  }
+}
+
+spec fn is_same_callout(was: Callout, state: Callout) -> Bool {
+  state.id == was.id
+    and state.last_reply == was.last_reply
+    and state.plan.incident == was.plan.incident
+}
+
+// Of those who aren't left out, just the ones who have been stood down may be called again.
+spec fn recalls_the_stood_down(state: Callout) -> Bool {
+  every person, contact in state.contacts {
+    contact.standing is :left_out
+      or (contact.standing is :recallable) == (state.orders[person] is some(:stand_down))
+  }
+}
+
 pub fn apply(was: Callout, wanted: Plan, now: Moment) -> Revised {
+  claim if succeeds {
+    has_every_dispatch_of(result.state, was) and has_every_dispatch_of(was, result.state)
+  }
+
+  claim if succeeds { carries_people_over(was, result.state) }
+  claim if succeeds {
+    is_same_callout(was, result.state) and recalls_the_stood_down(result.state)
+  }
+
   if wanted.incident != was.plan.incident {
     fail Refusal { reason: "the incident is {was.plan.incident}, and not {wanted.incident}" }
   }
@@ -24,6 +88,15 @@ fn refusal_for(dispatched: Crew, rule: Str) -> Refusal {
 }
 
 fn revise_crews(take state: Callout, listed: [Crew], now: Moment) -> Revised {
+  claim if succeeds {
+    has_every_dispatch_of(result.state, old state)
+      and has_every_dispatch_of(old state, result.state)
+  }
+
+  claim if succeeds {
+    carries_people_over(old state, result.state) and is_same_callout(old state, result.state)
+  }
+
   names = listed.map(crew => unicode.name_key(crew.name))
   var crews = copy listed, places = List<Size>()
   for index, crew in state.plan.crews {
@@ -41,6 +114,13 @@ fn revise_crews(take state: Callout, listed: [Crew], now: Moment) -> Revised {
   call_off(edit state, dropped, now)
 
   revised = callout.with_crews(state, crews, crews.size - listed.size, places, now)
+  prove every index, status in (old state).crews {
+    if status is :dispatched(_) {
+      revised.crews[places[index]] == status
+        and revised.plan.crews[places[index]] == (old state).plan.crews[index]
+    }
+  }
+
   var lines = List<Text>()
   for place, crew in listed {
     match places.find(place) {
@@ -61,6 +141,13 @@ fn revise_crews(take state: Callout, listed: [Crew], now: Moment) -> Revised {
 }
 
 fn call_off(edit state: Callout, crews: [Size], now: Moment) {
+  claim identical(state.plan, old state.plan) and is_same_callout(old state, state)
+  claim state.contacts == old state.contacts and state.orders == old state.orders
+  claim every crew, status in state.crews {
+    status == (old state).crews[crew]
+      or (crews.has(crew) and (old state).crews[crew] is :open and status is :given_up(_))
+  }
+
   // A lineup can take seconds, and a run has crews waiting.
   if crews.is_empty() { return }
 
@@ -71,6 +158,15 @@ fn call_off(edit state: Callout, crews: [Size], now: Moment) {
 }
 
 fn revise_roster(was: Callout, listed: [Responder]) -> Revised {
+  claim if succeeds {
+    result.state.crews == was.crews and result.state.plan.crews == was.plan.crews
+  }
+
+  claim if succeeds { carries_people_over(was, result.state) }
+  claim if succeeds {
+    is_same_callout(was, result.state) and recalls_the_stood_down(result.state)
+  }
+
   by_phone = was.people_by_phone()
   var details = List<Responder?>.filled(was.orders.size, none), people = List<Size>()
   for responder in listed {

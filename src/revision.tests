@@ -199,11 +199,10 @@ fn keys(state: Callout, now: Moment) -> Text {
 test "only as many are recalled as the gaps need, and the rest get nothing more" {
   var state = apply(sent_home(3), sent_home(3).plan, start).state
   round.decide(edit state, start, true)
-  expect keys(state, start)
-    == "0-recall-1-call-1 1-recall-1-call-1 2-recall-1-call-1 3-recall-1-call-1"
+  expect keys(state, start) == "0-call-1-1 1-call-1-1 2-call-1-1 3-call-1-1"
 
   round.call_off(edit state, start)
-  expect keys(state, start).count("-recall-1-stand_down-1") == 4
+  expect keys(state, start).count("-stand_down-1-1") == 4
   expect messages.unsent_to(state, 4, start) is none
 }
 
@@ -213,7 +212,7 @@ test "someone who's stood down after a revision waits for the next, and then has
     expect not state.could_serve(2)
     state = apply(state, state.plan, start).state
     round.decide(edit state, start, true)
-    expect messages.unsent_to(state, 2, start)?.key() == "2-recall-{recall}-call-1"
+    expect messages.unsent_to(state, 2, start)?.key() == "2-call-1-{recall}"
     round.call_off(edit state, start)
     for person in 0..3 { state.note_told(person, start) }
   }

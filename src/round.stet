@@ -14,6 +14,14 @@ pub fn decide(edit state: Callout, now: Moment, has_latest_replies: Bool) {
     }
   }
 
+  // Nor is anyone whom a revision has left out, if they were called or accepted.
+  claim every person, contact in state.contacts {
+    if contact.standing is :left_out
+        and (contact.last_call is not none or contact.has_ever_accepted()) {
+      state.orders[person] is not none
+    }
+  }
+
   // With the latest replies or without, every crew that the volunteers can complete is dispatched,
   // or can safely wait for a minute.
   claim crewing.loses_no_crew(old state, state, now)

@@ -24,15 +24,17 @@ data Prospects {
   callable: List<Size>,
 }
 
+spec fn only_recalls(was: Callout, state: Callout) -> Bool {
+  was.contacts.size == state.contacts.size and every person, called in state.contacts {
+    (called.answer == was.contacts[person].answer and state.orders[person] == was.orders[person])
+      or callout.is_recall(was.contacts[person], was.orders[person], called, state.orders[person])
+  }
+}
+
 pub fn call_for_gaps(edit state: Callout, now: Moment) {
   // Calling people changes no crew, and no order or answer but that of someone who's recalled.
   claim state.crews == old state.crews and identical(state.plan, old state.plan)
-  claim every person, called in state.contacts {
-    was = (old state).contacts[person]
-    order = (old state).orders[person]
-    (called.answer == was.answer and state.orders[person] == order)
-      or callout.is_recall(was, order, called, state.orders[person])
-  }
+  claim only_recalls(old state, state)
 
   gaps = lineup.of_volunteers(state, now).gaps()
   by_post = find_prospects(state, gaps, now)
@@ -55,7 +57,17 @@ pub fn call_for_gaps(edit state: Callout, now: Moment) {
     }
   }
 
-  for person in to_call { state.start_call(person, now) }
+  people = to_call.keys()
+  for at, person in people {
+    invariant only_recalls(old state, state)
+    invariant every other, called in state.contacts {
+      people[..at].has(other)
+        or (called == (old state).contacts[other]
+          and state.orders[other] == (old state).orders[other])
+    }
+
+    state.start_call(person, now)
+  }
 }
 
 fn find_prospects(state: Callout, gaps: [Gap], now: Moment) -> Map<Post, Prospects> {

@@ -77,6 +77,9 @@ fn Worker.work(edit self, edit store: Folder, phones: Gateway) -> Ending {
 
   claim before Callout.start_call(_, _, _) { last Gateway.replies returned _ }
 
+  // And it looks for a revision before it decides.
+  claim before round.decide(_, _, _) { Worker.take_revision.calls.size > round.decide.calls.size }
+
   // Only the coordinator can call it off.
   claim before round.call_off(_, _) { old @is_calling_off }
 
@@ -137,6 +140,17 @@ fn Worker.work(edit self, edit store: Folder, phones: Gateway) -> Ending {
 
 // Returns whether the plan was revised. It only fails if the new state can't be saved.
 fn Worker.take_revision(edit self, edit store: Folder) -> Bool {
+  // --revise only hears that it's saved once the state that the run goes on with has been written.
+  claim before Worker.answer(_, _, _, verdict) {
+    if verdict is :saved(_, _) { Folder.keep returned _ } else { Folder.keep never called }
+  }
+
+  claim if succeeds and result {
+    last Folder.keep(_, kept) returned _ and identical(kept, @state)
+  } else {
+    identical(@state, old @state)
+  }
+
   waiting = handover.take_request(store.path) catch e {
     @warn_once("can't take a revision: {e}")
     return false
@@ -390,11 +404,13 @@ fn Worker.conclude(self, now: Moment) -> Ending {
   }
 
   claim if result is :all_crewed | :short {
-    @has_latest_replies and every person, contact in @state.contacts {
-      if contact.has_ever_accepted() and @state.orders[person] is not none {
-        contact.told_at is not none
+    not @state.has_open_crew()
+      and @has_latest_replies
+      and every person, contact in @state.contacts {
+        if contact.has_ever_accepted() and @state.orders[person] is not none {
+          contact.told_at is not none
+        }
       }
-    }
   }
 
   sound = report.sound_crews(@state, now)
