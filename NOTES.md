@@ -69,8 +69,7 @@
 - Anyone on the new roster who was stood down before a revision may be called again, like someone
   never called, unless their latest answer is no. That call waits until the gateway has taken their
   stand-down.
-- Their yes doesn't count while the new call is known not to have reached the gateway. If that isn't
-  known, as after a timeout or a restart, it counts. Once the call is queued they get one more order,
-  even if it never goes out.
+- While their new call is known not to have reached the gateway, their yes doesn't count, and they get
+  no further order. If that can't be known, as after a timeout or a restart, they count as called.
 - A revision waits a minute for a run to take it, and then exits with 3. One that has ended before a
   run took it is dropped.

@@ -238,8 +238,6 @@ pub fn Callout.hear(edit self, person: Size, reply: Reply, now: Moment) {
   @contacts[person].hear(reply, now)
 }
 
-pub fn Callout.take_back_no(edit self, person: Size) { @contacts[person].take_back_no() }
-
 pub fn Callout.start_call(edit self, person: Size, now: Moment) {
   claim every other, contact in @contacts {
     other == person
@@ -252,6 +250,20 @@ pub fn Callout.start_call(edit self, person: Size, now: Moment) {
   }
 
   @contacts[person].start_call(now)
+}
+
+// For a recall whose call never went out. The stand-down that they had `before` it stands again.
+pub fn Callout.take_back_recall(edit self, person: Size, before: Contact) {
+  require @orders[person] is none | some(:stand_down)
+
+  contact = @contacts[person]
+  @contacts[person] = Contact {
+    ..before,
+    answer: contact.answer,
+    standing: if contact.standing is :left_out { :left_out } else { :recallable },
+  }
+
+  @orders[person] = :stand_down
 }
 
 pub fn Callout.note_call(

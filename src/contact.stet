@@ -51,11 +51,6 @@ pub fn Contact.hear(edit self, reply: Reply, now: Moment) {
   }
 }
 
-// A yes that doesn't count still takes back a no, so that they can be called.
-pub fn Contact.take_back_no(edit self) {
-  if @answer is :declined { @answer = :silent }
-}
-
 pub fn Contact.is_expected_to_answer(self, now: Moment) -> Bool {
   @answer is :silent
     and @last_call is some(call)

@@ -26,6 +26,7 @@ claim never uses outbox.Outbox.offer except [worker.Worker.save_and_send]
 
 // These only happen where worker.stet's claims say that they may.
 claim never uses Callout.note_told except [worker.Worker.note_receipt]
+claim never uses Callout.take_back_recall except [worker.Worker.take_back_recalls]
 claim never uses Callout.dispatch except [worker.Worker.work]
 
 // A crew is only given up if it's hopeless, or is called off.

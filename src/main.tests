@@ -1534,3 +1534,44 @@ test "a yes to the new call counts, though its confirmation is late or lost, or 
     expect order_of(3) == "B pilot" and messages_to(3) == "call stand_down call assignment"
   })
 }
+
+test "someone whose new call never went out isn't stood down a second time" {
+  with_spare_pilot(() => {
+    while_running(_ => {
+      Peers.are_messages_down = true
+      add_crew_b()
+      wait(5s)
+
+      // Di says no, or another pilot is found, or B is dropped with or without her.
+      var wanted = plan_of([crew("A", 3h)], one_crew_roster)
+      match each(0..4) {
+        0 => says_now(3, "no")
+        1 => {
+          wanted = joined_by(with_crew_b(wanted), ["Fay barrier 1", "Gus Gaelic 1", "Hal pilot 1"])
+          expect revise_to(wanted).exit_code == 0
+          for person in 4..7 { says_now(person, "yes") }
+        }
+        2 => expect revise_to(wanted).exit_code == 0
+        else => expect revise_to(Plan { ..wanted, roster: wanted.roster[..3] }).exit_code == 0
+      }
+
+      wait(5s)
+      Peers.are_messages_down = false
+      wait(10s)
+    })
+
+    _ = crews_ready()
+    expect messages_to(3) == "call stand_down"
+  })
+}
+
+test "a new call that the gateway refuses isn't tried again at once, and is followed by nothing" {
+  with_spare_pilot(() => while_running(process => {
+    Peers.bad_numbers.push("+3")
+    add_crew_b()
+    wait(1m)
+    expect revise_to(plan_of([crew("A", 3h)], one_crew_roster[..3])).exit_code == 0
+    wait(5s)
+    expect process.stdout().count("the gateway refused") == 1
+  }))
+}

@@ -11,7 +11,7 @@ const rest = 2s
 
 pub data Receipt { message: Message, outcome: Outcome, at: Moment }
 
-pub shared port Outbox = Trays { offer, take_receipts, next, finish, may_be_reaching }
+pub shared port Outbox = Trays { offer, take_receipts, next, finish, withdraw_calls }
 
 pub type Trays {
   // By kind, with the next to go first.
@@ -59,11 +59,16 @@ fn Trays.take_receipts(edit self) -> List<Receipt> {
   replace(edit @receipts, [])
 }
 
-// Whether they may have been sent something that no receipt has been taken for.
-fn Trays.may_be_reaching(self, person: Size) -> Bool {
-  receipt =
-    @receipts.first_where(each => each.message.person == person) else return @busy.has(person)
-  receipt.outcome.may_have_gone()
+// Takes these people's calls out of the queue. Returns those of them who can't have been sent
+// anything since the receipts were last taken.
+fn Trays.withdraw_calls(edit self, people: Set<Size>) -> List<Size> {
+  @waiting[Int(Kind.call)].retain(message => not people.has(message.person))
+  turned_away = Set.of(
+    @receipts
+      .filter(receipt => not receipt.outcome.may_have_gone())
+      .map(receipt => receipt.message.person)
+  )
+  people.keys().filter(person => not @busy.has(person) or turned_away.has(person))
 }
 
 // Sends what's offered, until the task is canceled.

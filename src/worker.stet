@@ -2,7 +2,7 @@
 // the senders, which work alongside it.
 import tasks
 import ./callout { Callout, Order }
-import ./contact { Reply }
+import ./contact { Contact, Reply }
 import ./dispatcher
 import ./display { Display }
 import ./folder { Folder }
@@ -34,9 +34,9 @@ type Worker {
   // By their keys, the messages that the gateway has refused, and how often others have failed.
   refused: Set<Text> = Set(),
   failures: Map<Text, Size> = Map(),
-  // Those whom this run has recalled, and whose new call is known not to have reached the gateway.
-  // What they say isn't an answer to it.
-  unreached: Set<Size> = Set(),
+  // Those whom this run has recalled, and whose new call is known not to have reached the gateway,
+  // each as they were before it.
+  unreached: Map<Size, Contact> = Map(),
   has_latest_replies: Bool = true,
   shown_crews: List<Text> = [],
   shown_warnings: Set<Text> = Set(),
@@ -110,6 +110,7 @@ fn Worker.work(edit self, edit store: Folder, phones: Gateway) -> Ending {
     }
 
     saved_orders = copy @state.orders
+    earlier_contacts = copy @state.contacts
     were_open = @state.open_crews()
     now = Clock.now()
     if not @is_calling_off {
@@ -119,10 +120,7 @@ fn Worker.work(edit self, edit store: Folder, phones: Gateway) -> Ending {
       has_called_off = true
     }
 
-    for person, order in saved_orders {
-      if order is some(:stand_down) and @state.orders[person] is none { @unreached.add(person) }
-    }
-
+    @review_recalls(earlier_contacts, now)
     due = @save_and_send(edit store, now) catch e { return @end_unsaved("{e}", saved_orders, now) }
 
     @show_crews(now)
@@ -173,6 +171,45 @@ fn Worker.take_revision(edit self, edit store: Folder) -> Bool {
 
 fn Worker.answer(edit self, store: Folder, id: Str, take verdict: Verdict) {
   handover.answer(store.path, id, verdict) catch e { @warn_once("can't answer a revision: {e}") }
+}
+
+// No crew or answer has changed, and nor has the order of anyone who had one.
+spec fn keeps_decisions(was: Callout, state: Callout) -> Bool {
+  state.crews == was.crews
+    and state.contacts.size == was.contacts.size
+    and every person, contact in state.contacts {
+      contact.answer == was.contacts[person].answer
+        and (was.orders[person] is none or state.orders[person] == was.orders[person])
+    }
+}
+
+// Notes this round's recalls, and takes back those whose call won't be going out after all, so that
+// they aren't stood down twice.
+fn Worker.review_recalls(edit self, earlier_contacts: [Contact], now: Moment) {
+  claim keeps_decisions(old @state, @state)
+
+  for person, earlier in earlier_contacts {
+    if @state.contacts[person].recalls > earlier.recalls { @unreached[person] = earlier }
+  }
+
+  lapsed = @unreached.keys().filter(person => {
+    is_placing = @state.contacts[person].last_call?.progress is some(:placing)
+    @state.orders[person] is some(:stand_down)
+      or (is_placing and messages.unsent_to(@state, person, now) is none)
+  })
+
+  @take_back_recalls(Set.of(lapsed))
+}
+
+// It leaves alone anyone whose call may be going out just now.
+fn Worker.take_back_recalls(edit self, people: Set<Size>) {
+  claim keeps_decisions(old @state, @state)
+
+  if people.is_empty() { return }
+  for person in Outbox.withdraw_calls(people) {
+    before = @unreached.swap_remove(person) else panic("only the unreached are taken back")
+    @state.take_back_recall(person, before)
+  }
 }
 
 // Returns how many messages are due.
@@ -235,8 +272,7 @@ fn Worker.listen(edit self, phones: Gateway, longest_wait: Duration) {
   // Whoever has said no, and no yes after it, isn't counted on.
   claim every Gateway.replies returned batch { @has_heeded(batch, batch.size) }
 
-  // Every yes is recorded, unless it came before a recall's call, and nobody else is taken to have
-  // said it.
+  // Every yes is recorded, and nobody else is taken to have said it.
   claim every Gateway.replies returned batch { @has_just_the_yeses(old @state, batch, batch.size) }
   claim if not @has_latest_replies { @state.contacts == old @state.contacts }
 
@@ -251,13 +287,13 @@ fn Worker.listen(edit self, phones: Gateway, longest_wait: Duration) {
 
   if not @has_latest_replies { @say("Replies can be read again.") }
   @has_latest_replies = true
-  for heard in replies {
-    if @by_phone.get(heard.from) is some(person)
-        and @unreached.has(person)
-        and Outbox.may_be_reaching(person) {
-      @unreached.swap_remove(person)
-    }
-  }
+
+  // A reply that comes before the new call is from someone who's still stood down. If the call may
+  // be going out, it's an answer to that.
+  early =
+    replies.filter_map(heard => @by_phone.get(heard.from)).filter(person => @unreached.has(person))
+  @take_back_recalls(Set.of(early))
+  for person in early { _ = @unreached.swap_remove(person) }
 
   for at, heard in replies {
     invariant @has_heeded(replies, at)
@@ -285,7 +321,7 @@ spec fn Worker.has_just_the_yeses(self, was: Callout, replies: [Heard], count: I
   require count <= replies.size
 
   was.contacts.size == @state.contacts.size and every person, contact in @state.contacts {
-    said_yes = not @unreached.has(person) and any at in 0..count {
+    said_yes = any at in 0..count {
       replies[at].reply == "yes" and @by_phone.get(replies[at].from) == person
     }
 
@@ -302,12 +338,6 @@ fn Worker.hear(edit self, heard: Heard) {
   name = report.person(@state, person)
   reply = Reply.from_name(heard.reply)
     else return @say("WARNING: reply {heard.number}, from {name}, is neither a yes nor a no.")
-
-  if @unreached.has(person) and reply is not :no {
-    if reply is :unanswered { return }
-    @state.take_back_no(person)
-    return @say("{name} said yes before their new call went out, so it doesn't count.")
-  }
 
   @state.hear(person, reply, Clock.now())
   @say(match reply {
@@ -348,7 +378,7 @@ fn Worker.note_receipt(edit self, receipt: Receipt) {
 
   message = receipt.message
   what = "{report.message_name(message.kind)} to {report.person(@state, message.person)}"
-  if receipt.outcome.may_have_gone() { @unreached.swap_remove(message.person) }
+  if receipt.outcome.may_have_gone() { _ = @unreached.swap_remove(message.person) }
   match receipt.outcome {
     :sent => {
       if message.kind is :call {
