@@ -71,5 +71,5 @@
   stand-down.
 - While their new call is known not to have reached the gateway, their yes doesn't count, and they get
   no further order. If that can't be known, as after a timeout or a restart, they count as called.
-- A revision waits a minute for a run to take it, and then exits with 3. One that has ended before a
-  run took it is dropped.
+- A revision waits a minute for a run to take it, and then exits with 3. If it exits or is killed
+  before a run has taken it, it's dropped.

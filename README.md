@@ -19,6 +19,7 @@ Bravo's Gaelic speaker.
     tmp/main demo/plan.json --state kyle     # starts a callout, and saves it in the folder kyle
     tmp/main --state kyle                    # resumes it after Ctrl-C or a crash
     tmp/main --state kyle --call-off         # stands down everyone who hasn't been dispatched
+    tmp/main new.json --state kyle --revise  # changes the plan, even while it runs
 
 Put in your own gateway and plan. [demo/plan.json](demo/plan.json) shows every field. `skills` has
 `pilot` or `barrier` or both, and `travel_minutes` lists the jetties that someone can get to. The
@@ -31,6 +32,26 @@ volunteers. Stop it before you call off.
 | 1 | A crew couldn't be filled or was called off, or a member withdrew or may be late |
 | 2 | It couldn't start, and called nobody |
 | 3 | The gateway, the disk or the output failed. It lists the volunteers who haven't been told. Run it again to retry |
+
+## Change the plan
+
+Give `--revise` the whole new plan. It needs no gateway and sends nothing itself. It prints what
+changed, and a running callout decides by the new plan from its next round. If no run will act on it,
+it tells you to resume.
+
+- **Crews** are matched by name. A new one is open, and an open one can be changed, or left out to
+  call it off. One that can't sail or was called off is reopened if you list it, unless its departure
+  has passed.
+- **People** are matched by phone, and keep their answers and calls. Those you leave out are stood
+  down, if they were called or accepted. Those who were stood down before may be called again, unless
+  their latest answer is no, and only a yes after the new call counts.
+- **It's refused** if the incident differs, or if a dispatched crew is left out or changed, or one of
+  its members is left out, loses the qualification for their seat, or has another travel time to its
+  jetty.
+
+It exits with 0 once the revision is saved, and with 2 if it's refused. With 3 it may not have been
+saved, and it's safe to repeat. A run takes a revision between rounds, so that can take ten seconds
+if the gateway hangs. A run of an older version takes none, so stop it and resume with this one.
 
 ## How it decides
 
@@ -74,7 +95,10 @@ program. A saved callout is checked again when it's loaded. A dispatch is dated 
 round's decisions, and that this is the true time is only tested.
 
 **Proved about the crews:**
-- No change to a callout alters a dispatched crew, or anyone's assignment or stand-down.
+- No change to a callout alters a dispatched crew or anyone's assignment. A stand-down is only lifted
+  by a new call, to someone whom a revision has made callable, whose stand-down was confirmed and
+  whose latest answer isn't no. Their earlier yes is then forgotten, so they can't be seated on it.
+  That a yes doesn't count while that call is still waiting to go out is only tested.
 - No crew is left short while the volunteers could complete it without breaking up one that was
   dispatched, departs earlier, or departs with it and is listed first. Each round, even in an
   outage, dispatches every such crew, or holds it only if all the held crews could still go a minute
@@ -82,16 +106,25 @@ round's decisions, and that this is the true time is only tested.
   tested, and so is that a resumed run's first round comes in time.
   [src/crewing.stet](src/crewing.stet) has the exact terms.
 - In an outage, a crew is only dispatched if one of its members couldn't go a minute later.
-- Unless you call off, a crew is only given up if everyone without an order couldn't fill it, and
-  nobody is stood down who could still take a seat in an open crew.
+- Unless you call off or leave it out, a crew is only given up if it couldn't be filled by everyone
+  who has no order or was stood down before the latest revision. No round's decisions stand down
+  anyone who could still take a seat in an open crew.
 - Each round asks for the replies, and nobody is called unless they came. Every yes in them is
   recorded, and nobody else is taken to have accepted. Someone whose last yes or no is a no isn't
   counted on. That someone whose last word is yes stays counted on is only tested, as are parsing
   the replies, asking from the right number and finding a person by their phone.
 
+**Proved about a revision that isn't refused:**
+- It keeps every dispatched crew with its details and members, and dispatches no other. Everyone keeps
+  their answer, calls and order, and an assignment keeps its seat, phone and travel time.
+- Of the people it doesn't leave out, it makes just those who were stood down callable again. Someone
+  it leaves out fits no seat, and has an order after the next round if they were called or accepted.
+- Each round looks for a revision before it decides. A run only answers that one is saved after it
+  has written the revised callout, and so does `--revise` when there's no run.
+
 **Proved about telling people:**
-- Once no crew is open, each round leaves everyone who ever accepted with an assignment or a
-  stand-down, and so does calling off. Nobody has both.
+- Once no crew is open, each round leaves everyone who has accepted with an assignment or a
+  stand-down, and so does calling off. Nobody has both at once.
 - The message that's worked out for a person is of the same kind as their assignment or stand-down,
   is addressed to their number, and stays due until it's noted as sent. An assignment has their own
   crew's name, jetty and departure, and tells them to set off by the departure less their own travel
@@ -104,9 +137,12 @@ round's decisions, and that this is the true time is only tested.
   person's last message is still on its way. An assignment that hasn't failed is never queued behind
   one whose member can set off later. No two of a callout's calls and orders share a key. That the
   senders empty the queue in order, post what's in it and report back truly is only tested.
-- Someone only counts as told when a sender reports that the gateway accepted their order. A run only
-  ends as crewed or short if no crew is open, everyone who accepted has been told, and the last
-  replies were read. Turning those endings into exit codes 0 and 1 is only tested.
+- Someone only counts as told when a sender reports that the gateway accepted their order, or
+  when a new call to them is taken back. That this only happens if it never went out, and leaves them
+  with the stand-down that they'd had, is only tested.
+- A run only ends as crewed or short if no crew is open, everyone who accepted has been told, and the
+  last replies were read. Turning those endings into exit codes 0 and 1 is only tested, as is a
+  call-off that exits with 1 because a revision has opened crews since.
 - A member who hasn't withdrawn is judged MAY BE LATE exactly when the time that they had to set off
   passed without the gateway's confirmation. A crew counts as ready exactly when it was dispatched,
   and no member has withdrawn or may be late. Printing that is only tested.
@@ -119,9 +155,14 @@ round's decisions, and that this is the true time is only tested.
 - What the calls, stand-downs, reports and warnings say, reading the plan, and that a saved callout
   survives a crash and resumes as it was. Simulations add kills, power cuts, disk failures and lost
   requests.
+- How a revision matches crews and people, which crews it opens or calls off, that it refuses no more
+  than it should, and what it prints. Whole callouts are played with generated revisions.
+- That a revision reaches a running callout, and is whole and kept through kills, power cuts, disk
+  failures and other revisions at the same time.
 - That a run which can't save names everyone who's still waiting.
 - Size: 100 crews are filled from 5,000 people in about 5 seconds, and a round of decisions takes
   about half a second even if they're crews of 50 with too few volunteers. At 500 crews and 20,000
   people a round has taken up to 14 seconds, or with crews of over 30, 31 seconds and 3 GB. That comes
   out of the minute for the message, and so does the queue: at half a second for each, the gateway
-  takes about 1,900 assignments in a minute.
+  takes about 1,900 assignments in a minute. A revision at that size is usually saved in about a
+  second. One that calls off a crew has added 5 seconds to the slowest kind of round.
