@@ -33,10 +33,7 @@ pub spec fn is_same(one: Message, other: Message) -> Bool {
 }
 
 pub proof fn keys_differ(one: Message, other: Message) {
-  claim (one.key() == other.key()) == is_same(one, other) by {
-    cases one.recalls == 0
-    cases other.recalls == 0
-  }
+  claim (one.key() == other.key()) == is_same(one, other) by { cases one.recalls == 0 }
 }
 
 // Both have assignments, and the first has to set off sooner.
