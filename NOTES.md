@@ -1,14 +1,5 @@
 # Notes
 
-## Open questions
-- Does someone who was stood down, and whose latest answer is no, count toward whether a crew could
-  still be filled after a revision? They do, like anyone who said no, since they may yet say yes and
-  be called. So such a crew stays open, and isn't given up at once.
-- Should a crew that can't sail be forgotten once a revision leaves it out? It's still reported and
-  counted, like one that the revision called off, so that callout exits with 1.
-- What should a revision do beside a `--call-off` that's still sending? It counts as coming after it.
-  That run leaves the new and reopened crews open, and the revision says to resume.
-
 ## Rules that always hold
 1. Nobody fills two seats.
 2. Nobody fills a role that they aren't qualified for.
@@ -63,6 +54,8 @@
 - A revision matches crews by name, whatever the case or the surrounding spaces, and people by phone.
   Crews that it leaves out are reported after those that it lists. Of two people who are equally
   near, the one who joined the callout first is preferred.
+- A crew that can't sail is still reported and counted after a revision leaves it out, so that callout
+  exits with 1.
 - Whether a crew's departure has passed, so that it can't be reopened, goes by the new plan.
 - Someone who's left out is no longer called or seated. If they were called or accepted, and have no
   order, they're stood down in the next round.
@@ -71,5 +64,9 @@
   stand-down.
 - While their new call is known not to have reached the gateway, their yes doesn't count, and they get
   no further order. If that can't be known, as after a timeout or a restart, they count as called.
+- Someone who was stood down, and whose latest answer is no, counts toward whether a crew could still
+  be filled after a revision, since they may yet say yes and be called.
+- A revision beside a `--call-off` that's still sending comes after it. That run leaves the new and
+  reopened crews open, and the revision says to resume.
 - A revision waits a minute for a run to take it, and then exits with 3. If it exits or is killed
   before a run has taken it, it's dropped.

@@ -1274,6 +1274,20 @@ test "a crew that a revision leaves out is reported and counted as called off" {
   })
 }
 
+test "a crew that can't sail is still reported and counted once it's left out" {
+  var first = one_crew()
+  first.crews.push(crew("B", 4h, "Polish"))
+  with_plan(first, () => {
+    first_three_accept()
+    while_running(process => {
+      expect revise_to(one_crew()) == printing([same_roster])
+      expect process.wait_for_exit(10m) == 1
+      summary = process.stdout().cut_text("Crews ready").1 else panic("it ends with a summary")
+      expect summary.starts_with(": 1 of 2.") and summary.contains("B CAN'T SAIL.")
+    })
+  })
+}
+
 test "a run decides by the new plan even in an outage" {
   with_short_notice(() => {
     Peers.outage = each(Outage.all)
