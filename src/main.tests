@@ -1589,3 +1589,160 @@ test "a new call that the gateway refuses isn't tried again at once, and is foll
     expect process.stdout().count("the gateway refused") == 1
   }))
 }
+
+// ## Resuming with a plan
+
+fn kyle_plan() -> Plan {
+  crews = [("Alpha", 14), ("Bravo", 16)].map(((name, hour)) => {
+    departs = Departure.read("2037-03-01T{hour}:00:00+00:00") else panic("it's a time")
+    Crew { name, jetty: "Kyle", departs, barrier_handlers: 1, language: "Gaelic" }
+  })
+
+  people: [Str] = ["Ann pilot", "Bo barrier", "Cy Gaelic", "Di pilot", "Eve barrier", "Fay Gaelic"]
+  roster = List.filled_by(people.size, person => near_kyle(person + 1, people[person]))
+  Plan { incident: "Kyle spill", crews, roster }
+}
+
+fn near_kyle(number: Int, line: Str) -> Responder {
+  kyle_person(number, line, [("Kyle", 10), ("Plockton", 25)])
+}
+
+type Edit = no_di | stranded_di | no_bravo | reversed_roster | gus_on_top
+
+fn edited(take wanted: Plan, edits: [Edit]) -> Plan {
+  for change in edits {
+    match change {
+      :no_di => wanted.roster.retain(responder => responder.name != "Di")
+      :stranded_di => for edit responder in wanted.roster {
+        if responder.name == "Di" { responder.travel_minutes.clear() }
+      }
+      :no_bravo => wanted.crews.retain(boat => boat.name != "Bravo")
+      :reversed_roster => wanted.roster.reverse()
+      :gus_on_top => wanted.roster.insert(0, near_kyle(7, "Gus pilot"))
+    }
+  }
+
+  wanted
+}
+
+// Everyone has been called, nobody has answered, and the run has stopped.
+fn with_kyle_callout(story: fn()) {
+  with_plan(kyle_plan(), () => {
+    stopped_after(2s)
+    expect Peers.sent.size == 6
+    story()
+  })
+}
+
+// Returns what the run prints in its first seconds, or none if it's refused for its plan.
+fn resume_with(source: Str) -> Text? {
+  write_file("given", source)
+  (saved, sent) = (read_file("state/callout.json"), Peers.sent.size)
+  process = start_command("given --state state")
+  code = process.wait_for_exit(2s) else {
+    process.signal(:kill)
+    return process.stdout()
+  }
+
+  expect code == 2 and process.stdout() == ""
+  expect process.stderr() == "callout: state has a callout with another plan\n"
+  expect read_file("state/callout.json") == saved and Peers.sent.size == sent
+  none
+}
+
+fn resumes(given: Plan) -> Bool { resume_with(json.encode(given)) is not none }
+
+fn stood_down() -> List<Text> {
+  Peers.sent.values().filter(sent => sent.kind == "stand_down").map(sent => sent.to)
+}
+
+test "once someone is left out, it only resumes without them, and stands them down" {
+  with_kyle_callout(() => {
+    no_di = edited(kyle_plan(), [:no_di])
+    expect revise_to(no_di) == printing(["Roster: 0 added, 0 changed, 1 removed.", no_run])
+    expect not resumes(kyle_plan()) and not resumes(edited(kyle_plan(), [:stranded_di]))
+    expect resumes(no_di) and stood_down() == ["+447700900004"]
+  })
+}
+
+test "once a crew is left out, it only resumes without it, and reports it as called off" {
+  with_kyle_callout(() => {
+    no_bravo = edited(kyle_plan(), [:no_bravo])
+    expect revise_to(no_bravo) == printing(["Called off crew Bravo.", same_roster, no_run])
+    expect not resumes(kyle_plan())
+    expect resume_with(json.encode(no_bravo))?.contains("Bravo was CALLED OFF.") == true
+  })
+}
+
+test "a revision back to the first plan makes that the one to resume with" {
+  with_kyle_callout(() => {
+    (change, lines) = each(
+      (Edit.no_di, Text("Roster: 1 added, 0 changed, 0 removed.")),
+      (Edit.no_bravo, "Reopened crew Bravo.\n{same_roster}"),
+    )
+    between = edited(kyle_plan(), [change])
+    expect revise_to(between).exit_code == 0
+    expect revise_to(kyle_plan()) == printing([lines, no_run])
+    expect not resumes(between) and resumes(kyle_plan())
+  })
+}
+
+test "it only resumes with the roster in its revised order" {
+  with_kyle_callout(() => {
+    (change, added) = each((Edit.reversed_roster, 0), (Edit.gus_on_top, 1))
+    revised = edited(kyle_plan(), [change])
+    expect revise_to(revised) == printing(["Roster: {added} added, 0 changed, 0 removed.", no_run])
+    expect resumes(revised) and not resumes(kyle_plan())
+  })
+}
+
+// An older version revised this to leave out Di and Bravo, and to put Gus at the top of the roster.
+const revised_callout = """
+  \{"id":"ca339a58-7e72-42de-88be-e6489f16f752","plan":\{"incident":"Kyle spill",
+  "crews":[\{"name":"Alpha","jetty":"Kyle","departs":"2037-03-01T14:00:00Z","barrier_handlers":1,
+  "language":"Gaelic"},\{"name":"Bravo","jetty":"Kyle","departs":"2037-03-01T16:00:00Z",
+  "barrier_handlers":1,"language":"Gaelic"}],"roster":[\{"name":"Ann","phone":"+447700900001",
+  "skills":["pilot"],"languages":[],"travel_minutes":\{"Kyle":10,"Plockton":25}},\{"name":"Bo",
+  "phone":"+447700900002","skills":["barrier"],"languages":[],"travel_minutes":\{"Kyle":10,
+  "Plockton":25}},\{"name":"Cy","phone":"+447700900003","skills":[],"languages":["Gaelic"],
+  "travel_minutes":\{"Kyle":10,"Plockton":25}},\{"name":"Di","phone":"+447700900004",
+  "skills":["pilot"],"languages":[],"travel_minutes":\{}},\{"name":"Eve","phone":"+447700900005",
+  "skills":["barrier"],"languages":[],"travel_minutes":\{"Kyle":10,"Plockton":25}},\{"name":"Fay",
+  "phone":"+447700900006","skills":[],"languages":["Gaelic"],"travel_minutes":\{"Kyle":10,
+  "Plockton":25}},\{"name":"Gus","phone":"+447700900007","skills":["pilot"],"languages":[],
+  "travel_minutes":\{"Kyle":10,"Plockton":25}}]},"crews":["open",\{"given_up":\{"missing":["pilot",
+  "barrier_handler","speaker"],"out_of_reach":[]}}],"contacts":[\{"answer":"silent",
+  "last_call":\{"number":1,"at":"2027-01-08T01:13:46.784138Z","progress":"ringing"},
+  "standing":"listed","recalls":0},\{"answer":"silent","last_call":\{"number":1,
+  "at":"2027-01-08T01:13:46.784835Z","progress":"ringing"},"standing":"listed","recalls":0},
+  \{"answer":"silent","last_call":\{"number":1,"at":"2027-01-08T01:13:46.785801Z",
+  "progress":"ringing"},"standing":"listed","recalls":0},\{"answer":"silent",
+  "last_call":\{"number":1,"at":"2027-01-08T01:13:46.787256Z","progress":"ringing"},
+  "standing":"left_out","recalls":0},\{"answer":"silent","last_call":\{"number":1,
+  "at":"2027-01-08T01:13:46.787352Z","progress":"ringing"},"standing":"listed","recalls":0},
+  \{"answer":"silent","last_call":\{"number":1,"at":"2027-01-08T01:13:46.788181Z",
+  "progress":"ringing"},"standing":"listed","recalls":0},\{"answer":"silent","standing":"listed",
+  "recalls":0}],"orders":[null,null,null,null,null,null,null],"last_reply":0,"left_out_crews":1,
+  "listed_people":[6,0,1,2,4,5]}
+  """
+
+test "a callout that an older version revised resumes with its revised plan" {
+  with_plan(kyle_plan(), () => {
+    write_file("state/callout.json", revised_callout)
+    expect not resumes(kyle_plan())
+    expect resumes(edited(kyle_plan(), [:no_di, :no_bravo, :gus_on_top]))
+  })
+}
+
+test "the layout of the plan's JSON doesn't count" {
+  with_kyle_callout(() => {
+    latest = edited(kyle_plan(), [:no_di])
+    expect revise_to(latest).exit_code == 0
+    source = json.encode(latest)
+      .replace(`"Kyle":10,"Plockton":25`, `"Plockton":25,"Kyle":10`)
+      .replace(`"languages":[],`, "")
+      .replace(":00Z", ":00+00:00")
+      .replace(",", ",\n  ")
+    expect resume_with(source) is not none
+  })
+}
