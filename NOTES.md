@@ -16,6 +16,8 @@
    with 0.
 10. No revision alters a dispatched crew or an assignment, and the other rules hold of the latest
     plan.
+11. A resume that's given a plan runs with that of the latest saved revision, or the first plan if
+    there's been none, and with no other. A refused revision doesn't change which that is.
 
 ## Other rules
 - The speaker is a seat of its own, so a crew with two barrier handlers has four people.

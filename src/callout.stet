@@ -68,6 +68,10 @@ pub type Callout {
           or is_recall((old @contacts)[person], order, @contacts[person], @orders[person])
       }
   }
+  // Only a revision changes which crews and people the latest plan has.
+  claim every method {
+    @left_out_crews == old @left_out_crews and @listed_people == old @listed_people
+  }
 
 pub Callout is Json { is_saved = true }
 
@@ -131,6 +135,8 @@ pub proof fn nobody_fills_two_seats(callout: Callout) {
 }
 
 pub fn Callout.new(id: Str, take wanted: Plan) -> Callout {
+  claim result.latest_plan() == wanted
+
   Callout {
     id,
     crews: List.filled(wanted.crews.size, CrewState.open),
@@ -142,7 +148,7 @@ pub fn Callout.new(id: Str, take wanted: Plan) -> Callout {
 
 // The plan as the coordinator last gave it.
 pub fn Callout.latest_plan(self) -> Plan {
-  people = @listed_people else @people_where(_ => true)
+  people = @listed_people else List<Size>.filled_by(@plan.roster.size, person => person)
   Plan {
     incident: @plan.incident,
     crews: @plan.crews[..@crews.size - @left_out_crews],
@@ -151,6 +157,10 @@ pub fn Callout.latest_plan(self) -> Plan {
 }
 
 pub fn Callout.people_by_phone(self) -> Map<Text, Size> {
+  claim every phone, person in result {
+    person < @plan.roster.size and @plan.roster[person].phone == phone
+  }
+
   Map.of(@people_where(_ => true), person => (Text(@plan.roster[person].phone), person))
 }
 

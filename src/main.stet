@@ -63,6 +63,19 @@ fn read_plan(file: cli.File) -> Plan {
 }
 
 fn start_or_resume(options: Options) -> (Callout, Folder) {
+  // A run that's given a plan goes by that very plan.
+  claim if succeeds and options.plan is not none {
+    any read_plan returned given { result.0.latest_plan() == given }
+  }
+
+  // A saved callout is resumed as it is, unless it's given a plan other than its latest.
+  claim every Folder.load returned loaded {
+    if loaded is some(was) {
+      is_its_plan = every read_plan returned given { given == was.latest_plan() }
+      if is_its_plan { succeeds and identical(result.0, was) } else { fails }
+    }
+  }
+
   wanted = if options.plan is some(file) { read_plan(file) } else { none }
   store = folder.open(options.state.path()) catch e { fail CannotStart { reason: "{e}" } }
   saved = store.load() catch e {

@@ -1,5 +1,6 @@
 // These tests run the real main against a fake gateway, on a simulated disk, network and clock.
 import json
+import random
 import sim
 import tasks
 import server/scenarios {
@@ -1607,7 +1608,16 @@ fn near_kyle(number: Int, line: Str) -> Responder {
   kyle_person(number, line, [("Kyle", 10), ("Plockton", 25)])
 }
 
-type Edit = no_di | stranded_di | no_bravo | reversed_roster | gus_on_top
+type Edit =
+  | no_di
+  | stranded_di
+  | nobody
+  | reversed_roster
+  | gus_on_top
+  | no_bravo
+  | reversed_crews
+  | delayed_crew
+  | other_incident
 
 fn edited(take wanted: Plan, edits: [Edit]) -> Plan {
   for change in edits {
@@ -1616,9 +1626,16 @@ fn edited(take wanted: Plan, edits: [Edit]) -> Plan {
       :stranded_di => for edit responder in wanted.roster {
         if responder.name == "Di" { responder.travel_minutes.clear() }
       }
-      :no_bravo => wanted.crews.retain(boat => boat.name != "Bravo")
+      :nobody => wanted.roster.clear()
       :reversed_roster => wanted.roster.reverse()
-      :gus_on_top => wanted.roster.insert(0, near_kyle(7, "Gus pilot"))
+      :gus_on_top => {
+        wanted.roster.retain(responder => responder.name != "Gus")
+        wanted.roster.insert(0, near_kyle(7, "Gus pilot"))
+      }
+      :no_bravo => wanted.crews.retain(boat => boat.name != "Bravo")
+      :reversed_crews => wanted.crews.reverse()
+      :delayed_crew => wanted.crews[0].departs.at += 1us
+      :other_incident => wanted.incident = "Skye spill"
     }
   }
 
@@ -1643,6 +1660,9 @@ fn resume_with(source: Str) -> Text? {
     process.signal(:kill)
     return process.stdout()
   }
+
+  // With too few people for any crew, a run ends at once.
+  if code == 1 and process.stdout().contains("Crews ready: 0 of 2.") { return process.stdout() }
 
   expect code == 2 and process.stdout() == ""
   expect process.stderr() == "callout: state has a callout with another plan\n"
@@ -1744,5 +1764,27 @@ test "the layout of the plan's JSON doesn't count" {
       .replace(":00Z", ":00+00:00")
       .replace(",", ",\n  ")
     expect resume_with(source) is not none
+  })
+}
+
+test "after any revisions, it resumes with the last plan that was saved, and no other" (seed: u32) {
+  with_kyle_callout(() => {
+    Peers.expects_recalls = true
+    var rng = random.new(Int(seed)), latest = kyle_plan(), plans: List<Plan> = [kyle_plan()]
+    for _ in 0..4 {
+      edits = List.filled_by(rng.below(4), _ => Edit.all[rng.below(Edit.all.size)])
+      wanted = edited(kyle_plan(), edits)
+      expect resumes(latest) and resumes(wanted) == (wanted == latest)
+
+      running = if rng.below(2) == 0 { start_command("--state state") } else { none }
+      wait(500ms)
+      is_refused = edits.has(:other_incident)
+      expect revise_to(wanted).exit_code == if is_refused { 2 } else { 0 }
+      if running is some(process) { process.signal(:kill) }
+      if not is_refused { latest = wanted }
+      plans.push(wanted)
+    }
+
+    for given in plans { expect resumes(given) == (given == latest) }
   })
 }

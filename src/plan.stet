@@ -128,6 +128,8 @@ pub Mistake is Shown {
 }
 
 pub fn parse(source: [u8]) -> Plan {
+  claim if succeeds { result.roster.all_distinct(responder => responder.phone) }
+
   plan = json.decode_strict<Plan>(source) catch e { fail Mistake.malformed(e) }
   if plan.crews.is_empty() { fail Mistake.no_crews }
 

@@ -74,6 +74,11 @@ pub fn apply(was: Callout, wanted: Plan, now: Moment) -> Revised {
     is_same_callout(was, result.state) and recalls_the_stood_down(result.state)
   }
 
+  // The new plan can be read back exactly. `plan.parse` refuses one that repeats a phone number.
+  claim if succeeds and wanted.roster.all_distinct(responder => responder.phone) {
+    result.state.latest_plan() == wanted
+  }
+
   if wanted.incident != was.plan.incident {
     fail Refusal { reason: "the incident is {was.plan.incident}, and not {wanted.incident}" }
   }
@@ -96,6 +101,8 @@ fn revise_crews(take state: Callout, listed: [Crew], now: Moment) -> Revised {
   claim if succeeds {
     carries_people_over(old state, result.state) and is_same_callout(old state, result.state)
   }
+
+  claim if succeeds { result.state.latest_plan().crews == listed }
 
   names = listed.map(crew => unicode.name_key(crew.name))
   var crews = copy listed, places = List<Size>()
@@ -159,7 +166,9 @@ fn call_off(edit state: Callout, crews: [Size], now: Moment) {
 
 fn revise_roster(was: Callout, listed: [Responder]) -> Revised {
   claim if succeeds {
-    result.state.crews == was.crews and result.state.plan.crews == was.plan.crews
+    result.state.crews == was.crews
+      and result.state.plan.crews == was.plan.crews
+      and result.state.left_out_crews == was.left_out_crews
   }
 
   claim if succeeds { carries_people_over(was, result.state) }
@@ -167,9 +176,20 @@ fn revise_roster(was: Callout, listed: [Responder]) -> Revised {
     is_same_callout(was, result.state) and recalls_the_stood_down(result.state)
   }
 
+  claim if succeeds and listed.all_distinct(responder => responder.phone) {
+    result.state.latest_plan().roster == listed
+  }
+
   by_phone = was.people_by_phone()
   var details = List<Responder?>.filled(was.orders.size, none), people = List<Size>()
-  for responder in listed {
+  for at, responder in listed {
+    invariant people.size == at and details.size >= was.orders.size
+    invariant every earlier, person in people {
+      person < details.size
+        and (person >= was.orders.size or was.plan.roster[person].phone == listed[earlier].phone)
+        and (details[person] == listed[earlier] or not listed.all_distinct(each => each.phone))
+    }
+
     person = by_phone.get(responder.phone) else details.size
     if person == details.size { details.push(responder) } else { details[person] = responder }
     people.push(person)
