@@ -9,6 +9,7 @@ part replanning
 // People and crews are known by their positions in `plan`, which has all that were ever listed. Its
 // crews are in the latest plan's order, and then come those that were left out. People never
 // move, since their messages' keys have their positions. One who's left out can get to no jetty.
+// So `plan` may be one that the coordinator never gave. `latest_plan` returns theirs.
 pub type Callout {
   // The gateway keeps each callout's messages and replies apart by this.
   pub readonly id: Text,

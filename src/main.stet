@@ -87,7 +87,7 @@ fn start_or_resume(options: Options) -> (Callout, Folder) {
     return (Callout.new("{uuid.v4(Random.bytes(16))}", given), store)
   }
 
-  if wanted is some(given) and given != state.plan {
+  if wanted is some(given) and given != state.latest_plan() {
     fail CannotStart { reason: "{options.state} has a callout with another plan" }
   }
 
