@@ -52,6 +52,20 @@ def revise(some_crews, people):
     return result
 
 
+def resumes(some_crews, people):
+    write_plan(some_crews, people)
+    began = time.monotonic()
+    command = [PROGRAM, "plan.json", "--state", "state"]
+    with subprocess.Popen(command, env=env, stdout=subprocess.PIPE, stderr=subprocess.STDOUT, text=True) as run:
+        first_line = run.stdout.readline()
+        run.kill()
+    print(f"a resume answered after {time.monotonic() - began:.1f} s")
+    if first_line == "callout: state has a callout with another plan\n":
+        return False
+    assert re.match(r"\d\d:\d\d:\d\d ", first_line), f"not a line of a run's report: {first_line}"
+    return True
+
+
 def wait_for_crews(count):
     deadline = time.monotonic() + 90
     while sum(order["kind"] == "assignment" for order in gateway.orders()) < count * 4:
@@ -77,6 +91,7 @@ with open("out", "w") as out:
         callout.kill()
         callout.wait()
 
+    assert not resumes(crews[::-1], roster) and resumes(crews[::-1], roster[::-1])
     assert revise(crews, roster).stdout.endswith("No run is going, so resume the callout.\n")
     assert subprocess.call([PROGRAM, "--state", "state", "--call-off"], env=env, stdout=out, timeout=90) == 0
 
