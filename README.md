@@ -53,6 +53,10 @@ It exits with 0 once the revision is saved, and with 2 if it's refused. With 3 i
 saved, and it's safe to repeat. A run takes a revision between rounds, so that can take ten seconds
 if the gateway hangs. A run of an older version takes none, so stop it and resume with this one.
 
+If you give a plan when you resume, it has to be that of the latest saved revision, or the first plan
+if there's been none. The order of the crews and the roster counts, and the JSON's layout doesn't.
+With any other plan, it exits with 2, and sends and changes nothing.
+
 ## How it decides
 
 - **Calls.** For each empty seat it keeps 2 calls going, nearest people first. That becomes 4 in the
@@ -121,6 +125,12 @@ round's decisions, and that this is the true time is only tested.
   it leaves out fits no seat, and has an order after the next round if they were called or accepted.
 - Each round looks for a revision before it decides. A run only answers that one is saved after it
   has written the revised callout, and so does `--revise` when there's no run.
+
+**Proved about resuming:** a saved callout that has been read is accepted, as it is, exactly when you
+give its latest plan or none. Its latest plan is the one it began with, until a revision that isn't
+refused makes it just the plan that was given. Nothing else changes it. That the plan comes through
+the saved file and the handover to a run unchanged is only tested, as are a refused resume's message
+and exit code, and that it sends and saves nothing.
 
 **Proved about telling people:**
 - Once no crew is open, each round leaves everyone who has accepted with an assignment or a
