@@ -128,9 +128,9 @@ round's decisions, and that this is the true time is only tested.
 
 **Proved about resuming:** a saved callout that has been read is accepted, as it is, exactly when you
 give its latest plan or none. Its latest plan is the one it began with, until a revision that isn't
-refused makes it just the plan that was given. Nothing else changes it. That the plan comes through
-the saved file and the handover to a run unchanged is only tested, as are a refused resume's message
-and exit code, and that it sends and saves nothing.
+refused makes it just the plan that was given. No call, answer or order changes it. That a plan
+reaches the revision unchanged, even beside a run, and comes back unchanged from the saved file, is
+only tested. So are a refused resume's message and exit code, and that it sends and saves nothing.
 
 **Proved about telling people:**
 - Once no crew is open, each round leaves everyone who has accepted with an assignment or a
