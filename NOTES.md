@@ -1,5 +1,11 @@
 # Notes
 
+## Open questions
+- Should a named pilot be kept for their own boat, even if another then can't sail? For now they
+  aren't, since that would break rule 6.
+- Should a plan be refused if its named pilot lacks the `pilot` skill, has no travel time to the
+  jetty, or is named by two crews? For now it's accepted, and rules 1 to 3 decide who sails.
+
 ## Rules that always hold
 1. Nobody fills two seats.
 2. Nobody fills a role that they aren't qualified for.
@@ -18,6 +24,8 @@
     plan.
 11. A resume that's given a plan runs with that of the latest saved revision, or the first plan if
     there's been none, and with no other. A refused revision doesn't change which that is.
+12. A crew that names its pilot is never dispatched with anyone else as its pilot, even after a crash.
+    For the other rules, nobody else could fill that seat.
 
 ## Other rules
 - The speaker is a seat of its own, so a crew with two barrier handlers has four people.
@@ -25,6 +33,12 @@
   can't be completed keeps nobody from one that can.
 - A crew prefers the nearest people, and isn't held to leave another a backup for a seat that's
   filled.
+- Being named doesn't qualify a pilot or get them there. If they lack the `pilot` skill, can't reach
+  the jetty in time or have been dispatched with another crew, the crew that names them can't sail.
+- A named pilot can take any seat in another crew that can't be completed without them. That crew is
+  held until someone frees them, or until its last chance, even if it names them too. While another
+  crew is counting on them, their own lists them as missing, though they've said yes.
+- A volunteer who could only have piloted crews that name someone else is stood down at once.
 - Nobody replaces a member who withdraws after the dispatch. The coordinator is told which seat is
   empty as soon as that's read.
 - A person's latest yes or no counts, even if they weren't called. But a yes after a stand-down
@@ -56,6 +70,7 @@
 - A revision matches crews by name, whatever the case or the surrounding spaces, and people by phone.
   Crews that it leaves out are reported after those that it lists. Of two people who are equally
   near, the one who joined the callout first is preferred.
+- A revision can't name or drop a dispatched crew's pilot, even to name the one that it has.
 - A crew that can't sail is still reported and counted after a revision leaves it out, so that callout
   exits with 1.
 - Whether a crew's departure has passed, so that it can't be reopened, goes by the new plan.
