@@ -33,7 +33,7 @@ pub type Callout {
     if contact.standing is :left_out { @plan.roster[person].travel_minutes.is_empty() }
   }
   // A dispatched crew is complete. Each member had accepted, is qualified, could get there in time,
-  // and has that very seat as their one order.
+  // and has that very seat as their one order. If it names a pilot, that's who its pilot is.
   claim every crew, state in @crews {
     if state is :dispatched(list) {
       list.members.size == @plan.crews[crew].barrier_handlers + 2
@@ -94,13 +94,15 @@ pub type Order = assignment(crew: Size, seat: Size) | stand_down
 // This restates the spec for the claims, so it mustn't call the plan's own tests.
 spec fn suits(responder: Responder, crew: Crew, seat: Int, at: Moment) -> Bool {
   (if seat == 0 { responder.skills.has(:pilot) })
+    and (if seat == 0 and crew.pilot is some(phone) { responder.phone == phone })
     and (if 1 <= seat <= crew.barrier_handlers { responder.skills.has(:barrier) })
     and (if seat > crew.barrier_handlers { responder.languages.has(crew.language) })
     and responder.travel_minutes.get(crew.jetty) is some(minutes)
     and at + 1m + 1m * Int(minutes) <= crew.departs.at
 }
 
-// They're qualified for that seat, and can get there in time if they're dispatched at `at`.
+// They're qualified for that seat, the crew names nobody else for it, and they can get there in
+// time if they're dispatched at `at`.
 pub spec fn fits(wanted: Plan, person: Int, crew: Int, seat: Int, at: Moment) -> Bool {
   0 <= person < wanted.roster.size
     and 0 <= crew < wanted.crews.size

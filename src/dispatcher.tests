@@ -182,3 +182,63 @@ test "a crew that the roster can't supply is given up at once" {
   settle(edit state, 0s)
   expect state.crews[0] is :given_up(shortage) and shortage.out_of_reach == [:speaker]
 }
+
+// ## Named pilots
+
+// Alpha leaves in two hours, and names the first of these people. They've all accepted.
+fn naming_the_first(others: [Crew], people: [Str]) -> Callout {
+  crews = [Crew { ..crew("Alpha", 2h), pilot: "+0" }] + copy others
+  var state = Callout.new("test", plan_of(crews, people))
+  for person in 0..people.size { state.hear(person, :yes, start) }
+  state
+}
+
+test "a named pilot who isn't qualified, or can't get there, isn't seated or replaced" {
+  // At 120 minutes the clock has only just ruled her out, so her skill isn't called missing.
+  (named, is_missing) =
+    each(("Di barrier 10", true), ("Di pilot 121", true), ("Di pilot 120", false))
+  missing: List<Role> = if is_missing { [:pilot] } else { [] }
+  var state = naming_the_first([], [named, "Ann pilot 5", "Bo barrier 10", "Cy Gaelic 10"])
+  settle(edit state, 0s)
+  expect state.crews[0] == :given_up(Shortage { missing, out_of_reach: [:pilot] })
+}
+
+test "a pilot who isn't the named one can still take another seat" {
+  var state = naming_the_first([], ["Di pilot Gaelic 20", "Ann pilot Gaelic 5", "Bo barrier 10"])
+  settle(edit state, 0s)
+  expect names(state, 0) == "Di Bo Ann"
+}
+
+test "an earlier crew only takes a named pilot at its last chance, if nobody has freed them" {
+  var state = naming_the_first(
+    [crew("Bravo", 1h, "Polish")],
+    [
+      "Di pilot 5", "Ann pilot 10", "Bo barrier 10", "Cy Polish 10", "Eve barrier 70",
+      "Fay Gaelic 5",
+    ],
+  )
+  state.hear(1, :no, start)
+  settle(edit state, 48m)
+  expect state.open_crews() == [1, 0]
+
+  if each(true, false) {
+    state.hear(1, :yes, start)
+    settle(edit state, 48m)
+    expect names(state, 1) == "Ann Bo Cy" and names(state, 0) == "Di Eve Fay"
+  } else {
+    settle(edit state, 48m + 1s)
+    expect names(state, 1) == "Di Bo Cy" and state.crews[0] is :given_up(_)
+  }
+}
+
+test "of two crews that name the same pilot, the one that departs first sails" {
+  var state = naming_the_first(
+    [Crew { ..crew("Bravo", 1h), pilot: "+0" }],
+    ["Di pilot 10", "Ann pilot 5", "Bo barrier 5", "Cy Gaelic 5", "Eve barrier 5", "Fay Gaelic 5"],
+  )
+  settle(edit state, 48m)
+  expect state.open_crews() == [1, 0]
+
+  settle(edit state, 48m + 1s)
+  expect names(state, 1).starts_with("Di ") and state.crews[0] is :given_up(_)
+}

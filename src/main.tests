@@ -1788,3 +1788,85 @@ test "after any revisions, it resumes with the last plan that was saved, and no 
     for given in plans { expect resumes(given) == (given == latest) }
   })
 }
+
+// ## A crew that names its pilot
+
+fn naming(take wanted: Plan, phone: Str) -> Plan {
+  wanted.crews[0].pilot = phone
+  wanted
+}
+
+// Alpha names Di, though Ann is nearer.
+fn hired_boat() -> Plan {
+  people: [Str] = ["Ann pilot 5", "Bo barrier 10", "Cy Gaelic 10", "Di pilot 20"]
+  naming(plan_of([crew("Alpha", 2h)], people), "+3")
+}
+
+const crewed_by_di = "Alpha barrier handler, Alpha Gaelic speaker, Alpha pilot"
+
+test "only the named pilot is called for that seat, and the crew sails with them" {
+  with_plan(hired_boat(), () => {
+    for person in 0..4 { says(person, "yes", 2s) }
+    while_running(process => {
+      expect messages_to(0) == "" and orders(4) == "nothing, {crewed_by_di}"
+      for person in 1..4 { expect messages_to(person) == "call assignment" }
+      expect process.stdout().contains("\n  pilot: Di (+3)\n")
+    })
+  })
+}
+
+test "another pilot who says yes first is stood down, even across a crash" {
+  with_plan(hired_boat(), () => {
+    for person in 1..3 { says(person, "yes", 2s) }
+    says_now(0, "yes")
+    var process = start_command(command)
+    wait(10s)
+    if each(false, true) {
+      power_loss()
+      process = start_command("--state state")
+      wait(5s)
+    }
+
+    expect orders(4) == "stand down, nothing, nothing, nothing"
+
+    says_now(3, "yes")
+    wait(5s)
+    process.signal(:kill)
+    expect orders(4) == "stand down, {crewed_by_di}" and messages_to(0) == "stand_down"
+  })
+}
+
+test "the nearer pilot goes to the crew that names nobody" {
+  var wanted = joined_by(hired_boat(), ["Eve barrier 10", "Fay Gaelic 10"])
+  wanted.crews.push(crew("Bravo", each(3h, 1h)))
+  with_plan(wanted, () => {
+    for person in 0..6 { says(person, "yes", 2s) }
+    stopped_after(10s)
+    expect order_of(3) == "Alpha pilot" and order_of(0) == "Bravo pilot"
+  })
+}
+
+test "whatever fails, nobody else pilots a crew that names its pilot" {
+  with_plan(hired_boat(), () => {
+    for person in 0..3 { says_now(person, "yes") }
+    Peers.upcoming.push(Said { at: start + 3s, phone: "+3", reply: "yes" })
+    simulate(() => {
+      process = start_command(command)
+      wait(6s)
+      process.signal(:kill)
+    })
+
+    stopped_after(10s)
+    expect orders(4) == "stand down, {crewed_by_di}"
+  })
+}
+
+test "it won't resume from a state in which someone else pilots the crew" {
+  with_plan(hired_boat(), () => {
+    for person in 0..4 { says_now(person, "yes") }
+    stopped_after(5s)
+    saved = read_file("state/callout.json") else panic("it was saved")
+    write_file("state/callout.json", saved.replace(`"pilot":"+3"`, `"pilot":"+0"`))
+    expect is_refusal(run_command("--state state"), "can't read the callout")
+  })
+}

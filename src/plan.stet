@@ -13,6 +13,8 @@ pub data Crew {
   departs: Departure,
   barrier_handlers: HandlerCount,
   language: Name,
+  // The phone number of the only person who may pilot it.
+  pilot: Text? = none,
 }
 
 pub data Responder {
@@ -82,7 +84,7 @@ pub const notice = 1m
 
 pub fn Responder.is_qualified(self, crew: Crew, role: Role) -> Bool {
   match role {
-    :pilot => @skills.has(:pilot)
+    :pilot => @skills.has(:pilot) and (crew.pilot is none or crew.pilot == @phone)
     :barrier_handler => @skills.has(:barrier)
     :speaker => @languages.has(crew.language)
   }
