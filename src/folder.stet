@@ -41,7 +41,9 @@ pub fn Folder.load(self) -> Callout? {
   claim if succeeds and result is none { io.read failed io.Error { reason: :missing, .. } }
 
   source = io.read(@file()) catch io.Error { reason: :missing, .. } { return none }
-  json.decode_saved<Callout>(source)
+  state = json.decode_saved<Callout>(source)
+  state.plan.check_pilots()
+  state
 }
 
 pub fn Folder.keep(edit self, state: Callout) {

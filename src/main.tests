@@ -1861,6 +1861,24 @@ test "whatever fails, nobody else pilots a crew that names its pilot" {
   })
 }
 
+test "a plan whose pilot isn't on the roster is refused before anyone is called" {
+  with_plan(naming(hired_boat(), "+99"), () => {
+    stderr = "callout: plan: crew Alpha's pilot, \"+99\", isn't on the roster\n"
+    expect run_command(command) == CommandResult { exit_code: 2, stderr }
+    expect Peers.sent.is_empty() and read_file("state/callout.json") is none
+  })
+}
+
+test "a saved callout whose pilot isn't on the roster can't be resumed or revised" {
+  with_plan(hired_boat(), () => {
+    stopped_after(2s)
+    saved = read_file("state/callout.json") else panic("it was saved")
+    write_file("state/callout.json", saved.replace(`"pilot":"+3"`, `"pilot":"+99"`))
+    expect is_refusal(run_command("--state state"), "+99")
+    expect is_refusal(revise_to(hired_boat()), "+99")
+  })
+}
+
 test "it won't resume from a state in which someone else pilots the crew" {
   with_plan(hired_boat(), () => {
     for person in 0..4 { says_now(person, "yes") }

@@ -13,7 +13,8 @@ pub data Crew {
   departs: Departure,
   barrier_handlers: HandlerCount,
   language: Name,
-  // The phone number of the only person who may pilot it.
+  // The phone number of the only person who may pilot it. It isn't a Phone, so that a badly written
+  // one is refused like any other that's not on the roster, with the crew's name.
   pilot: Text? = none,
 }
 
@@ -116,6 +117,7 @@ pub type Mistake =
   | repeated_crew(Text)
   | repeated_phone(Text)
   | two_spellings(Text, Text)
+  | unlisted_pilot(crew: Text, phone: Text)
 
 pub Mistake is Shown {
   fn text(self) -> Text {
@@ -125,12 +127,14 @@ pub Mistake is Shown {
       :repeated_crew(name) => "two crews are named {name}"
       :repeated_phone(phone) => "two responders have the phone number {phone}"
       :two_spellings(first, second) => "\"{first}\" is also spelled \"{second}\""
+      :unlisted_pilot(crew, phone) => "crew {crew}'s pilot, \"{phone}\", isn't on the roster"
     }
   }
 }
 
 pub fn parse(source: [u8]) -> Plan {
   claim if succeeds { result.roster.all_distinct(responder => responder.phone) }
+  claim if succeeds { result.lists_its_pilots() }
 
   plan = json.decode_strict<Plan>(source) catch e { fail Mistake.malformed(e) }
   if plan.crews.is_empty() { fail Mistake.no_crews }
@@ -148,7 +152,30 @@ pub fn parse(source: [u8]) -> Plan {
     for language in responder.languages { languages.add(language) }
   }
 
+  plan.check_pilots()
   plan
+}
+
+pub spec fn Plan.lists_its_pilots(self) -> Bool {
+  every crew in @crews {
+    if crew.pilot is some(phone) {
+      any responder in @roster { responder.phone == phone }
+    }
+  }
+}
+
+pub fn Plan.check_pilots(self) {
+  claim succeeds == @lists_its_pilots()
+
+  for crew in @crews {
+    if crew.pilot is some(phone) and @responder_with(phone) is none {
+      fail Mistake.unlisted_pilot(crew.name, phone)
+    }
+  }
+}
+
+pub fn Plan.responder_with(self, phone: Str) -> read Responder? {
+  @roster.first_where(responder => responder.phone == phone)
 }
 
 // Jetties and languages are compared exactly, so "gaelic" beside "Gaelic" would silently leave

@@ -63,3 +63,13 @@ test "mistakes are named" {
   expect mistake_in("Ann", `A\nn`).contains("must be one line")
   expect parse(`{"incident": "x", "crews": [], "roster": []}`) fails Mistake.no_crews
 }
+
+fn mistake_with_pilot(value: Str) -> Text { mistake_in(`"Polish"`, `"Polish", "pilot": ` + value) }
+
+test "a named pilot has to be on the roster, just as it writes the number" {
+  expect mistake_with_pilot(each(`"+441"`, `"+442"`, "null")) == "none"
+
+  number: Str = each("+443", "+44", "+44 1", "441", "+441 ", "Ann", "")
+  expect mistake_with_pilot(json.quote(number))
+    == "crew Bravo's pilot, \"{number}\", isn't on the roster"
+}

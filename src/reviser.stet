@@ -69,7 +69,13 @@ fn save_alone(take store: Folder, wanted: Plan) -> Verdict {
 
   claim if succeeds and result is :refused(_) { Folder.keep never called }
 
-  saved = store.load() catch json.Error(e) { return :refused("can't read the callout: {e}") }
+  saved = store.load() catch e {
+    match e {
+      io.Error(failure) => fail failure
+      else => return :refused("can't read the callout: {e}")
+    }
+  }
+
   was = saved else return :refused(no_callout)
   revised = revision.apply(was, wanted, Clock.now()) catch e { return :refused(e.reason) }
   store.keep(revised.state)
