@@ -1810,6 +1810,9 @@ test "only the named pilot is called for that seat, and the crew sails with them
     while_running(process => {
       expect messages_to(0) == "" and orders(4) == "nothing, {crewed_by_di}"
       for person in 1..4 { expect messages_to(person) == "call assignment" }
+      expect assignment_of(3)?.starts_with("Kyle spill: you're in crew Alpha, as pilot. ") == true
+      expect process.stdout().lines()[0]
+        == "09:00:00 Alpha is missing: pilot (Di), barrier handler, Gaelic speaker"
       expect process.stdout().contains("\n  pilot: Di (+3)\n")
     })
   })
@@ -1828,6 +1831,7 @@ test "another pilot who says yes first is stood down, even across a crash" {
     }
 
     expect orders(4) == "stand down, nothing, nothing, nothing"
+    expect process.stdout().contains(" Alpha is missing: pilot (Di)\n")
 
     says_now(3, "yes")
     wait(5s)

@@ -3,7 +3,7 @@ import zone
 import ./callout { Callout, CrewList, Shortage }
 import ./lineup
 import ./messages
-import ./plan { Crew, Role }
+import ./plan { Crew, Plan, Role }
 
 // Describes each crew, in the plan's order.
 pub fn crews(state: Callout, now: Moment) -> List<Text> {
@@ -11,27 +11,30 @@ pub fn crews(state: Callout, now: Moment) -> List<Text> {
   List.filled_by(state.crews.size, index => {
     crew = state.plan.crews[index]
     match state.crews[index] {
-      :open => open_crew(crew, current.missing(index))
+      :open => open_crew(state.plan, crew, current.missing(index))
       :dispatched(list) => crew_list(state, crew, list, now)
-      :given_up(shortage) => lost_crew(crew, shortage)
+      :given_up(shortage) => lost_crew(state.plan, crew, shortage)
     }
   })
 }
 
-fn lost_crew(crew: Crew, shortage: Shortage) -> Text {
+fn lost_crew(wanted: Plan, crew: Crew, shortage: Shortage) -> Text {
   was_called_off = shortage.out_of_reach.is_empty()
   var text = if was_called_off { "{crew.name} was CALLED OFF." } else { "{crew.name} CAN'T SAIL." }
-  if not shortage.missing.is_empty() { text += "\n  Missing: {skills(crew, shortage.missing)}" }
+  if not shortage.missing.is_empty() {
+    text += "\n  Missing: {skills(wanted, crew, shortage.missing)}"
+  }
+
   if not was_called_off {
-    text += "\n  Nobody left could get there in time as: {skills(crew, shortage.out_of_reach)}"
+    text += "\n  Nobody left could get there in time as: {skills(wanted, crew, shortage.out_of_reach)}"
   }
 
   text
 }
 
-fn open_crew(crew: Crew, missing: [Role]) -> Text {
+fn open_crew(wanted: Plan, crew: Crew, missing: [Role]) -> Text {
   if missing.is_empty() { return "{crew.name} is complete, but is being held." }
-  "{crew.name} is missing: {skills(crew, missing)}"
+  "{crew.name} is missing: {skills(wanted, crew, missing)}"
 }
 
 fn crew_list(state: Callout, crew: Crew, list: CrewList, now: Moment) -> Text {
@@ -45,7 +48,7 @@ fn crew_list(state: Callout, crew: Crew, list: CrewList, now: Moment) -> Text {
     }
   }
 
-  if lost.is_empty() { text } else { "{text}\n  Now missing: {skills(crew, lost)}" }
+  if lost.is_empty() { text } else { "{text}\n  Now missing: {skills(state.plan, crew, lost)}" }
 }
 
 // The gateway confirmed their assignment by the time that they had to set off, or still could.
@@ -97,16 +100,22 @@ pub fn sound_crews(state: Callout, now: Moment) -> Int {
   count
 }
 
-// As in "pilot, 2 barrier handlers".
-fn skills(crew: Crew, roles: [Role]) -> Text {
+// As in "pilot (Di), 2 barrier handlers".
+fn skills(wanted: Plan, crew: Crew, roles: [Role]) -> Text {
   var parts = List<Text>()
   for role in Role.all {
     count = roles.count(each => each == role)
-    if count == 1 { parts.push(crew.title_of(role)) }
+    if count == 1 { parts.push(one_seat(wanted, crew, role)) }
     if count > 1 { parts.push("{count} {crew.title_of(role)}s") }
   }
 
   parts.join(", ")
+}
+
+fn one_seat(wanted: Plan, crew: Crew, role: Role) -> Text {
+  (:pilot, some(phone)) = (role, crew.pilot) else return crew.title_of(role)
+  named = wanted.responder_with(phone) else panic("a callout keeps everyone who was ever listed")
+  "{crew.title_of(role)} ({named.name})"
 }
 
 pub fn person(state: Callout, index: Size) -> Text {

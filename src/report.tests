@@ -84,3 +84,40 @@ test "a crew that was given up says why" {
     """
   expect sound_crews(state, start) == 0
 }
+
+test "a named pilot is named wherever that seat is missing or out of reach" {
+  var state = Callout.new(
+    "test",
+    plan_of(
+      [Crew { ..examples.crew("Alpha", 1h), pilot: "+3" }, examples.crew("Bravo", 2h)],
+      ["Ann pilot 5", "Bo barrier 10", "Cy Gaelic 10", "Di pilot 20"],
+    ),
+  )
+  state.hear(2, :yes, start)
+  expect crews(state, start) == [
+    "Alpha is missing: pilot (Di), barrier handler",
+    "Bravo is missing: pilot, barrier handler, Gaelic speaker",
+  ]
+
+  var lost = copy state, called_off = copy state
+  lost.give_up(0, Shortage { missing: [:pilot, :barrier_handler], out_of_reach: [:pilot] })
+  expect crews(lost, start)[0] == """
+    Alpha CAN'T SAIL.
+      Missing: pilot (Di), barrier handler
+      Nobody left could get there in time as: pilot (Di)
+    """
+
+  called_off.give_up(0, Shortage { missing: [:pilot], out_of_reach: [] })
+  expect crews(called_off, start)[0] == "Alpha was CALLED OFF.\n  Missing: pilot (Di)"
+
+  for member in 1..4 { state.hear(member, :yes, start) }
+  state.dispatch(0, [3, 1, 2], start)
+  state.hear(3, :no, start)
+  expect crews(state, start)[0] == """
+    Alpha is DISPATCHED, to leave Quay at 10:00 on 1 March.
+      pilot: Di (+3) WITHDREW
+      barrier handler: Bo (+1)
+      Gaelic speaker: Cy (+2)
+      Now missing: pilot (Di)
+    """
+}
