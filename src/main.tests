@@ -1892,3 +1892,144 @@ test "it won't resume from a state in which someone else pilots the crew" {
     expect is_refusal(run_command("--state state"), "can't read the callout")
   })
 }
+
+// ## Revising who's named
+
+// Alpha and Bravo are open, and nobody has answered. This was saved before crews named pilots.
+const unanswered_callout = """
+  \{"id":"ca339a58-7e72-42de-88be-e6489f16f752","plan":\{"incident":"Kyle spill",
+  "crews":[\{"name":"Alpha","jetty":"Kyle","departs":"2037-03-01T14:00:00Z","barrier_handlers":1,
+  "language":"Gaelic"},\{"name":"Bravo","jetty":"Kyle","departs":"2037-03-01T16:00:00Z",
+  "barrier_handlers":1,"language":"Gaelic"}],"roster":[\{"name":"Ann","phone":"+447700900001",
+  "skills":["pilot"],"languages":[],"travel_minutes":\{"Kyle":10,"Plockton":25}},\{"name":"Bo",
+  "phone":"+447700900002","skills":["barrier"],"languages":[],"travel_minutes":\{"Kyle":10,
+  "Plockton":25}},\{"name":"Cy","phone":"+447700900003","skills":[],"languages":["Gaelic"],
+  "travel_minutes":\{"Kyle":10,"Plockton":25}},\{"name":"Di","phone":"+447700900004",
+  "skills":["pilot"],"languages":[],"travel_minutes":\{"Kyle":10,"Plockton":25}},\{"name":"Eve",
+  "phone":"+447700900005","skills":["barrier"],"languages":[],"travel_minutes":\{"Kyle":10,
+  "Plockton":25}},\{"name":"Fay","phone":"+447700900006","skills":[],"languages":["Gaelic"],
+  "travel_minutes":\{"Kyle":10,"Plockton":25}}]},"crews":["open","open"],
+  "contacts":[\{"answer":"silent","last_call":\{"number":1,"at":"2027-01-08T01:13:46.784138Z",
+  "progress":"ringing"},"standing":"listed","recalls":0},\{"answer":"silent",
+  "last_call":\{"number":1,"at":"2027-01-08T01:13:46.784835Z","progress":"ringing"},
+  "standing":"listed","recalls":0},\{"answer":"silent","last_call":\{"number":1,
+  "at":"2027-01-08T01:13:46.785801Z","progress":"ringing"},"standing":"listed","recalls":0},
+  \{"answer":"silent","last_call":\{"number":1,"at":"2027-01-08T01:13:46.787256Z",
+  "progress":"ringing"},"standing":"listed","recalls":0},\{"answer":"silent",
+  "last_call":\{"number":1,"at":"2027-01-08T01:13:46.787352Z","progress":"ringing"},
+  "standing":"listed","recalls":0},\{"answer":"silent","last_call":\{"number":1,
+  "at":"2027-01-08T01:13:46.788181Z","progress":"ringing"},"standing":"listed","recalls":0}],
+  "orders":[null,null,null,null,null,null],"last_reply":0,"left_out_crews":0}
+  """
+
+fn with_unanswered_callout(story: fn()) {
+  scenarios.run(
+    main,
+    autostart: false,
+    files: [("state/callout.json", unanswered_callout.bytes)],
+    story,
+  )
+}
+
+const anns_phone = "+447700900001"
+const dis_phone = "+447700900004"
+
+test "a revision names a pilot, names another and drops the name" {
+  with_unanswered_callout(() => {
+    changed = printing(["Changed crew Alpha.", same_roster, no_run])
+    expect revise_to(naming(kyle_plan(), dis_phone)) == changed
+    expect revise_to(naming(kyle_plan(), dis_phone)) == printing([same_roster, no_run])
+
+    by_ann = naming(kyle_plan(), anns_phone)
+    expect revise_to(by_ann) == changed
+    expect is_refusal(
+      revise_to(Plan { ..by_ann, roster: by_ann.roster[1..] }),
+      "crew Alpha's pilot, \"{anns_phone}\",",
+    )
+    expect revise_to(kyle_plan()) == changed
+  })
+}
+
+test "a revision can't name a stranger" {
+  with_unanswered_callout(() => {
+    refused = revise_to(naming(kyle_plan(), "+447700900099"))
+    expect is_refusal(refused, "crew Alpha's pilot, \"+447700900099\",")
+    expect read_file("state/callout.json") == unanswered_callout
+  })
+}
+
+test "a new crew can name someone who joins with it" {
+  with_unanswered_callout(() => {
+    var wanted = kyle_plan()
+    gus = kyle_person(7, "Gus pilot", [("Plockton", 5)])
+    var charlie = Crew { ..wanted.crews[1], name: "Charlie", jetty: "Plockton", pilot: gus.phone }
+    charlie.departs.at += 2h
+    wanted.crews.push(charlie)
+    wanted.roster.insert(0, gus)
+    expect revise_to(wanted)
+      == printing(["Added crew Charlie.", "Roster: 1 added, 0 changed, 0 removed.", no_run])
+  })
+}
+
+test "a plan with a different pilot is another plan" {
+  with_kyle_callout(() => {
+    by_di = naming(kyle_plan(), dis_phone)
+    expect not resumes(by_di) and revise_to(by_di).exit_code == 0
+    expect not resumes(kyle_plan()) and not resumes(naming(kyle_plan(), anns_phone))
+    expect resume_with(json.encode(by_di))?.contains("Alpha is missing: pilot (Di),") == true
+  })
+}
+
+test "a crew that's left out along with its pilot still gives their name" {
+  with_kyle_callout(() => {
+    var by_di = kyle_plan()
+    by_di.crews[1].pilot = dis_phone
+    without = edited(by_di, [:no_bravo, :no_di])
+    expect revise_to(by_di).exit_code == 0 and revise_to(without).exit_code == 0
+
+    output = resume_with(json.encode(without))
+    expect output?.contains("Bravo was CALLED OFF.\n  Missing: pilot (Di),") == true
+  })
+}
+
+test "when the named pilot says no, nobody else is called until a revision allows it" {
+  with_plan(hired_boat(), () => {
+    first_three_accept()
+    says(3, "no", 2s)
+    Peers.expects_recalls = true
+    has_volunteered = each(false, true)
+    if has_volunteered { says_now(0, "yes") }
+    while_running(process => {
+      expect process.stdout().ends_with(" Alpha is missing: pilot (Di)\n")
+      expect messages_to(0) == if has_volunteered { "stand_down" } else { "" }
+
+      var wanted = naming(hired_boat(), "+0")
+      if each(false, true) { wanted.crews[0].pilot = none }
+      expect revise_to(wanted) == printing(["Changed crew Alpha.", same_roster])
+      wait(10s)
+      expect messages_to(0).ends_with("call assignment")
+      expect orders(3) == "Alpha pilot, Alpha barrier handler, Alpha Gaelic speaker"
+    })
+  })
+}
+
+test "a revision that names a pilot as another says yes is either heeded or refused" {
+  var unnamed = hired_boat()
+  unnamed.crews[0].pilot = none
+  with_plan(unnamed, () => {
+    for person in 1..3 { says(person, "yes", 2s) }
+    says(0, "yes", 11s)
+    while_running(_ => {
+      delay = 250ms * each(0..=10)
+      wait(delay)
+      result = revise_to(hired_boat())
+      wait(5s)
+      if delay == 0s { expect result.exit_code == 0 }
+      if result.exit_code == 0 {
+        expect delay < 2500ms and orders(4) == "stand down, nothing, nothing, nothing"
+      } else {
+        expect is_refusal(result, "crew Alpha has been dispatched") and order_of(0) == "Alpha pilot"
+      }
+    })
+  })
+}

@@ -110,6 +110,8 @@ test "a dispatched crew can't be left out or changed" {
       Crew { ..alpha, departs: plan.Departure { at: start + 1h, offset: 60 } },
       Crew { ..alpha, barrier_handlers: 2 },
       Crew { ..alpha, language: "Polish" },
+      Crew { ..alpha, pilot: "+0" },
+      Crew { ..alpha, pilot: "+3" },
     )
   )
   expect reason_to_refuse(wanted) == "crew Alpha has been dispatched, so it can't be changed"
