@@ -18,14 +18,16 @@ table minutes_of(minutes: Minutes) -> Int? {
   :unreachable => none
 }
 
-data Person { pilots: Bool, handles: Bool, speaks: [Bool; 2], to_jetty: [Minutes; 2] }
+data Person { number: Int, pilots: Bool, handles: Bool, speaks: [Bool; 2], to_jetty: [Minutes; 2] }
 type Choice = Int where 0 <= it <= 1
-data Boat { jetty: Choice, language: Choice, extra_handlers: Choice, is_late: Bool }
+type Named = Int where 0 <= it <= 3  // Every roster has at least four people.
+data Boat { jetty: Choice, language: Choice, extra_handlers: Choice, is_late: Bool, pilot: Named? }
 type Boats = List<Boat> where 1 <= it.size <= 3
 
 // Generated lists are too short and too unskilled to fill several boats, so a seed makes these.
 fn people_from(edit rng: random.Rng) -> List<Person> {
-  List.filled_by(4 + rng.below(9), _ => Person {
+  List.filled_by(4 + rng.below(9), number => Person {
+    number,
     pilots: rng.below(2) == 0,
     handles: rng.below(3) > 0,
     speaks: [rng.below(2) == 0, rng.below(2) == 0],
@@ -39,6 +41,11 @@ fn Boat.departs(self) -> Moment {
 
 fn Boat.size(self) -> Int { 3 + @extra_handlers }
 
+// The boats as they are, or else with no pilot named.
+fn named_or_not(boats: [Boat]) -> [List<Boat>; 2] {
+  [copy boats, boats.map(boat => Boat { ..boat, pilot: none })]
+}
+
 fn plan_from(boats: [Boat], people: [Person]) -> Plan {
   crews = List.filled_by(boats.size, i => Crew {
     name: "crew {i}",
@@ -46,6 +53,7 @@ fn plan_from(boats: [Boat], people: [Person]) -> Plan {
     departs: Departure { at: boats[i].departs() },
     barrier_handlers: u8(boats[i].size() - 2),
     language: "language {boats[i].language}",
+    pilot: boats[i].pilot.map(number => "+{number}"),
   })
 
   var roster = List<Responder>()
@@ -69,7 +77,10 @@ fn plan_from(boats: [Boat], people: [Person]) -> Plan {
 fn fits(person: Person, boat: Boat, seat: Int, now: Moment) -> Bool {
   minutes = minutes_of(person.to_jetty[boat.jetty]) else return false
   if boat.departs() - now < 1m * (minutes + 1) { return false }
-  if seat == 0 { return person.pilots }
+  if seat == 0 {
+    return person.pilots and (boat.pilot else person.number) == person.number
+  }
+
   if seat == boat.size() - 1 { person.speaks[boat.language] } else { person.handles }
 }
 
@@ -111,11 +122,11 @@ fn entitled(boats: [Boat], state: Callout, people: [Person], now: Moment) -> Lis
 }
 
 test "the rules hold, whoever answers what and when" (boats: Boats, seed: u32) {
-  play(boats, seed, has_outages: false)
+  for fleet in named_or_not(boats) { play(fleet, seed, has_outages: false) }
 }
 
 test "they hold too if the replies come and go" (boats: Boats, seed: u32) {
-  play(boats, seed, has_outages: true)
+  for fleet in named_or_not(boats) { play(fleet, seed, has_outages: true) }
 }
 
 fn play(boats: [Boat], seed: u32, has_outages: Bool) {
@@ -151,6 +162,13 @@ fn play(boats: [Boat], seed: u32, has_outages: Bool) {
     could_all_wait = can_crew(owed.map(crew => boats[crew]), free, now + 1m)
     decide(edit state, now, has_replies)
     if not has_replies { expect state.contacts == before.contacts }
+
+    // Nobody is called unless an open crew has a seat that they could take.
+    for person in state.people_where(each => state.contacts[each] != before.contacts[each]) {
+      expect any crew, boat in boats {
+        state.is_open(crew) and any seat in 0..boat.size() { fits(people[person], boat, seat, now) }
+      }
+    }
 
     for crew, was in before.crews {
       if was is not :open { expect state.crews[crew] == was }
@@ -193,6 +211,10 @@ fn play(boats: [Boat], seed: u32, has_outages: Bool) {
 }
 
 test "if everyone says yes, a crew that the roster can supply sails" (boat: Boat, seed: u32) {
+  for fleet in named_or_not([boat]) { play_with_all_willing(fleet[0], seed) }
+}
+
+fn play_with_all_willing(boat: Boat, seed: u32) {
   var rng = random.new(Int(seed))
   people = people_from(edit rng)
   var state = Callout.new("test", plan_from([boat], people))
@@ -264,6 +286,14 @@ fn variation_of(all: Plan, edit rng: random.Rng) -> Plan {
     }
   }
 
+  // A crew sometimes names another pilot or nobody, and has to if its own is left out.
+  for edit crew in varied.crews {
+    phone = crew.pilot else continue
+    if rng.below(4) == 0 or not varied.roster.any(entry => entry.phone == phone) {
+      crew.pilot = varied.roster.get(rng.below(12)).map(entry => Text(entry.phone))
+    }
+  }
+
   rng.shuffle(edit varied.crews)
   rng.shuffle(edit varied.roster)
   varied
@@ -280,6 +310,10 @@ fn bears_out(wanted: Plan, boat: Crew, member: Responder, text: Str) -> Bool {
 }
 
 test "the rules hold of the latest plan, however it's revised" (boats: Boats, seed: u32) {
+  for fleet in named_or_not(boats) { play_with_revisions(fleet, seed) }
+}
+
+fn play_with_revisions(boats: [Boat], seed: u32) {
   var rng = random.new(Int(seed))
   all = plan_from(boats, people_from(edit rng))
   var latest = variation_of(all, edit rng), state = Callout.new("test", latest)
@@ -337,6 +371,10 @@ test "the rules hold of the latest plan, however it's revised" (boats: Boats, se
           member = entry else panic("they're on the latest roster")
           expect handset.has_counting_yes and handset.last_said == :yes
           expect bears_out(latest, boat, member, message.text)
+          if message.text.contains("as pilot") and boat.pilot is some(phone) {
+            expect message.to == phone
+          }
+
           seats.push((boat, member, message.text))
           handset.assignment = message.text
           state.note_told(message.person, now)
