@@ -137,6 +137,14 @@ pub proof fn nobody_fills_two_seats(callout: Callout) {
   }
 }
 
+pub proof fn only_its_named_pilot_takes_a_boat_out(callout: Callout) {
+  claim every crew, state in callout.crews {
+    if state is :dispatched(list) and callout.plan.crews[crew].pilot is some(phone) {
+      callout.plan.roster[list.members[0]].phone == phone
+    }
+  }
+}
+
 pub fn Callout.new(id: Str, take wanted: Plan) -> Callout {
   claim result.latest_plan() == wanted
 

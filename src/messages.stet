@@ -100,6 +100,12 @@ pub fn unsent_to(state: Callout, person: Size, now: Moment) -> Message? {
           + "If you can't get there in time, don't set off, and answer no."
   }
 
+  // Nobody else is told to pilot a boat that names its own.
+  claim if result is some(message) and state.orders[person] is some(:assignment(crew, seat)) {
+    own = state.plan.crews[crew]
+    if own.role_of(seat) is :pilot and own.pilot is some(phone) { message.to == phone }
+  }
+
   contact = state.contacts[person]
   (to, recalls) = (state.plan.roster[person].phone, contact.recalls)
   if state.orders[person] is some(order) {
