@@ -73,6 +73,15 @@ def wait_for_crews(count):
         time.sleep(0.2)
 
 
+def name_pilots(some_crews):
+    """Each names the farthest pilot who's still free."""
+    taken = {order["to"] for order in gateway.orders() if order["kind"] == "assignment"}
+    for crew in some_crews:
+        free = [person for person in roster if "pilot" in person["skills"] and person["phone"] not in taken]
+        crew["pilot"] = max(free, key=lambda person: person["travel_minutes"][crew["jetty"]])["phone"]
+        taken.add(crew["pilot"])
+
+
 half = CREWS // 2
 write_plan(crews[:half], roster)
 with open("out", "w") as out:
@@ -82,6 +91,7 @@ with open("out", "w") as out:
         refused = revise(crews[1:], roster)
         assert refused.returncode == 2 and "crew C0 has been dispatched" in refused.stderr
 
+        name_pilots(crews[half::2])
         added = revise(crews[::-1], roster[::-1])
         lines = [f"Added crew {crew['name']}." for crew in crews[half:][::-1]]
         assert added.returncode == 0
@@ -104,3 +114,7 @@ for message in gateway.messages.values():
 assert all(re.fullmatch("s|(c?s)?c[as]", history) for history in histories.values()), set(histories.values())
 assert "csca" in histories.values(), "nobody who was stood down got a seat"
 assert sum(history.endswith("a") for history in histories.values()) == CREWS * 4
+
+last_orders = {order["to"]: order["text"] for order in gateway.orders()}
+for crew in crews[half::2]:
+    assert f"in crew {crew['name']}, as pilot." in last_orders[crew["pilot"]], crew["name"]
