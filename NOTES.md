@@ -35,9 +35,9 @@
   filled.
 - Being named doesn't qualify a pilot or get them there. If they lack the `pilot` skill, can't reach
   the jetty in time or have been dispatched with another crew, the crew that names them can't sail.
-- A named pilot can take any seat in another crew that can't be completed without them. That crew is
-  held until someone frees them, or until its last chance, even if it names them too. While another
-  crew is counting on them, their own lists them as missing, though they've said yes.
+- When volunteers are short, a named pilot can be seated in another crew, like anyone else. While
+  their own is open, that crew is held until someone frees them or until its last chance, even if it
+  names them too. Meanwhile their own lists them as missing, though they've said yes.
 - A volunteer who could only have piloted crews that name someone else is stood down at once.
 - Nobody replaces a member who withdraws after the dispatch. The coordinator is told which seat is
   empty as soon as that's read.

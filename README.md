@@ -33,6 +33,20 @@ volunteers. Stop it before you call off.
 | 2 | It couldn't start, and called nobody |
 | 3 | The gateway, the disk or the output failed. It lists the volunteers who haven't been told. Run it again to retry |
 
+## Name a pilot
+
+A crew may have a `pilot`, which is a phone number as the roster writes it:
+
+    {"name": "Alpha", "jetty": "Kyle", "departs": "2027-03-01T14:30:00+01:00",
+     "barrier_handlers": 1, "language": "Gaelic", "pilot": "+447700900004"}
+
+That crew only sails with that person as its pilot, and nobody else is called for the seat. The report
+says whom to chase, as in `Alpha is missing: pilot (Di), barrier handler`. A plan or a revision is
+refused, with exit code 2, if the number isn't on its roster.
+
+They still need the `pilot` skill, and time to reach the jetty. They aren't reserved, so when
+volunteers are short they may go with another crew at its last chance, and then their own can't sail.
+
 ## Change the plan
 
 Give `--revise` the whole new plan. It needs no gateway and sends nothing itself. It prints what
@@ -41,7 +55,7 @@ it tells you to resume.
 
 - **Crews** are matched by name. A new one is open, and an open one can be changed, or left out to
   call it off. One that can't sail or was called off is reopened if you list it, unless its departure
-  has passed.
+  has passed. Naming its pilot, naming another or dropping the name is a change like any other.
 - **People** are matched by phone, and keep their answers and calls. Those you leave out are stood
   down, if they were called or accepted. Those who were stood down before may be called again, unless
   their latest answer is no, and only a yes after the new call counts.
@@ -51,7 +65,7 @@ it tells you to resume.
 
 It exits with 0 once the revision is saved, and with 2 if it's refused. With 3 it may not have been
 saved, and it's safe to repeat. A run takes a revision between rounds, so that can take ten seconds
-if the gateway hangs. A run of an older version takes none, so stop it and resume with this one.
+if the gateway hangs. A run of an older version may not take it, so stop that and resume with this one.
 
 If you give a plan when you resume, it has to be that of the latest saved revision, or the first plan
 if there's been none. The order of the crews and the roster counts, and the JSON's layout doesn't.
@@ -94,9 +108,10 @@ makes two kinds of HTTP request, with the token as a bearer token. ID is new for
 
 **Checked at every dispatch, and proved to hold of every crew list that's recorded:** the crew is
 complete, nobody has two seats in it or across crews, and each member had accepted, is qualified,
-and could reach the jetty in time as of the dispatch. A seating that failed the check would stop the
-program. A saved callout is checked again when it's loaded. A dispatch is dated from the start of its
-round's decisions, and that this is the true time is only tested.
+and could reach the jetty in time as of the dispatch. If it names its pilot, that's who its pilot is.
+A seating that failed the check would stop the program. A saved callout is checked again when it's
+loaded. A dispatch is dated from the start of its round's decisions, and that this is the true time is
+only tested.
 
 **Proved about the crews:**
 - No change to a callout alters a dispatched crew or anyone's assignment. A stand-down is only lifted
@@ -117,6 +132,11 @@ round's decisions, and that this is the true time is only tested.
   recorded, and nobody else is taken to have accepted. Someone whose last yes or no is a no isn't
   counted on. That someone whose last word is yes stays counted on is only tested, as are parsing
   the replies, asking from the right number and finding a person by their phone.
+
+**Proved about a named pilot:** an assignment to pilot that crew is only ever addressed to the named
+number. A plan that's read names nobody who isn't on its roster. In the rules above, nobody else
+counts as able to fill that seat. That nobody else is called for it, the name in the report, and the
+refusal's words and exit code are only tested.
 
 **Proved about a revision that isn't refused:**
 - It keeps every dispatched crew with its details and members, and dispatches no other. Everyone keeps

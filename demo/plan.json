@@ -4,7 +4,7 @@
     {"name": "Alpha", "jetty": "North Quay", "departs": "2027-03-01T14:30:00+01:00",
      "barrier_handlers": 2, "language": "Gaelic"},
     {"name": "Bravo", "jetty": "Ferry Slip", "departs": "2027-03-01T14:45:00+01:00",
-     "barrier_handlers": 1, "language": "Gaelic"}
+     "barrier_handlers": 1, "language": "Gaelic", "pilot": "+447700900006"}
   ],
   "roster": [
     {"name": "Ann", "phone": "+447700900001", "skills": ["pilot"], "languages": ["Gaelic"],
