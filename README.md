@@ -106,6 +106,10 @@ makes two kinds of HTTP request, with the token as a bearer token. ID is new for
 
 ## What's proved, and what isn't
 
+The program works in *rounds*, about a second apart: it reads the replies, decides, saves, and queues
+messages for its senders. An *order* is an assignment or a stand-down. A *volunteer* has said yes, and
+has neither withdrawn nor got an order. A crew is *open* until it's dispatched, given up or called off.
+
 **Checked at every dispatch, and proved to hold of every crew list that's recorded:** the crew is
 complete, nobody has two seats in it or across crews, and each member had accepted, is qualified,
 and could reach the jetty in time as of the dispatch. If it names its pilot, that's who its pilot is.
@@ -124,14 +128,18 @@ only tested.
   later. No other crew goes in their place. That the next round comes within that minute is only
   tested, and so is that a resumed run's first round comes in time.
   [src/crewing.stet](src/crewing.stet) has the exact terms.
+
+  This doesn't protect a crew that's still waiting for a yes. Another can go with someone it needs,
+  even its named pilot, when a different volunteer would have done ([REVIEWS.md](REVIEWS.md), bug 1).
 - In an outage, a crew is only dispatched if one of its members couldn't go a minute later.
 - Unless you call off or leave it out, a crew is only given up if it couldn't be filled by everyone
   who has no order or was stood down before the latest revision. No round's decisions stand down
   anyone who could still take a seat in an open crew.
-- Each round asks for the replies, and nobody is called unless they came. Every yes in them is
-  recorded, and nobody else is taken to have accepted. Someone whose last yes or no is a no isn't
-  counted on. That someone whose last word is yes stays counted on is only tested, as are parsing
-  the replies, asking from the right number and finding a person by their phone.
+- Each round asks for the replies, and starts no new call unless they came. A call that's already
+  queued can still go out.
+- Every yes from someone on the roster is recorded, and nobody else is taken to have accepted. Someone
+  whose latest answer is no isn't counted on. That someone whose latest answer is yes stays counted on
+  is only tested, as are parsing the replies, skipping none, and finding a person by their phone.
 
 **Proved about a named pilot:** an assignment to pilot that crew is only ever addressed to the named
 number. A plan that's read names nobody who isn't on its roster. In the rules above, nobody else
@@ -141,16 +149,17 @@ refusal's words and exit code are only tested.
 **Proved about a revision that isn't refused:**
 - It keeps every dispatched crew with its details and members, and dispatches no other. Everyone keeps
   their answer, calls and order, and an assignment keeps its seat, phone and travel time.
-- Of the people it doesn't leave out, it makes just those who were stood down callable again. Someone
-  it leaves out fits no seat, and has an order after the next round if they were called or accepted.
+- Someone it marks as left out fits no seat, and has an order after the next round if they were called
+  or accepted. Of the rest, it makes just those who were stood down callable again. That it marks
+  exactly those who aren't on the new roster is only tested.
 - Each round looks for a revision before it decides. A run only answers that one is saved after it
   has written the revised callout, and so does `--revise` when there's no run.
 
 **Proved about resuming:** a saved callout that has been read is accepted, as it is, exactly when you
-give its latest plan or none. Its latest plan is the one it began with, until a revision that isn't
-refused makes it just the plan that was given. No call, answer or order changes it. That a plan
-reaches the revision unchanged, even beside a run, and comes back unchanged from the saved file, is
-only tested. So are a refused resume's message and exit code, and that it sends and saves nothing.
+give its latest plan or none. Its latest plan is that of the last revision that wasn't refused, or else
+the one it began with. No call, answer or order changes it. That a plan is unchanged by being handed to
+a running callout, or by being saved and loaded, is only tested. So are a refused resume's message and
+exit code, and that it sends and saves nothing.
 
 **Proved about telling people:**
 - Once no crew is open, each round leaves everyone who has accepted with an assignment or a
@@ -163,16 +172,19 @@ only tested. So are a refused resume's message and exit code, and that it sends 
 - Messages are handed to the senders only after the step that saves the state has succeeded. That
   step writes the whole state if any of it has changed, and a saved callout that can't be read isn't
   taken for a missing one.
-- Each time, every message that's due is queued, unless a sender has reported it refused, or that
+- Each round, every message that's due is queued, unless a sender has reported it refused, or that
   person's last message is still on its way. An assignment that hasn't failed is never queued behind
-  one whose member can set off later. No two of a callout's calls and orders share a key. That the
-  senders empty the queue in order, post what's in it and report back truly is only tested.
-- Someone only counts as told when a sender reports that the gateway accepted their order, or
-  when a new call to them is taken back. That this only happens if it never went out, and leaves them
-  with the stand-down that they'd had, is only tested.
-- A run only ends as crewed or short if no crew is open, everyone who accepted has been told, and the
-  last replies were read. Turning those endings into exit codes 0 and 1 is only tested, as is a
-  call-off that exits with 1 because a revision has opened crews since.
+  one whose member can set off later. That the senders empty the queue in order, post what's in it and
+  report back truly is only tested.
+- Messages to different people, or of different kinds, never share an `idempotency-key`. That a second
+  call or stand-down to the same person gets a new one, so that the gateway doesn't drop it as a
+  repeat, is only tested.
+- Someone only counts as told when a sender reports that the gateway accepted their order, or when
+  the program takes back a call that would have lifted their stand-down. That it only takes back a
+  call that never went out, and restores that stand-down, is only tested.
+- A run only treats the callout as finished if no crew is open, everyone who accepted has been told,
+  and the last replies were read. That it then exits with 0 or 1 is only tested, as is a call-off that
+  exits with 1 because a revision has opened crews since.
 - A member who hasn't withdrawn is judged MAY BE LATE exactly when the time that they had to set off
   passed without the gateway's confirmation. A crew counts as ready exactly when it was dispatched,
   and no member has withdrawn or may be late. Printing that is only tested.
