@@ -10,16 +10,27 @@ pub fn crew(name: Str, departs_in: Duration, language: Str = "Gaelic") -> Crew {
   Crew { name, jetty: "Quay", departs, barrier_handlers: 1, language }
 }
 
+pub fn crew_at(jetty: Str, name: Str, departs_in: Duration) -> Crew {
+  Crew { ..crew(name, departs_in), jetty }
+}
+
 // Each person is written as a name, their skills and languages, and their minutes to any jetty,
-// as in "Ann pilot Gaelic 10". The first one's phone number is +0.
+// as in "Ann pilot Gaelic 10", or to just some, as in "Bo barrier Kyle=5,Uig=10". The first one's
+// phone number is +0.
 pub fn plan_of(take crews: List<Crew>, people: [Str]) -> Plan {
   var roster = List<Responder>()
   for person, line in people {
     words = line.words().list()
     [name, .., minutes] = words else panic("a name and a time")
-    travel = u16(minutes.to_int() else panic("a number of minutes"))
     var responder = Responder { name, phone: "+{person}", travel_minutes: Map() }
-    for wanted in crews { responder.travel_minutes[wanted.jetty] = travel }
+    for trip in minutes.split(',') {
+      if trip.cut('=') is (jetty, some(number)) {
+        responder.travel_minutes[jetty] = minutes_from(number)
+      } else {
+        for wanted in crews { responder.travel_minutes[wanted.jetty] = minutes_from(trip) }
+      }
+    }
+
     for ability in words[1..words.size - 1] {
       if plan.Skill.from_name(ability) is some(skill) {
         responder.skills.push(skill)
@@ -33,3 +44,5 @@ pub fn plan_of(take crews: List<Crew>, people: [Str]) -> Plan {
 
   Plan { incident: "Kyle spill", crews, roster }
 }
+
+fn minutes_from(number: Str) -> u16 { u16(number.to_int() else panic("a number of minutes")) }

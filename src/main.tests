@@ -7,7 +7,7 @@ import server/scenarios {
   Behavior, CommandResult, FakeResponse, HostProcess, PeerRequest, Peers, peer_address, run_command,
   set_peer, power_loss, read_file, set_peer_behavior, start_command, wait, write_file,
 }
-import ./examples { crew, plan_of, start }
+import ./examples { crew, crew_at, plan_of, start }
 import ./plan { Crew, Departure, Plan, Responder }
 
 with scenarios
@@ -2032,4 +2032,44 @@ test "a revision that names a pilot as another says yes is either heeded or refu
       }
     })
   })
+}
+
+// ## When crews need the same people
+
+test "one crew's last chance doesn't send off another that can wait" {
+  wanted = plan_of(
+    [
+      crew_at("Kyle", "Alpha", 12m + 30s),
+      crew_at("Uig", "Bravo", 1h),
+      crew_at("Mallaig", "Charlie", 2h),
+    ],
+    [
+      "Ann pilot Kyle=10,Uig=10",
+      "Bo barrier Kyle=10",
+      "Cy Gaelic Kyle=10",
+      "Eve pilot Uig=10",
+      "Fay barrier Uig=10",
+      "Gus Gaelic Uig=10,Mallaig=10",
+      "Hal pilot Mallaig=10",
+      "Ida barrier Mallaig=10",
+      "Jo Gaelic Mallaig=10",
+    ],
+  )
+  with_plan(wanted, () => {
+    for person in 0..9 {
+      says(person, "yes", if person is 3 | 8 { 50s } else { 0s })
+    }
+
+    process = start_command(command)
+    wait(45s)
+    expect orders(9) == "{seats_of("Alpha")}{", nothing".repeat(6)}"
+
+    wait(10s)
+    expect orders(9) == "{seats_of("Alpha")}, {seats_of("Bravo")}, {seats_of("Charlie")}"
+    process.signal(:kill)
+  })
+}
+
+fn seats_of(name: Str) -> Text {
+  "{name} pilot, {name} barrier handler, {name} Gaelic speaker"
 }
