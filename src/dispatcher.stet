@@ -19,6 +19,12 @@ pub fn dispatch_ready_crews(edit state: Callout, now: Moment, has_latest_replies
   // In an outage, a crew only goes if one of its members couldn't go a minute later.
   claim has_latest_replies or crewing.hurries_no_crew(old state, state, now)
 
+  // And that's so at any time of a crew whose members another might need.
+  claim before Callout.dispatch(_, crew, members, _) {
+    not crewing.can_go(old state.plan, crew, members, now + 1m)
+      or (last Lineup.unsettled_crews returned needed and not needed.has(crew))
+  }
+
   proof crewing.owes_the_same_at_first(state, now)
   loop {
     invariant has_latest_replies or crewing.hurries_no_crew(old state, state, now)

@@ -1,5 +1,7 @@
-import ./examples { crew, plan_of, start }
-import ./plan { Crew, Departure }
+import random
+import ./examples { crew, crew_at, plan_of, start }
+import ./lineup { Post }
+import ./plan { Crew, Departure, Responder }
 
 // Only Ann could be Bravo's speaker, and she's also a pilot.
 fn contested(accepted: [Size]) -> Callout {
@@ -241,4 +243,138 @@ test "of two crews that name the same pilot, the one that departs first sails" {
 
   settle(edit state, 48m + 1s)
   expect names(state, 1).starts_with("Di ") and state.crews[0] is :given_up(_)
+}
+
+// ## Generated contests for the same people
+
+// Each crew has its own jetty and most of its people, who can often serve elsewhere too. They've
+// all accepted, and some are in their last minute for a jetty.
+fn contest(edit rng: random.Rng) -> Callout {
+  var crews = List.filled_by(2 + rng.below(4), n => crew_at("J{n}", "C{n}", 1h + 1m * rng.below(3)))
+  var roster = List<Responder>()
+  for home in 0..crews.size {
+    for role in [Role.pilot, :barrier_handler, :speaker, Role.all[rng.below(3)]] {
+      if rng.below(5) == 0 { continue }
+      var person = Responder { name: "P", phone: "+{roster.size}", travel_minutes: Map() }
+      if role is :pilot or rng.below(5) == 0 { person.skills.push(:pilot) }
+      if role is :barrier_handler or rng.below(5) == 0 { person.skills.push(:barrier) }
+      if role is :speaker or rng.below(5) == 0 { person.languages.push("Gaelic") }
+      for n, boat in crews {
+        if n != home and rng.below(2) == 0 { continue }
+        farthest = u16((boat.departs.at - start).seconds() / 60 - 1)
+        person.travel_minutes[boat.jetty] = if rng.below(4) == 0 { farthest } else { 10 }
+      }
+
+      if role is :pilot and rng.below(3) == 0 { crews[home].pilot = person.phone }
+      roster.push(person)
+    }
+  }
+
+  rng.shuffle(edit roster)
+  var state = Callout.new("test", Plan { incident: "spill", crews, roster })
+  for person in 0..state.orders.size { state.hear(person, :yes, start) }
+  state
+}
+
+// The fewest seats that these people have to leave empty in these crews, found without the
+// program's own seating.
+fn shortfall(wanted: Plan, crews: [Size], people: [Size], at: Moment) -> Int {
+  posts = crews.flat_map(each => Role.all.map(role => Post { crew: each, role }))
+  fitting = posts.map(post => {
+    people.filter(person => wanted.roster[person].can_fill(wanted.crews[post.crew], post.role, at))
+  })
+
+  var seat_of = Map<Size, Size>()
+  for seat in 0..posts.size {
+    var asked = Set<Size>()
+    _ = find_someone(seat, fitting, edit seat_of, edit asked)
+  }
+
+  posts.size - seat_of.size
+}
+
+fn find_someone(
+  seat: Size,
+  fitting: [List<Size>],
+  edit seat_of: Map<Size, Size>,
+  edit asked: Set<Size>,
+) -> Bool {
+  for person in fitting[seat] {
+    if not asked.add(person) { continue }
+    if seat_of.get(person) is some(held)
+        and not find_someone(held, fitting, edit seat_of, edit asked) {
+      continue
+    }
+
+    seat_of[person] = seat
+    return true
+  }
+
+  false
+}
+
+fn volunteers_of(state: Callout) -> List<Size> {
+  state.people_where(person => state.is_standing_by(person))
+}
+
+// The open crews that the volunteers complete, by rule 6.
+fn complete_crews(state: Callout) -> List<Size> {
+  var crews = List<Size>()
+  for next in state.open_crews() {
+    if shortfall(state.plan, crews + [next], volunteers_of(state), start) == 0 { crews.push(next) }
+  }
+
+  crews
+}
+
+// Whether the other open crews would have fewer empty seats if this one didn't need anybody.
+fn is_in_the_way(state: Callout, boat: Size, people: [Size]) -> Bool {
+  others = state.open_crews().filter(other => other != boat)
+  shortfall(state.plan, others, people, start)
+    < shortfall(state.plan, others + [boat], people, start)
+}
+
+fn check_holds(was: Callout, state: Callout, has_replies: Bool) {
+  held = complete_crews(state)
+  expect shortfall(state.plan, held, volunteers_of(state), start + 1m) == 0
+  for boat in held {
+    expect not has_replies or is_in_the_way(state, boat, volunteers_of(state))
+  }
+
+  var hurried = List<(Size, List<Size>)>()
+  for boat, status in state.crews {
+    :dispatched(list) = status else continue
+    people = volunteers_of(state) + list.members
+    if not has_replies or is_in_the_way(state, boat, people) {
+      expect shortfall(state.plan, [boat], list.members, start + 1m) > 0
+      hurried.push((boat, people))
+    }
+  }
+
+  // A crew that was only let go once those had gone was still waiting when they went.
+  var waiting = held, freed = List<Size>()
+  for boat, status in state.crews {
+    if status is :dispatched(list)
+        and not hurried.any(each => each.0 == boat)
+        and is_in_the_way(was, boat, volunteers_of(was)) {
+      waiting.push(boat)
+      freed += list.members
+    }
+  }
+
+  for (boat, people) in hurried {
+    expect shortfall(state.plan, waiting + [boat], people + freed, start + 1m) > 0
+  }
+}
+
+test "a crew is held for just as long as it's in another's way and can wait" (seed: u32) {
+  var rng = random.new(Int(seed))
+  for _ in 0..30 {
+    was = contest(edit rng)
+    for has_replies in [true, false] {
+      var state = copy was
+      dispatch_ready_crews(edit state, start, has_replies)
+      check_holds(was, state, has_replies)
+    }
+  }
 }
