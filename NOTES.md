@@ -26,6 +26,8 @@
     there's been none, and with no other. A refused revision doesn't change which that is.
 12. A crew that names its pilot is never dispatched with anyone else as its pilot, even after a crash.
     For the other rules, nobody else could fill that seat.
+13. No crew that could still wait goes with someone who could help to fill another's empty seat,
+    whichever other crews go meanwhile.
 
 ## Other rules
 - The speaker is a seat of its own, so a crew with two barrier handlers has four people.
@@ -33,6 +35,9 @@
   can't be completed keeps nobody from one that can.
 - A crew prefers the nearest people, and isn't held to leave another a backup for a seat that's
   filled.
+- A crew can still wait if the volunteers who are left could complete it a minute later, even with
+  other members, along with the other held crews. If two need the same replacement, the one that
+  comes first waits.
 - Being named doesn't qualify a pilot or get them there. If they lack the `pilot` skill, can't reach
   the jetty in time or have been dispatched with another crew, the crew that names them can't sail.
 - When volunteers are short, a named pilot can be seated in another crew, like anyone else. While

@@ -3,6 +3,7 @@ import ./callout { Callout, Shortage }
 import ./crewing { Crewing }
 import ./lineup { Lineup }
 import ./plan { Plan, Role }
+import ./waiting
 
 // A crew that's being held goes this long before it would lose a member to the clock.
 pub const margin = 1m
@@ -51,24 +52,21 @@ pub fn dispatch_ready_crews(edit state: Callout, now: Moment, has_latest_replies
 
     if complete.is_empty() { return }
 
-    later = if has_latest_replies {
-      lineup.of_volunteers(state, now + margin)
-    } else {
-      current.carried_on(state, now, now + margin)
-    }
-
+    // Those that have no reason to wait go first, so that nobody is kept back for them.
     needed = current.unsettled_crews()
-    ready = complete.filter(((crew, _)) => {
-      (has_latest_replies and not needed.has(crew)) or later.members(crew) is none
-    })
+    var ready = complete.filter(((crew, _)) => has_latest_replies and not needed.has(crew))
+    if ready.is_empty() {
+      later = current.carried_on(state, now + margin)
+      if complete.all(((crew, _)) => later.members(crew) is not none) {
+        prove crewing.covers_the_rest(old state, state, later.complete, now)
+        return
+      }
 
-    prove if ready.is_empty() {
-      crewing.covers_the_rest(old state, state, later.complete, now)
+      ready = waiting.overdue(state, complete, now + margin)
+      if ready.is_empty() { panic("if the crews can't all wait, one is overdue") }
     }
 
-    if ready.is_empty() { return }
-
-    // These may take someone whom a held crew was counting on, so the rest are looked at again.
+    // That may settle some of the rest, so they're looked at again.
     spec was = state
     for (crew, members) in ready {
       invariant crewing.dispatched_from(was, state, current.complete)

@@ -117,6 +117,29 @@ test "nor because a crew that's short could use it, once a third had gone" {
   expect names(state, 2).ends_with("Eve")
 }
 
+// Alpha and Bravo leave in an hour, and Charlie in two. Everyone has accepted.
+fn at_three_jetties(people: [Str]) -> Callout {
+  crews = [crew_at("A", "Alpha", 1h), crew_at("B", "Bravo", 1h), crew_at("C", "Charlie", 2h)]
+  var state = Callout.new("test", plan_of(crews, people))
+  for person in 0..people.size { state.hear(person, :yes, start) }
+  state
+}
+
+test "a crew that can replace its farthest member waits, though another has to go just then" {
+  // Charlie has no handler. Bravo can have Gus in place of Di, but Alpha could only have Fay.
+  var state = at_three_jetties([
+    "Ann pilot A=10",
+    "Bo barrier A=10,C=10",
+    "Cy Gaelic A=50",
+    "Di pilot B=50",
+    "Eve barrier B=10,C=10",
+    "Fay Gaelic A=10,B=10",
+    "Gus pilot B=10,C=10",
+  ])
+  settle(edit state, 8m + 1s, has_replies: each(true, false))
+  expect names(state, 0) == "Ann Bo Cy" and state.is_open(1)
+}
+
 test "a crew whose members nobody else needs goes at once, but not in an outage" {
   var state = contested([0, 1, 2, 3, 5])
   state.hear(0, :no, start)
@@ -341,29 +364,26 @@ fn check_holds(was: Callout, state: Callout, has_replies: Bool) {
     expect not has_replies or is_in_the_way(state, boat, volunteers_of(state))
   }
 
-  var hurried = List<(Size, List<Size>)>()
+  var hurried = List<(Size, List<Size>)>(), let_go = List<(Size, List<Size>)>()
   for boat, status in state.crews {
     :dispatched(list) = status else continue
-    people = volunteers_of(state) + list.members
-    if not has_replies or is_in_the_way(state, boat, people) {
+    if not has_replies or is_in_the_way(state, boat, volunteers_of(state) + list.members) {
       expect shortfall(state.plan, [boat], list.members, start + 1m) > 0
-      hurried.push((boat, people))
+      hurried.push((boat, list.members))
+    } else if is_in_the_way(was, boat, volunteers_of(was)) {
+      let_go.push((boat, list.members))
     }
   }
 
-  // A crew that was only let go once those had gone was still waiting when they went.
-  var waiting = held, freed = List<Size>()
-  for boat, status in state.crews {
-    if status is :dispatched(list)
-        and not hurried.any(each => each.0 == boat)
-        and is_in_the_way(was, boat, volunteers_of(was)) {
-      waiting.push(boat)
-      freed += list.members
-    }
-  }
-
-  for (boat, people) in hurried {
-    expect shortfall(state.plan, waiting + [boat], people + freed, start + 1m) > 0
+  // None of the hurried could have waited along with those that were still waiting when it went,
+  // which may be any of those that were let go in the course of the round.
+  for gone in hurried {
+    var groups: List<List<(Size, List<Size>)>> = [[gone]]
+    for other in let_go { groups += groups.map(group => group + [other]) }
+    expect groups.any(group => {
+      people = volunteers_of(state) + group.flat_map(each => each.1)
+      shortfall(state.plan, held + group.map(each => each.0), people, start + 1m) > 0
+    })
   }
 }
 

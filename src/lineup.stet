@@ -54,46 +54,17 @@ pub fn of_volunteers(state: Callout, now: Moment) -> Lineup {
   lineup
 }
 
-// Seats the crews that it completes now, as of `then`. Those whose members could all still go come
-// first, so that they aren't broken up for a crew that's out of time.
-pub fn Lineup.carried_on(self, state: Callout, now: Moment, then: Moment) -> Lineup {
-  proved require crewing.is_possible(state, @complete, now)
+// Seats the volunteers afresh, as of `then`, in just the crews that it completes now.
+pub fn Lineup.carried_on(self, state: Callout, then: Moment) -> Lineup {
   claim crewing.is_possible(state, result.complete, then)
-  claim every crew, members in @complete {
-    if members.size > 0 and crewing.can_go(state.plan, crew, members, then) {
-      crewing.completes(result.complete, crew)
-    }
-  }
 
-  complete = state.open_crews().filter_map(crew => {
-    members = try @members(crew)
-    boat = state.plan.crews[crew]
-    is_out_of_time = members.any(person => not state.plan.roster[person].can_reach(boat, then))
-    (crew, is_out_of_time)
-  })
-
-  ranked = complete.sorted_by(((_, is_out_of_time)) => is_out_of_time)
-  in_order = ranked.map(((crew, _)) => crew)
-  prove in_order.all_distinct(crew => crew)
-  prove every crew: Size { in_order.has(crew) == crewing.completes(@complete, crew) }
-
+  complete = state.open_crews().filter(crew => @members(crew) is not none)
   volunteers = state.people_where(person => state.is_standing_by(person))
   prove every person: Size {
     volunteers.has(person) == (person < state.orders.size and state.is_standing_by(person))
   }
 
-  lineup = Lineup.new(state.plan, in_order, volunteers, then)
-  spec rival = crewing.still_in_time(state.plan, @complete, then)
-  prove crewing.is_sound(state.plan, rival, then) and crewing.draws_on(rival, volunteers)
-  prove every at, crew in in_order { crewing.completes(rival, crew) == not ranked[at].1 }
-
-  prove every at, crew in in_order {
-    every earlier in 0..at {
-      if crewing.completes(rival, crew) { crewing.completes(rival, in_order[earlier]) }
-    }
-  }
-
-  lineup
+  Lineup.new(state.plan, complete, volunteers, then)
 }
 
 // The rival only completes another of these crews by breaking up an earlier one.

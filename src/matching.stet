@@ -74,13 +74,7 @@ pub fn fill(crews: [Crew], take seats: List<Seat>, people: Size) -> Matching {
   claim is_seating(old seats, result.holders)
   claim is_fair(old seats, crews, result.holders)
 
-  var matching = Matching {
-    first_alike: find_first_alike(seats),
-    holders: List<Size?>.filled(seats.size, none),
-    seat_of: List<Size?>.filled(people, none),
-    seats,
-  }
-
+  var matching = Matching.new(seats, people)
   for at, crew in crews {
     invariant every seat in 0..matching.holders.size {
       if is_filled(matching.holders, seat) {
@@ -107,6 +101,15 @@ pub fn fill(crews: [Crew], take seats: List<Seat>, people: Size) -> Matching {
   matching
 }
 
+pub fn Matching.new(take seats: List<Seat>, people: Size) -> Matching {
+  Matching {
+    first_alike: find_first_alike(seats),
+    holders: List<Size?>.filled(seats.size, none),
+    seat_of: List<Size?>.filled(people, none),
+    seats,
+  }
+}
+
 fn find_first_alike(seats: [Seat]) -> List<Size> {
   claim are_alike(seats, result) and result.size == seats.size
 
@@ -116,6 +119,14 @@ fn find_first_alike(seats: [Seat]) -> List<Size> {
   }
 
   firsts
+}
+
+// Returns whether the crew can be completed with every other filled seat staying filled. If it
+// can't, it's left vacant.
+pub fn Matching.reseat(edit self, crew: Crew) -> Bool {
+  @vacate_all(crew)
+  @fill_all_or_none(crew)
+  @holders[crew.first..crew.end].all(holder => holder is not none)
 }
 
 fn Matching.fill_all_or_none(edit self, crew: Crew) {
@@ -200,6 +211,12 @@ fn Matching.fill_seat(edit self, gap: Size) -> Bool {
     person = displaced else return true
     seat = search.moves_to[seat] else panic("the search reached this seat from another")
   }
+}
+
+pub fn Matching.vacate_all(edit self, crew: Crew) {
+  claim is_vacant(@holders, crew)
+
+  for seat in crew.first..crew.end { @vacate(seat) }
 }
 
 fn Matching.vacate(edit self, seat: Size) {

@@ -59,22 +59,6 @@ pub spec fn left_of(was: Callout, state: Callout, crewing: Crewing) -> Crewing {
     .map(crew => if has_gone(was, state, crew) { [] } else { crewing.get(crew) else [] })
 }
 
-pub spec fn still_in_time(wanted: Plan, crewing: Crewing, at: Moment) -> Crewing {
-  claim result.size == crewing.size
-  claim every crew, members in result {
-    if can_go(wanted, crew, crewing[crew], at) {
-      members == crewing[crew]
-    } else {
-      members.size == 0
-    }
-  }
-
-  range_list(0, crewing.size).map(crew => {
-    members = crewing.get(crew) else []
-    if can_go(wanted, crew, members, at) { members } else { [] }
-  })
-}
-
 spec fn joined(was: Callout, state: Callout, gone: Crewing, rest: Crewing) -> Crewing {
   require gone.size == rest.size
   claim result.size == gone.size
