@@ -2073,3 +2073,57 @@ test "one crew's last chance doesn't send off another that can wait" {
 fn seats_of(name: Str) -> Text {
   "{name} pilot, {name} barrier handler, {name} Gaelic speaker"
 }
+
+// Returns the orders after 63 seconds and after 70. Bravo's last chance comes after 60.
+fn contest_for_di(ann: Str, di: Str, anns_reply: Str, do_the_rest_decline: Bool) -> [Text; 2] {
+  wanted = plan_of(
+    [crew_at("Kyle", "Alpha", 2h), crew_at("Kyle", "Bravo", 13m), crew_at("Uig", "Charlie", 1h)],
+    [
+      ann,
+      "Bo barrier Kyle=10",
+      "Cy Gaelic Kyle=10",
+      di,
+      "Eve barrier Kyle=10",
+      "Fay Gaelic Kyle=10",
+      "Gus barrier Uig=10",
+      "Hal Gaelic Uig=10",
+    ],
+  )
+  var seen: [Text; 2] = ["", ""]
+  with_plan(naming(wanted, "+3"), () => {
+    says(0, anns_reply, 0s)
+    for person in 1..6 {
+      says(person, "yes", if person < 4 { 0s } else { 66s })
+    }
+
+    if do_the_rest_decline {
+      for person in 6..8 { says(person, "no", 0s) }
+    }
+
+    process = start_command(command)
+    wait(63s)
+    seen[0] = orders(6)
+    wait(7s)
+    seen[1] = orders(6)
+    expect process.stdout().contains("Charlie CAN'T SAIL") == (anns_reply == "yes")
+    process.signal(:kill)
+  })
+
+  seen
+}
+
+test "a crew that has another pilot standing by leaves a named one to their own boat" {
+  (ann, di) = each(
+    ("Ann pilot Kyle=5,Uig=10", "Di pilot Kyle=10"),
+    ("Ann pilot Kyle=10,Uig=10", "Di pilot Kyle=5"),
+  )
+  [first, last] = contest_for_di(ann, di, "yes", do_the_rest_decline: each(true, false))
+  expect first == "{seats_of("Bravo")}, nothing, nothing, nothing"
+  expect last == "{seats_of("Bravo")}, {seats_of("Alpha")}"
+}
+
+test "a crew that has no other pilot still goes with a named one" {
+  [first, _] = contest_for_di("Ann pilot Kyle=5,Uig=10", "Di pilot Kyle=10", "no", true)
+  expect first
+    == "nothing, Bravo barrier handler, Bravo Gaelic speaker, Bravo pilot, nothing, nothing"
+}
