@@ -1,5 +1,5 @@
-// The terms in which the claims state rule 6 of NOTES.md. Nothing here is built, and it mustn't
-// call the code that it judges.
+// The terms in which the claims state NOTES.md's rules about crews. Nothing here is built, and it
+// mustn't call the code that it judges.
 import ./callout { Callout }
 import ./plan { Plan }
 
@@ -88,6 +88,46 @@ pub spec fn is_no_worse(wanted: Plan, crewing: Crewing, rival: Crewing) -> Bool 
         callout.comes_before(wanted, other, crew)
           and completes(crewing, other)
           and not completes(rival, other)
+      }
+    }
+  }
+}
+
+pub spec fn seats(crewing: Crewing, person: Int) -> Bool {
+  any members in crewing {
+    any member in members { member == person }
+  }
+}
+
+// The crew names them, and they could still pilot it.
+pub spec fn is_named(wanted: Plan, person: Int, crew: Int, at: Moment) -> Bool {
+  callout.fits(wanted, person, crew, 0, at) and wanted.crews[crew].pilot is not none
+}
+
+// The first seats that crew's named pilot, and the second doesn't.
+pub spec fn takes_pilot_of(wanted: Plan, crew: Int, one: Crewing, other: Crewing, at: Moment) -> Bool {
+  any person in 0..wanted.roster.size {
+    is_named(wanted, person, crew, at) and seats(one, person) and not seats(other, person)
+  }
+}
+
+pub spec fn completes_as_many(rival: Crewing, crewing: Crewing) -> Bool {
+  every crew in 0..crewing.size { completes(rival, crew) or not completes(crewing, crew) }
+}
+
+// Rule 14. If it seats an open crew's named pilot, then any way to complete the same crews without
+// them takes one whom it spares, from an open crew that comes before.
+pub spec fn spares_named_pilots(state: Callout, crewing: Crewing, at: Moment) -> Bool {
+  every rival: Crewing {
+    if is_possible(state, rival, at) and completes_as_many(rival, crewing) {
+      every crew, status in state.crews {
+        if status is :open and takes_pilot_of(state.plan, crew, crewing, rival, at) {
+          any other in 0..state.crews.size {
+            state.crews[other] is :open
+              and callout.comes_before(state.plan, other, crew)
+              and takes_pilot_of(state.plan, other, rival, crewing, at)
+          }
+        }
       }
     }
   }

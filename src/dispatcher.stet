@@ -26,6 +26,13 @@ pub fn dispatch_ready_crews(edit state: Callout, now: Moment, has_latest_replies
       or (last Lineup.unsettled_crews returned needed and not needed.has(crew))
   }
 
+  // It goes as the latest lineup seats it, which takes no named pilot needlessly.
+  claim before Callout.dispatch(_, crew, members, _) {
+    last lineup.of_volunteers(seen, _) returned seated
+      and seated.complete.get(crew) == members
+      and crewing.spares_named_pilots(seen, seated.complete, now)
+  }
+
   proof crewing.owes_the_same_at_first(state, now)
   loop {
     invariant has_latest_replies or crewing.hurries_no_crew(old state, state, now)

@@ -271,13 +271,14 @@ test "of two crews that name the same pilot, the one that departs first sails" {
 // ## Generated contests for the same people
 
 // Each crew has its own jetty and most of its people, who can often serve elsewhere too. They've
-// all accepted, and some are in their last minute for a jetty.
-fn contest(edit rng: random.Rng) -> Callout {
+// all accepted, and one trip in `urgent_one_in` is in its last minute.
+fn contest(edit rng: random.Rng, urgent_one_in: Size = 4) -> Callout {
   var crews = List.filled_by(2 + rng.below(4), n => crew_at("J{n}", "C{n}", 1h + 1m * rng.below(3)))
   var roster = List<Responder>()
+  absent_one_in = 3 + rng.below(3)
   for home in 0..crews.size {
     for role in [Role.pilot, :barrier_handler, :speaker, Role.all[rng.below(3)]] {
-      if rng.below(5) == 0 { continue }
+      if rng.below(absent_one_in) == 0 { continue }
       var person = Responder { name: "P", phone: "+{roster.size}", travel_minutes: Map() }
       if role is :pilot or rng.below(5) == 0 { person.skills.push(:pilot) }
       if role is :barrier_handler or rng.below(5) == 0 { person.skills.push(:barrier) }
@@ -285,10 +286,14 @@ fn contest(edit rng: random.Rng) -> Callout {
       for n, boat in crews {
         if n != home and rng.below(2) == 0 { continue }
         farthest = u16((boat.departs.at - start).seconds() / 60 - 1)
-        person.travel_minutes[boat.jetty] = if rng.below(4) == 0 { farthest } else { 10 }
+        person.travel_minutes[boat.jetty] = if rng.below(urgent_one_in) == 0 {
+          farthest
+        } else {
+          10
+        }
       }
 
-      if role is :pilot and rng.below(3) == 0 { crews[home].pilot = person.phone }
+      if role is :pilot and rng.below(2) == 0 { crews[home].pilot = person.phone }
       roster.push(person)
     }
   }
@@ -396,5 +401,28 @@ test "a crew is held for just as long as it's in another's way and can wait" (se
       dispatch_ready_crews(edit state, start, has_replies)
       check_holds(was, state, has_replies)
     }
+  }
+}
+
+// The named pilots whom the complete crews can do without, taking the crews that name them in turn.
+fn spared_pilots(state: Callout) -> List<Size> {
+  var spared = List<Size>()
+  for boat in state.open_crews() {
+    phone = state.plan.crews[boat].pilot else continue
+    more = spared + [state.people_by_phone()[phone]]
+    rest = volunteers_of(state).filter(person => not more.has(person))
+    if shortfall(state.plan, complete_crews(state), rest, start) == 0 { spared = more }
+  }
+
+  spared
+}
+
+test "no crew goes with a named pilot whom the complete crews could do without" (seed: u32) {
+  var rng = random.new(Int(seed))
+  for round in 0..60 {
+    var state = contest(edit rng, urgent_one_in: 1 + round % 2)
+    spared = spared_pilots(state)
+    dispatch_ready_crews(edit state, start, rng.below(2) == 0)
+    expect spared.all(person => state.is_standing_by(person))
   }
 }

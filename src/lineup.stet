@@ -32,6 +32,7 @@ pub type Lineup {
 // Seats the people who are standing by.
 pub fn of_volunteers(state: Callout, now: Moment) -> Lineup {
   claim crewing.is_best(state, result.complete, now)
+  claim crewing.spares_named_pilots(state, result.complete, now)
 
   open_crews = state.open_crews()
   volunteers = state.people_where(person => state.is_standing_by(person))
