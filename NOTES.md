@@ -1,8 +1,8 @@
 # Notes
 
 ## Open questions
-- Should a named pilot be kept for their own boat, even if another then can't sail? For now they
-  aren't, since that would break rule 6.
+- Should a held crew go early if it could only wait longer by taking another's named pilot? For now it
+  waits, by rule 13. So if its own pilot runs out of time, and nobody else says yes, it takes them.
 - Should a plan be refused if its named pilot lacks the `pilot` skill, has no travel time to the
   jetty, or is named by two crews? For now it's accepted, and rules 1 to 3 decide who sails.
 
@@ -28,21 +28,23 @@
     For the other rules, nobody else could fill that seat.
 13. No crew that could still wait goes with someone who could help to fill another's empty seat,
     whichever other crews go meanwhile.
+14. No crew goes with another open crew's named pilot, in any seat, if the complete crews could do
+    without them. If it must take one of several, the crew that comes first keeps its own.
 
 ## Other rules
 - The speaker is a seat of its own, so a crew with two barrier handlers has four people.
 - The crew that departs earlier comes first, and on a tie the one that's listed first. A crew that
   can't be completed keeps nobody from one that can.
-- A crew prefers the nearest people, and isn't held to leave another a backup for a seat that's
-  filled.
+- Named pilots aside, a crew prefers the nearest people. It isn't held to leave another a backup for a
+  seat that's filled.
 - A crew can still wait if the volunteers who are left could complete it a minute later, even with
   other members, along with the other held crews. If two need the same replacement, the one that
   comes first waits.
 - Being named doesn't qualify a pilot or get them there. If they lack the `pilot` skill, can't reach
   the jetty in time or have been dispatched with another crew, the crew that names them can't sail.
-- When volunteers are short, a named pilot can be seated in another crew, like anyone else. While
-  their own is open, that crew is held until someone frees them or until its last chance, even if it
-  names them too. Meanwhile their own lists them as missing, though they've said yes.
+- A crew that needs another open crew's named pilot is held until someone frees them or until its last
+  chance, even if it names them too. Meanwhile their own lists them as missing, though they've said
+  yes. A named pilot who can no longer get to their own boat isn't kept for it.
 - A volunteer who could only have piloted crews that name someone else is stood down at once.
 - Nobody replaces a member who withdraws after the dispatch. The coordinator is told which seat is
   empty as soon as that's read.

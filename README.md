@@ -44,8 +44,12 @@ That crew only sails with that person as its pilot, and nobody else is called fo
 says whom to chase, as in `Alpha is missing: pilot (Di), barrier handler`. A plan or a revision is
 refused, with exit code 2, if the number isn't on its roster.
 
-They still need the `pilot` skill, and time to reach the jetty. They aren't reserved, so when
-volunteers are short they may go with another crew at its last chance, and then their own can't sail.
+They still need the `pilot` skill, and time to reach the jetty.
+
+While their crew is open, another only goes with them if the volunteers can't complete it and the other
+complete crews without them. Then their own can't sail. If it must take one of several, the crew that
+departs first, or on a tie is listed first, keeps its own. **This can cost a short crew that names
+nobody its pilot,** since a complete crew takes that pilot before a named one.
 
 ## Change the plan
 
@@ -79,7 +83,8 @@ With any other plan, it exits with 2, and sends and changes nothing.
   versatile volunteer for the empty seat.
 - **Dispatch.** A complete crew goes at once, unless one of its members could help to fill another
   crew's empty seat. Then it's held until that's settled, or until a minute before waiting would
-  break it. Being in time means the travel time plus a minute for the message.
+  break it, whichever other crews go meanwhile. Being in time means the travel time plus a minute for
+  the message.
 - **Assignments.** Each member is told their crew and role, where and when the boat leaves, and when
   to set off by. If they can't get there in time, they're asked to stay put and answer no.
 - **Outages.** While the replies can't be read, nobody is called, and every complete crew is held,
@@ -128,9 +133,9 @@ only tested.
   later. No other crew goes in their place. That the next round comes within that minute is only
   tested, and so is that a resumed run's first round comes in time.
   [src/crewing.stet](src/crewing.stet) has the exact terms.
-
-  This doesn't protect a crew that's still waiting for a yes. Another can go with someone it needs,
-  even its named pilot, when a different volunteer would have done ([REVIEWS.md](REVIEWS.md), bug 1).
+- A crew that's found to have a member who could help to fill another's empty seat is only dispatched
+  if one of its members couldn't go a minute later. Finding those crews is only tested, and so is that
+  such a crew waits if that member can be replaced.
 - In an outage, a crew is only dispatched if one of its members couldn't go a minute later.
 - Unless you call off or leave it out, a crew is only given up if it couldn't be filled by everyone
   who has no order or was stood down before the latest revision. No round's decisions stand down
@@ -143,8 +148,11 @@ only tested.
 
 **Proved about a named pilot:** an assignment to pilot that crew is only ever addressed to the named
 number. A plan that's read names nobody who isn't on its roster. In the rules above, nobody else
-counts as able to fill that seat. That nobody else is called for it, the name in the report, and the
-refusal's words and exit code are only tested.
+counts as able to fill that seat. A crew is only dispatched with another open crew's named pilot, who
+could still pilot their own, if every way to fill the complete crews without them takes the named pilot
+of an earlier crew, who would have been spared. That assumes that no two people in the callout have one
+number. That nobody else is called for the seat, the name in the report, and the refusal's words and
+exit code are only tested.
 
 **Proved about a revision that isn't refused:**
 - It keeps every dispatched crew with its details and members, and dispatches no other. Everyone keeps

@@ -105,7 +105,13 @@ pub spec fn is_named(wanted: Plan, person: Int, crew: Int, at: Moment) -> Bool {
 }
 
 // The first seats that crew's named pilot, and the second doesn't.
-pub spec fn takes_pilot_of(wanted: Plan, crew: Int, one: Crewing, other: Crewing, at: Moment) -> Bool {
+pub spec fn takes_pilot_of(
+  wanted: Plan,
+  crew: Int,
+  one: Crewing,
+  other: Crewing,
+  at: Moment,
+) -> Bool {
   any person in 0..wanted.roster.size {
     is_named(wanted, person, crew, at) and seats(one, person) and not seats(other, person)
   }
@@ -116,10 +122,13 @@ pub spec fn completes_as_many(rival: Crewing, crewing: Crewing) -> Bool {
 }
 
 // Rule 14. If it seats an open crew's named pilot, then any way to complete the same crews without
-// them takes one whom it spares, from an open crew that comes before.
+// them takes one whom it spares, from an open crew that comes before. A number has to mean one
+// person, which `plan.parse` sees to.
 pub spec fn spares_named_pilots(state: Callout, crewing: Crewing, at: Moment) -> Bool {
   every rival: Crewing {
-    if is_possible(state, rival, at) and completes_as_many(rival, crewing) {
+    if is_possible(state, rival, at)
+        and completes_as_many(rival, crewing)
+        and state.plan.roster.all_distinct(responder => responder.phone) {
       every crew, status in state.crews {
         if status is :open and takes_pilot_of(state.plan, crew, crewing, rival, at) {
           any other in 0..state.crews.size {

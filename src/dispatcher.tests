@@ -268,6 +268,28 @@ test "of two crews that name the same pilot, the one that departs first sails" {
   expect names(state, 1).starts_with("Di ") and state.crews[0] is :given_up(_)
 }
 
+test "a crew that needs one of two named pilots, in any seat, leaves the earlier crew its own" {
+  (departs_in, speaker) = each((90m, "Di"), (2h, "Ed"), (3h, "Ed"))
+  var state = naming_the_first(
+    [crew("Bravo", 1h, "Polish"), Crew { ..crew("Charlie", departs_in), pilot: "+1" }],
+    ["Di pilot Polish 5", "Ed pilot Polish 6", "Ann pilot 10", "Bo barrier 10"],
+  )
+  settle(edit state, 48m + 1s, has_replies: each(true, false))
+  expect names(state, 1) == "Ann Bo {speaker}"
+}
+
+test "a crew that could wait with a named pilot isn't sent off early to spare them" {
+  var state = naming_the_first(
+    [crew("Bravo", 1h)],
+    ["Di pilot 5", "Ann pilot 30", "Bo barrier 10", "Cy Gaelic 10"],
+  )
+  settle(edit state, 28m + 1s)
+  expect state.open_crews() == [1, 0]
+
+  settle(edit state, 48m + 1s)
+  expect names(state, 1) == "Di Bo Cy"
+}
+
 // ## Generated contests for the same people
 
 // Each crew has its own jetty and most of its people, who can often serve elsewhere too. They've

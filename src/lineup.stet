@@ -79,6 +79,23 @@ pub spec fn keeps_order(crews: [Size], complete: Crewing, rival: Crewing) -> Boo
   }
 }
 
+// The rival only spares another of these crews' named pilots by taking an earlier one's.
+pub spec fn spares_in_order(
+  wanted: Plan,
+  crews: [Size],
+  complete: Crewing,
+  rival: Crewing,
+  now: Moment,
+) -> Bool {
+  every at, crew in crews {
+    if crewing.takes_pilot_of(wanted, crew, complete, rival, now) {
+      any earlier in 0..at {
+        crewing.takes_pilot_of(wanted, crews[earlier], rival, complete, now)
+      }
+    }
+  }
+}
+
 pub fn Lineup.new(wanted: Plan, open_crews: [Size], people: [Size], now: Moment) -> Lineup {
   proved require open_crews.all_distinct(crew => crew)
   claim crewing.is_sound(wanted, result.complete, now) and crewing.draws_on(result.complete, people)
@@ -89,6 +106,15 @@ pub fn Lineup.new(wanted: Plan, open_crews: [Size], people: [Size], now: Moment)
   claim every rival: Crewing {
     if crewing.is_sound(wanted, rival, now) and crewing.draws_on(rival, people) {
       keeps_order(open_crews, result.complete, rival)
+    }
+  }
+
+  claim every rival: Crewing {
+    if crewing.is_sound(wanted, rival, now)
+        and crewing.draws_on(rival, people)
+        and crewing.completes_as_many(rival, result.complete)
+        and wanted.roster.all_distinct(responder => responder.phone) {
+      spares_in_order(wanted, open_crews, result.complete, rival, now)
     }
   }
 
@@ -111,12 +137,13 @@ pub fn Lineup.new(wanted: Plan, open_crews: [Size], people: [Size], now: Moment)
 
       invariant every done in first..seats.size {
         posts[done].crew == crew
-          and lists_all_who_fit(seats[done], wanted, people, crew, done - first, now)
+          and stands_for(seats[done], wanted, people, crew, done - first, now)
       }
 
       role = wanted.crews[crew].role_of(seat)
       posts.push(Post { crew, role })
-      seats.push(matching.Seat { candidates: by_role[Int(role)] })
+      is_named = role is :pilot and wanted.crews[crew].pilot is not none
+      seats.push(matching.Seat { candidates: by_role[Int(role)], is_named })
     }
 
     crews[crew] = matching.Crew { first, end: seats.size }
@@ -145,6 +172,7 @@ pub fn Lineup.new(wanted: Plan, open_crews: [Size], people: [Size], now: Moment)
     }
   }
 
+  proof seating_spares_pilots(wanted, people, now, lineup, row)
   lineup
 }
 

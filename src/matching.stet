@@ -1,8 +1,9 @@
 // Seats people in crews. People and seats are just numbers here, and there are no clocks or skills.
 part proofs/matching
 
-// `candidates` are the people who could take the seat, with the preferred ones first.
-pub data Seat { candidates: List<Size> }
+// `candidates` are the people who could take the seat, with the preferred ones first. A seat that
+// `is_named` is meant for one person.
+pub data Seat { candidates: List<Size>, is_named: Bool = false }
 
 // A crew is the seats `first..end`.
 pub data Crew { first: Size, end: Size }
@@ -66,13 +67,36 @@ pub spec fn is_fair(seats: [Seat], crews: [Crew], holders: [Size?]) -> Bool {
   }
 }
 
-// Completes each crew, in the order given, unless that would break up an earlier one. Then it fills
-// as many of the other seats as can be filled, so that the gaps are only those that new people are
-// needed for.
+// A named seat before `end` is only left empty if no seating fills it along with the complete crews
+// and the named seats that are filled before it.
+pub spec fn favors_named(seats: [Seat], crews: [Crew], holders: [Size?], end: Int) -> Bool {
+  every rival: List<Size?> {
+    if is_seating(seats, rival) and completes_as_many(crews, rival, holders) {
+      every at, seat in seats {
+        if at < end and seat.is_named and is_filled(rival, at) and not is_filled(holders, at) {
+          any earlier in 0..at {
+            seats[earlier].is_named
+              and is_filled(holders, earlier)
+              and not is_filled(rival, earlier)
+          }
+        }
+      }
+    }
+  }
+}
+
+pub spec fn completes_as_many(crews: [Crew], rival: [Size?], holders: [Size?]) -> Bool {
+  every crew in crews { is_complete(rival, crew) or not is_complete(holders, crew) }
+}
+
+// Completes each crew, in the order given, unless that would break up an earlier one. Next it fills
+// the named seats, which keeps their people out of those crews. Then it fills as many of the other
+// seats as can be filled, so that the gaps are only those that new people are needed for.
 pub fn fill(crews: [Crew], take seats: List<Seat>, people: Size) -> Matching {
   proved require are_apart(crews)
   claim is_seating(old seats, result.holders)
   claim is_fair(old seats, crews, result.holders)
+  claim favors_named(old seats, crews, result.holders, old seats.size)
 
   var matching = Matching.new(seats, people)
   for at, crew in crews {
@@ -88,6 +112,22 @@ pub fn fill(crews: [Crew], take seats: List<Seat>, people: Size) -> Matching {
     invariant is_fair(matching.seats, crews[..at], matching.holders)
 
     matching.fill_all_or_none(crew)
+  }
+
+  spec completed = matching.holders
+  for seat in 0..matching.seats.size {
+    invariant keeps_filled(matching.holders, completed)
+    invariant every other, listed in matching.seats {
+      if is_filled(matching.holders, other) {
+        is_filled(completed, other) or (other < seat and listed.is_named)
+      }
+    }
+
+    invariant favors_named(matching.seats, crews, matching.holders, seat)
+
+    if matching.seats[seat].is_named and matching.holders[seat] is none {
+      _ = matching.fill_seat(seat)
+    }
   }
 
   for crew in crews {
