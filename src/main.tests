@@ -2127,3 +2127,22 @@ test "a crew that has no other pilot still goes with a named one" {
   expect first
     == "nothing, Bravo barrier handler, Bravo Gaelic speaker, Bravo pilot, nothing, nothing"
 }
+
+// ## When calls have to wait for the gateway
+
+test "the only pilot is called at once, though she's last on a long roster" {
+  set_time_limit(120s)
+  (handlers, delay, limit) = each((4998, 500ms, 10s), (400, 5s, 20s))
+  people = List<Str>.filled(1, "Cy Gaelic 5")
+    + List<Str>.filled(handlers, "Bo barrier 5")
+    + ["Di pilot 11"]
+  di = handlers + 1
+  wanted = plan_of([crew("Alpha", 14m)], people)
+  with_plan(if each(true, false) { naming(wanted, "+{di}") } else { wanted }, () => {
+    for person in [0, 1, di] { says(person, "yes", 0s) }
+    Peers.message_delay = delay
+    stopped_after(limit)
+    expect order_of(di) == "Alpha pilot"
+    expect orders(2) == "Alpha Gaelic speaker, Alpha barrier handler"
+  })
+}
