@@ -2146,3 +2146,61 @@ test "the only pilot is called at once, though she's last on a long roster" {
     expect orders(2) == "Alpha Gaelic speaker, Alpha barrier handler"
   })
 }
+
+// The seats of one role in one crew, which only its own `people` can fill.
+data Vacancy { seats: Int, people: Int, is_soon_filled: Bool, calls: Int = 0 }
+
+test "empty seats take turns, and come before those that have been filled" (seed: u32) {
+  var rng = random.new(Int(seed)), crews = List<Crew>(), vacancies = List<Vacancy>()
+  var entries = List<(Size, Text)>()
+  for n in 0..1 + rng.below(16) {
+    handlers = 1 + rng.below(3)
+    crews.push(Crew { ..crew_at("J{n}", "C{n}", 14m), barrier_handlers: u8(handlers) })
+    for (skill, seats) in [("pilot", 1), ("barrier", handlers), ("Gaelic", 1)] {
+      people = seats + rng.below(if rng.below(10) == 0 { 80 } else { 5 })
+      for _ in 0..people {
+        entries.push((vacancies.size, "P {skill} J{n}={1 + rng.below(9)}"))
+      }
+
+      vacancies.push(Vacancy {
+        seats,
+        people,
+        is_soon_filled: skill != "pilot" and rng.below(3) == 0,
+      })
+    }
+  }
+
+  rng.shuffle(edit entries)
+  with_plan(plan_of(crews, entries.map(entry => entry.1[..])), () => {
+    Peers.message_delay = [300ms, 700ms, 1500ms][rng.below(3)]
+    do_they_decline = rng.below(2) == 0
+    for person, (vacancy, _) in entries {
+      if vacancies[vacancy].is_soon_filled {
+        if entries[..person].count(entry => entry.0 == vacancy) < vacancies[vacancy].seats {
+          Peers.upcoming.push(Said { at: start + 500ms, phone: "+{person}", reply: "yes" })
+        }
+      } else if do_they_decline {
+        says(person, "no", 0s)
+      }
+    }
+
+    stopped_after(Peers.message_delay * (entries.size / 16 + 2))
+  })
+
+  // The calls that go out together may arrive in any order.
+  for batch in Peers.sent.values()
+      .chunks_by(sent => (sent.at - start).ms() / Peers.message_delay.ms()) {
+    called = batch.map(sent => entries[sent.to.to_int() else panic("it's a number")].0)
+    for vacancy in called { vacancies[vacancy].calls += 1 }
+
+    empty = vacancies.filter(vacancy => not vacancy.is_soon_filled)
+    for waiting in empty.filter(vacancy => vacancy.calls < vacancy.people) {
+      expect empty.all(other => other.calls <= (waiting.calls / waiting.seats + 1) * other.seats)
+      if batch[0].at > start + 1100ms {
+        expect not called.any(vacancy => vacancies[vacancy].is_soon_filled)
+      }
+    }
+  }
+
+  expect vacancies.all(vacancy => vacancy.is_soon_filled or vacancy.calls == vacancy.people)
+}
