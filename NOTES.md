@@ -59,7 +59,10 @@
 - A request for the replies is given up after 10 seconds. In a run that's resumed in a complete
   crew's last seconds, the first is given up sooner, so that the crew can still go.
 - Up to 16 assignments are on their way at a time, first to those who have to set off soonest. A
-  message that fails twice goes behind the others.
+  message that fails twice goes behind the others, but a call only goes behind those for its own seat.
+- The next call is for the empty seat that has waited longest for a turn in this run. It goes to
+  someone who hasn't been called before, if there is one, then to someone who could take the seat
+  themselves, and then to the nearest. A try that fails still uses up the turn.
 - If the gateway hasn't confirmed an assignment by the time that its member had to set off, the crew
   list says MAY BE LATE.
 - A save that fails ends the run. Each volunteer who hasn't been told is listed as NOT SENT, with the

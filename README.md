@@ -80,7 +80,8 @@ With any other plan, it exits with 2, and sends and changes nothing.
 - **Calls.** For each empty seat it keeps 2 calls going, nearest people first. That becomes 4 in the
   last hour, 8 in the last half hour, and everyone in the last 15 minutes. Someone who's within
   3 minutes of being too far away is called regardless. It also calls people who would free a
-  versatile volunteer for the empty seat.
+  versatile volunteer for the empty seat. When calls have to wait for the gateway, the empty seats
+  take turns, and a call that no longer helps one goes last. Calls never hold up an assignment.
 - **Dispatch.** A complete crew goes at once, unless one of its members could help to fill another
   crew's empty seat. Then it's held until that's settled, or until a minute before waiting would
   break it, whichever other crews go meanwhile. Being in time means the travel time plus a minute for

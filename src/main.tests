@@ -2204,3 +2204,40 @@ test "empty seats take turns, and come before those that have been filled" (seed
 
   expect vacancies.all(vacancy => vacancy.is_soon_filled or vacancy.calls == vacancy.people)
 }
+
+// Alpha leaves in 14 minutes. These people come after 400 barrier handlers, who don't answer.
+fn with_crowded_roster(people: [Str], story: fn()) {
+  roster = List<Str>.filled(400, "Bo barrier 5") + copy people
+  with_plan(plan_of([crew("Alpha", 14m)], roster), () => {
+    Peers.message_delay = 500ms
+    story()
+  })
+}
+
+test "a call that would free someone for an empty seat goes before those for a filled one" {
+  with_crowded_roster(["Ann pilot Gaelic 5"] + List<Str>.filled(40, "Di pilot 11"), () => {
+    for person in [0, 400] { says(person, "yes", 0s) }
+    says(440, "yes", 0s)
+    stopped_after(5s)
+    expect order_of(400) == "Alpha Gaelic speaker" and order_of(440) == "Alpha pilot"
+  })
+}
+
+test "a seat still gets its turn after failures, in an outage, and after a restart" {
+  with_crowded_roster(["Cy Gaelic 5", "Di pilot 11"], () => {
+    Peers.are_messages_down = true
+    var process = start_command(command)
+    wait(7s)
+    Peers.are_replies_down = each(false, true)
+    if each(false, true) {
+      process.signal(:kill)
+      process = start_command(command)
+    }
+
+    wait(2s)
+    Peers.are_messages_down = false
+    wait(3s)
+    process.signal(:kill)
+    expect messages_to(401) == "call"
+  })
+}

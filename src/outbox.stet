@@ -11,7 +11,15 @@ const rest = 2s
 
 pub data Receipt { message: Message, outcome: Outcome, at: Moment }
 
-pub shared port Outbox = Trays { offer, take_receipts, next, finish, withdraw_calls }
+pub shared port Outbox = Trays {
+  offer,
+  take_receipts,
+  take_tried,
+  busy_people,
+  next,
+  finish,
+  withdraw_calls,
+}
 
 pub type Trays {
   // By kind, with the next to go first.
@@ -20,6 +28,8 @@ pub type Trays {
   // meanwhile, so that a stand-down doesn't overtake a call.
   busy: Set<Size> = Set(),
   receipts: List<Receipt> = [],
+  // Those whose calls a sender has begun to try, in that order, until they're taken.
+  tried: List<Size> = [],
 }
 
 pub fn Trays.new() -> Trays { Trays {} }
@@ -49,8 +59,12 @@ fn Trays.offer(edit self, due: [Message]) {
 fn Trays.next(edit self, kind: Kind) -> Message? {
   message = try @waiting[Int(kind)].pop_front()
   @busy.add(message.person)
+  if kind is :call { @tried.push(message.person) }
   message
 }
+
+fn Trays.take_tried(edit self) -> List<Size> { replace(edit @tried, []) }
+fn Trays.busy_people(self) -> Set<Size> { @busy }
 
 fn Trays.finish(edit self, take receipt: Receipt) { @receipts.push(receipt) }
 

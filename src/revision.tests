@@ -83,7 +83,7 @@ test "a tie goes by the new plan's order" {
   var state = Callout.new("test", plan_of([crew("A", 1h), crew("B", 1h)], roster))
   for person in 0..3 { state.hear(person, :yes, start) }
   state = with_crews(state, [crew("B", 1h), crew("A", 1h)]).state
-  round.decide(edit state, start + 48m + 1s, true)
+  _ = round.decide(edit state, start + 48m + 1s, true)
   expect report.crews(state, start)[0].starts_with("B is DISPATCHED")
 }
 
@@ -154,7 +154,7 @@ test "whoever is left out is stood down if they were called or accepted, and is 
   if each(false, true) { was.hear(4, :no, start) }
   roster = copy was.plan.roster[..3] + [newcomer("+9")]
   var state = apply(was, Plan { ..was.plan, roster }, start).state
-  round.decide(edit state, start, each(true, false))
+  _ = round.decide(edit state, start, each(true, false))
   expect state.orders[3..6] == [:stand_down, :stand_down, none]
   expect state.contacts[5].last_call is none
 }
@@ -200,7 +200,7 @@ fn keys(state: Callout, now: Moment) -> Text {
 
 test "only as many are recalled as the gaps need, and the rest get nothing more" {
   var state = apply(sent_home(3), sent_home(3).plan, start).state
-  round.decide(edit state, start, true)
+  _ = round.decide(edit state, start, true)
   expect keys(state, start) == "0-call-1-1 1-call-1-1 2-call-1-1 3-call-1-1"
 
   round.call_off(edit state, start)
@@ -213,7 +213,7 @@ test "someone who's stood down after a revision waits for the next, and then has
   for recall in 1..=3 {
     expect not state.could_serve(2)
     state = apply(state, state.plan, start).state
-    round.decide(edit state, start, true)
+    _ = round.decide(edit state, start, true)
     expect messages.unsent_to(state, 2, start)?.key() == "2-call-1-{recall}"
     round.call_off(edit state, start)
     for person in 0..3 { state.note_told(person, start) }
@@ -222,7 +222,7 @@ test "someone who's stood down after a revision waits for the next, and then has
 
 test "a crew that's lost waiting for those who were sent home doesn't count their old yeses" {
   var state = apply(sent_home(1), sent_home(1).plan, start).state
-  round.decide(edit state, start + 1h + 58m + 1s, false)
+  _ = round.decide(edit state, start + 1h + 58m + 1s, false)
   expect report.crews(state, start)[0].contains("Missing: pilot, barrier handler, Gaelic speaker\n")
   expect keys(state, start) == ""
 }

@@ -2,11 +2,12 @@
 import ./callout { Callout, Shortage }
 import ./crewing { Crewing }
 import ./dispatcher
-import ./lineup
+import ./lineup { Gap }
 import ./search
 
 // If the latest replies couldn't be read, nobody is called, since their answer wouldn't be heard.
-pub fn decide(edit state: Callout, now: Moment, has_latest_replies: Bool) {
+// Otherwise it returns the gaps that it called for, which can take seconds to work out.
+pub fn decide(edit state: Callout, now: Moment, has_latest_replies: Bool) -> List<Gap>? {
   // Once every crew is settled, nobody who ever accepted is left without an order.
   claim if not state.has_open_crew() {
     every person, contact in state.contacts {
@@ -47,10 +48,11 @@ pub fn decide(edit state: Callout, now: Moment, has_latest_replies: Bool) {
   }
 
   dispatcher.give_up_hopeless_crews(edit state, now)
-  if has_latest_replies { search.call_for_gaps(edit state, now) }
+  gaps = if has_latest_replies { search.call_for_gaps(edit state, now) } else { none }
   prove crewing.keeps_every_chance(dispatched, state, now)
   state.stand_down_extras(now)
   if state.is_over(now) { state.stand_down_the_rest() }
+  gaps
 }
 
 // Gives up every crew that hasn't been dispatched, and stands down everyone who isn't in one.

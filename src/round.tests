@@ -160,7 +160,7 @@ fn play(boats: [Boat], seed: u32, has_outages: Bool) {
     free = willing.difference(seated).map(person => people[person])
     owed = entitled(boats, state, free, now)
     could_all_wait = can_crew(owed.map(crew => boats[crew]), free, now + 1m)
-    decide(edit state, now, has_replies)
+    _ = decide(edit state, now, has_replies)
     if not has_replies { expect state.contacts == before.contacts }
 
     // Nobody is called unless an open crew has a seat that they could take.
@@ -219,7 +219,7 @@ fn play_with_all_willing(boat: Boat, seed: u32) {
   people = people_from(edit rng)
   var state = Callout.new("test", plan_from([boat], people))
   for step in 0..20 {
-    decide(edit state, start + 10s * step, true)
+    _ = decide(edit state, start + 10s * step, true)
     for person in state.people_where(person => state.contacts[person].last_call is not none) {
       state.hear(person, :yes, start)
     }
@@ -236,18 +236,18 @@ test "without the latest replies, nobody is called, and a crew waits for its las
       ["Ann pilot 10", "Bo barrier 10", "Cy Gaelic 10"],
     ),
   )
-  decide(edit state, start, false)
+  _ = decide(edit state, start, false)
   expect state.contacts.all(contact => contact.last_call is none)
 
   for person in 0..3 { state.hear(person, :yes, start) }
-  decide(edit state, start + 48m, false)
+  _ = decide(edit state, start + 48m, false)
   expect state.is_open(0)
 
   var in_time = copy state
-  decide(edit in_time, start + 48m + 1s, false)
+  _ = decide(edit in_time, start + 48m + 1s, false)
   expect in_time.crews[0] is :dispatched(_)
 
-  decide(edit state, start + 50m, false)
+  _ = decide(edit state, start + 50m, false)
   expect state.orders.all(order => order == :stand_down)
 }
 
@@ -346,7 +346,7 @@ fn play_with_revisions(boats: [Boat], seed: u32) {
     }
 
     expect state.latest_plan() == latest
-    if rng.below(20) == 0 { call_off(edit state, now) } else { decide(edit state, now, true) }
+    if rng.below(20) == 0 { call_off(edit state, now) } else { _ = decide(edit state, now, true) }
 
     for message in messages.unsent(state, now) {
       edit handset = handsets.get(message.to) else panic("everyone has one")

@@ -31,7 +31,8 @@ spec fn only_recalls(was: Callout, state: Callout) -> Bool {
   }
 }
 
-pub fn call_for_gaps(edit state: Callout, now: Moment) {
+// Returns the gaps.
+pub fn call_for_gaps(edit state: Callout, now: Moment) -> List<Gap> {
   // Calling people changes no crew, and no order or answer but that of someone who's recalled.
   claim state.crews == old state.crews and identical(state.plan, old state.plan)
   claim only_recalls(old state, state)
@@ -68,6 +69,8 @@ pub fn call_for_gaps(edit state: Callout, now: Moment) {
 
     state.start_call(person, now)
   }
+
+  gaps
 }
 
 fn find_prospects(state: Callout, gaps: [Gap], now: Moment) -> Map<Post, Prospects> {

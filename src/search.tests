@@ -4,7 +4,7 @@ import ./plan
 // Returns the names of those who are called.
 fn search(edit state: Callout, after: Duration) -> Text {
   before = copy state.contacts
-  call_for_gaps(edit state, start + after)
+  _ = call_for_gaps(edit state, start + after)
   state
     .people_where(person => state.contacts[person] != before[person])
     .map(person => state.plan.roster[person].name)

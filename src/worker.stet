@@ -8,11 +8,13 @@ import ./display { Display }
 import ./folder { Folder }
 import ./gateway { Gateway, Heard }
 import ./handover { Verdict }
-import ./messages
+import ./lineup { Gap }
+import ./messages { Message }
 import ./outbox { Outbox, Receipt }
 import ./report
 import ./revision
 import ./round
+import ./turns { Turns, WaitingCall }
 
 // This has to be well under the dispatcher's margin, and so does the gateway's timeout.
 const pause = 1s
@@ -37,6 +39,7 @@ type Worker {
   // Those whom this run has recalled, and whose new call is known not to have reached the gateway,
   // each as they were before it.
   unreached: Map<Size, Contact> = Map(),
+  turns: Turns = Turns.new(),
   has_latest_replies: Bool = true,
   shown_crews: List<Text> = [],
   shown_warnings: Set<Text> = Set(),
@@ -113,15 +116,18 @@ fn Worker.work(edit self, edit store: Folder, phones: Gateway) -> Ending {
     earlier_contacts = copy @state.contacts
     were_open = @state.open_crews()
     now = Clock.now()
+    var gaps: List<Gap>? = none
     if not @is_calling_off {
-      round.decide(edit @state, now, @has_latest_replies)
+      gaps = round.decide(edit @state, now, @has_latest_replies)
     } else if not has_called_off or not @state.has_open_crew() {
       round.call_off(edit @state, now)
       has_called_off = true
     }
 
     @review_recalls(earlier_contacts, now)
-    due = @save_and_send(edit store, now) catch e { return @end_unsaved("{e}", saved_orders, now) }
+    due = @save_and_send(edit store, gaps, now) catch e {
+      return @end_unsaved("{e}", saved_orders, now)
+    }
 
     @show_crews(now)
     if not @has_latest_replies { @warn_of_dispatches(were_open) }
@@ -213,7 +219,7 @@ fn Worker.take_back_recalls(edit self, people: Set<Size>) {
 }
 
 // Returns how many messages are due.
-fn Worker.save_and_send(edit self, edit store: Folder, now: Moment) -> Size {
+fn Worker.save_and_send(edit self, edit store: Folder, gaps: List<Gap>?, now: Moment) -> Size {
   // Nothing goes out before the decision behind it is saved, so a restart can't contradict it.
   claim before Outbox.offer(_) {
     last Folder.keep(_, kept) returned _ and identical(kept, old @state)
@@ -247,13 +253,42 @@ fn Worker.save_and_send(edit self, edit store: Folder, now: Moment) -> Size {
 
   store.keep(@state)
   due = messages.unsent(@state, now).filter(message => not @refused.has(message.key()))
-  Outbox.offer(due.sorted_by(message => @place_in_line(message, now)))
+  places = @line_up_calls(due, gaps, now)
+  Outbox.offer(due.sorted_by(message => @place_in_line(message, places, now)))
   due.size
 }
 
-fn Worker.place_in_line(self, message: messages.Message, now: Moment) -> (Size, Moment) {
-  turns_taken = (@failures.get(message.key()) else 0) / tries_per_turn
-  (turns_taken, messages.wanted_by(@state, message.person, now))
+// Returns, by person, the place of each call that would help an empty seat.
+fn Worker.line_up_calls(
+  edit self,
+  due: [Message],
+  known_gaps: List<Gap>?,
+  now: Moment,
+) -> Map<Size, Size> {
+  for person in Outbox.take_tried() { @turns.note_try(person) }
+  busy = Outbox.busy_people()
+  calls = due.filter(message => message.kind is :call and not busy.has(message.person))
+  if calls.is_empty() { return Map() }
+
+  gaps = known_gaps else lineup.of_volunteers(@state, now).gaps()
+  ranked =
+    calls.map(call => WaitingCall { person: call.person, rank: (@setbacks(call), call.number) })
+  @turns.line_up(@state.plan, gaps, ranked, now)
+}
+
+fn Worker.place_in_line(
+  self,
+  message: Message,
+  places: Map<Size, Size>,
+  now: Moment,
+) -> (Size, Size, Moment) {
+  place = if message.kind is :call { places.get(message.person) else places.size } else { 0 }
+  (place, @setbacks(message), messages.wanted_by(@state, message.person, now))
+}
+
+// How many times it has had to give way.
+fn Worker.setbacks(self, message: Message) -> Size {
+  (@failures.get(message.key()) else 0) / tries_per_turn
 }
 
 // The dispatcher's margin outlasts any request for the replies, but a run may be resumed with less
@@ -481,7 +516,7 @@ fn Worker.name_the_untold(self, saved_orders: [Order?], now: Moment) {
   }
 }
 
-fn Worker.plea(self, message: messages.Message) -> Text {
+fn Worker.plea(self, message: Message) -> Text {
   "NOT SENT, so please tell {report.person(@state, message.person)}: {message.text}"
 }
 
