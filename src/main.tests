@@ -2241,3 +2241,62 @@ test "a seat still gets its turn after failures, in an outage, and after a resta
     expect messages_to(401) == "call"
   })
 }
+
+// ## When the state folder is moved
+
+fn move_state_to_old() {
+  scenarios.main_host().edit_disk(disk => {
+    with Fs = edit disk { expect Fs.rename(:path("state"), :path("old")) is :done }
+  })
+}
+
+// Its people's phones are +4 to +6.
+fn skye_spill() -> Plan {
+  both = joined_by(plan_of([crew("S", 3h)], one_crew_roster), one_crew_roster[..3])
+  Plan { ..both, incident: "Skye spill", roster: both.roster[4..] }
+}
+
+fn output_of(arguments: Str) -> Text {
+  process = start_command(arguments)
+  expect process.wait_for_exit(5s) is none
+  process.signal(:kill)
+  process.stdout()
+}
+
+test "a run whose folder is renamed doesn't save over the callout that takes its name" {
+  with_plan(plan_of([crew("A", 3h)], one_crew_roster), () => {
+    for person in [0, 1, 2, 4, 5, 6] { says(person, "yes", 2s) }
+    write_file("skye", json.encode(skye_spill()))
+    while_running(first => {
+      move_state_to_old()
+      second = start_command("skye --state state")
+      wait(10s)
+      says_now(3, "yes")
+      expect first.wait_for_exit(5s) == 3 and first.stderr().contains("moved, removed or replaced")
+      expect second.wait_for_exit(5s) is none and order_of(3) == "nothing"
+      second.signal(:kill)
+    })
+
+    expect output_of("skye --state state").contains("S is DISPATCHED")
+    expect output_of("plan --state old").contains("A is DISPATCHED")
+    expect orders(7) == "{crew_a}, stand down, {seats_of("S")}"
+  })
+}
+
+test "a run whose folder is replaced by a copy doesn't save over a revision of it" {
+  with_plan(hired_boat(), () => {
+    says(1, "yes", 2s)
+    while_running(process => {
+      move_state_to_old()
+      write_file("state/callout.json", read_file("old/callout.json") else panic("it was saved"))
+      expect revise_to(naming(hired_boat(), "+0"))
+        == printing(["Changed crew Alpha.", same_roster, no_run])
+      for person in 0..4 { says_now(person, "yes") }
+      expect process.wait_for_exit(5s) == 3 and orders(4).count("nothing") == 4
+      expect process.stdout().contains("NOT DECIDED: Bo (+1)")
+    })
+
+    _ = output_of("--state state")
+    expect orders(4) == "{seats_of("Alpha")}, stand down"
+  })
+}
