@@ -38,6 +38,19 @@ claim never uses Callout.give_up except [
 
 claim never uses round.call_off except [worker.Worker.work]
 
+// A folder's name may come to mean another, so files are only changed through one that's open.
+claim never uses files except [
+  files.read,
+  io.make_private_folders,
+  io.Folder.open_to_edit,
+  io.Folder.lock,
+  io.Folder.open_to_write,
+  io.Folder.save,
+  io.Folder.rename,
+  io.Folder.remove,
+  io.File.lock,
+]
+
 // Calls responders until every boat crew is complete.
 data Options {
   plan: cli.File?,  // the crews and the roster, which can be left out to resume

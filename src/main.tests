@@ -2300,3 +2300,54 @@ test "a run whose folder is replaced by a copy doesn't save over a revision of i
     expect orders(4) == "{seats_of("Alpha")}, stand down"
   })
 }
+
+fn files_in_state() -> Map<Text, List<u8>> {
+  var files = scenarios.main_host().edit_disk(disk => disk.files)
+  files.retain((name, _) => name.starts_with("state/"))
+  files
+}
+
+test "whenever its folder is swapped, a run stops, and changes nothing in the new one" {
+  with_plan(crew_of_three(), () => while_running(process => {
+    // In its next rounds, the run takes a revision and dispatches a crew.
+    write_file("revised", json.encode(joined_by(crew_of_three(), ["Di pilot 9"])))
+    wait(100ms)
+    revising = start_command(revise_command)
+    wait(start + 11s - Clock.now())
+    for person in 0..3 { says_now(person, "yes") }
+
+    operation = each(1..=150)
+    (_, planted) = sim.pause_at_file_operation(
+      operation,
+      1m,
+      () => wait(500ms),
+      _ => {
+        move_state_to_old()
+        write_file("state/callout.json", unanswered_callout)
+        request = handover.Request { id: "new", plan: with_crew_b(crew_of_three()) }
+        write_file("state/handover.request", json.encode(request))
+        files_in_state()
+      },
+    )
+
+    if operation == 150 {
+      expect planted is none and revising.exit_code() == 0 and orders(3) == crew_a
+    }
+
+    files = planted else return
+    expect process.wait_for_exit(2s) == 3 and revising.wait_for_exit(1s) is some(0 | 3)
+    expect files_in_state() == files
+    if revising.exit_code() == 0 { expect read_file("old/callout.json")?.contains("Di") == true }
+    expect output_of("--state old").contains("A is DISPATCHED") and orders(3) == crew_a
+  }))
+}
+
+test "nor does it save over another callout that's copied into its own folder" {
+  with_plan(crew_of_three(), () => while_running(process => {
+    own = read_file("state/callout.json") else panic("it was saved")
+    other = each(Text(unanswered_callout), own.replace("Eve", "Eva"))
+    write_file("state/callout.json", other)
+    says_now(0, "yes")
+    expect process.wait_for_exit(2s) == 3 and read_file("state/callout.json") == other
+  }))
+}
