@@ -30,6 +30,8 @@
     whichever other crews go meanwhile.
 14. No crew goes with another open crew's named pilot, in any seat, if the complete crews could do
     without them. If it must take one of several, the crew that comes first keeps its own.
+15. A run never saves over a callout that isn't its own. If its state folder has been moved, removed or
+    replaced, it writes nothing in the one that now has that name, and takes no revision from it.
 
 ## Other rules
 - The speaker is a seat of its own, so a crew with two barrier handlers has four people.
@@ -67,6 +69,8 @@
   list says MAY BE LATE.
 - A save that fails ends the run. Each volunteer who hasn't been told is listed as NOT SENT, with the
   message to pass on, or as NOT DECIDED if no order of theirs was saved.
+- A `--revise` whose folder is moved before the revision is saved exits with 3.
+- A run writes callout.json again if just that file has been removed.
 - Once the callout is over, a failing gateway is tried until it has taken nothing for 5 minutes.
 - An assignment goes out however late it is, with the same words on every try. Its time to set off is
   the departure less that member's own travel time.

@@ -33,6 +33,16 @@ volunteers. Stop it before you call off.
 | 2 | It couldn't start, and called nobody |
 | 3 | The gateway, the disk or the output failed. It lists the volunteers who haven't been told. Run it again to retry |
 
+If its state folder is moved, removed or replaced, a run stops in its next round. It says why, lists the
+volunteers who haven't been told, and exits with 3. Resume a moved folder under its new name. The run
+never writes in the folder that has taken the old name, or takes a revision from it. It also stops, at
+its next save, if something else has changed callout.json.
+
+It can't notice a swap that comes during a save. That save goes to the moved folder, and its messages
+can go out until the next round, so a copy from just before may lack orders that people have had. And a
+file that's put over callout.json itself during a save is lost. So stop a run before you copy or
+restore its folder.
+
 ## Name a pilot
 
 A crew may have a `pilot`, which is a phone number as the roster writes it:
@@ -169,6 +179,11 @@ give its latest plan or none. Its latest plan is that of the last revision that 
 the one it began with. No call, answer or order changes it. That a plan is unchanged by being handed to
 a running callout, or by being saved and loaded, is only tested. So are a refused resume's message and
 exit code, and that it sends and saves nothing.
+
+**Proved about the state folder:** files are only changed through a folder that's already open, and
+never by its name. A callout is only saved after a check that the name still leads to that folder, and
+that callout.json is missing or as it was last seen. That the first check is right, that a run keeps to
+the one folder and takes revisions only from it, and how it stops, are only tested.
 
 **Proved about telling people:**
 - Once no crew is open, each round leaves everyone who has accepted with an assignment or a

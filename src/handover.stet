@@ -19,36 +19,46 @@ data Answer is Json { id: Text, verdict: Verdict }
 pub const patience = 1m
 
 // Each --revise holds this lock for as long as it lasts.
-fn lock_file(folder: Path) -> Path { "{folder}/handover.lock" }
+const lock_file = "handover.lock"
 
-fn request_file(folder: Path) -> Path { "{folder}/handover.request" }
-fn taken_file(folder: Path) -> Path { "{folder}/handover.taken" }
-fn answer_file(folder: Path) -> Path { "{folder}/handover.answer" }
+const request_file = "handover.request"
+const taken_file = "handover.taken"
+const answer_file = "handover.answer"
+
+// The folder's files have people's phone numbers, so only their owner may read them.
+pub const private_mode = 0o600
+
+// The lock lasts until the file is dropped.
+fn lock(folder: io.Folder, wait: Duration, shared: Bool) -> io.File {
+  file = folder.open_to_write(lock_file, mode: private_mode, durable: false)
+  file.lock(wait, shared)
+  file
+}
 
 // ## For --revise
 
 // Waits for any other revision to end, and clears away what it left, which mustn't be taken after
 // this one.
-pub fn take_turn(folder: Path) -> io.Lock {
-  turn = io.lock(lock_file(folder), patience * 2)
-  io.remove(request_file(folder))
-  io.remove(answer_file(folder), durable: false)
+pub fn take_turn(folder: io.Folder) -> io.File {
+  turn = lock(folder, patience * 2, shared: false)
+  folder.remove(request_file)
+  folder.remove(answer_file, durable: false)
   turn
 }
 
-pub fn post(folder: Path, request: Request) {
-  io.save_private(request_file(folder), json.encode(request))
+pub fn post(folder: io.Folder, request: Request) {
+  folder.save(request_file, json.encode(request), mode: private_mode)
 }
 
 // For when no run has the folder. Returns false if one had taken the request.
-pub fn withdraw(folder: Path) -> Bool {
-  was_waiting = io.exists(request_file(folder))
-  io.remove(request_file(folder))
+pub fn withdraw(folder: io.Folder) -> Bool {
+  was_waiting = folder.exists(request_file)
+  folder.remove(request_file)
   was_waiting
 }
 
-pub fn answer_to(folder: Path, id: Str) -> Verdict? {
-  source = io.read(answer_file(folder)) catch io.Error { reason: :missing, .. } { return none }
+pub fn answer_to(folder: io.Folder, id: Str) -> Verdict? {
+  source = folder.read(answer_file) catch io.Error { reason: :missing, .. } { return none }
   given = json.decode<Answer>(source)
   if given.id == id { given.verdict } else { none }
 }
@@ -56,34 +66,28 @@ pub fn answer_to(folder: Path, id: Str) -> Verdict? {
 // ## For a run
 
 // Keeps revisions out until it's dropped. Returns none if one is still going after `wait`.
-pub fn between_revisions(folder: Path, wait: Duration) -> io.Lock? {
-  io.lock(lock_file(folder), wait, shared: true) catch io.Error { reason: :busy, .. } {
-    return none
-  }
+pub fn between_revisions(folder: io.Folder, wait: Duration) -> io.File? {
+  lock(folder, wait, shared: true) catch io.Error { reason: :busy, .. } { return none }
 }
 
 // A request is taken only once, and is dropped if its --revise has ended.
-pub fn take_request(folder: Path) -> Request? {
-  if not io.exists(request_file(folder)) { return none }
+pub fn take_request(folder: io.Folder) -> Request? {
+  if not folder.exists(request_file) { return none }
   if between_revisions(folder, 0s) is some(_lock) {
-    io.remove(request_file(folder), durable: false)
+    folder.remove(request_file, durable: false)
     return none
   }
 
   // It's moved before it's read, since the next revision may replace it at any time.
-  io.rename(
-    request_file(folder),
-    taken_file(folder),
-    durable: false,
-  ) catch io.Error { reason: :missing, .. } {
+  folder.rename(request_file, taken_file, durable: false) catch io.Error { reason: :missing, .. } {
     return none
   }
 
-  source = io.read(taken_file(folder))
-  io.remove(taken_file(folder), durable: false)
+  source = folder.read(taken_file)
+  folder.remove(taken_file, durable: false)
   json.decode_strict<Request>(source)
 }
 
-pub fn answer(folder: Path, id: Str, take verdict: Verdict) {
-  io.save_private(answer_file(folder), json.encode(Answer { id, verdict }))
+pub fn answer(folder: io.Folder, id: Str, take verdict: Verdict) {
+  folder.save(answer_file, json.encode(Answer { id, verdict }), mode: private_mode)
 }

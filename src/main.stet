@@ -3,6 +3,7 @@
 // CALLOUT_URL says where the phone gateway is, and CALLOUT_TOKEN is its token.
 import cli
 import client
+import file_details
 import io
 import sockets
 import system
@@ -49,6 +50,7 @@ claim never uses files except [
   io.Folder.rename,
   io.Folder.remove,
   io.File.lock,
+  file_details.set_metadata,
 ]
 
 // Calls responders until every boat crew is complete.
@@ -90,7 +92,7 @@ fn start_or_resume(options: Options) -> (Callout, Folder) {
   }
 
   wanted = if options.plan is some(file) { read_plan(file) } else { none }
-  store = folder.open(options.state.path()) catch e { fail CannotStart { reason: "{e}" } }
+  var store = folder.open(options.state.path()) catch e { fail CannotStart { reason: "{e}" } }
   saved = store.load() catch e {
     fail CannotStart { reason: "can't read the callout in {options.state}: {e}" }
   }
@@ -109,6 +111,9 @@ fn start_or_resume(options: Options) -> (Callout, Folder) {
 
 const unfinished =
   "People may be waiting, so run it again with the same --state, to resume or --call-off."
+
+const displaced =
+  "People may be waiting, so run it again with --state set to wherever this callout is now."
 
 fn run(options: Options) -> u8 {
   api = gateway.client_from_env() catch e { return complain(2, "{e}") }
@@ -130,7 +135,9 @@ fn run(options: Options) -> u8 {
       :short | :revised => 1
       :unconfirmed => 3
       :interrupted => return complain(3, "stopped. {unfinished}")
-      :cannot_save(reason) => complain(3, "can't save: {reason}. {unfinished}")
+      :cannot_save(reason, is_displaced) => {
+        complain(3, "can't save: {reason}. {if is_displaced { displaced } else { unfinished }}")
+      }
     }
 
     if was_printed { code } else { complain(3, "some of the output was lost") }

@@ -19,6 +19,7 @@ pub fn revise(path: Path, wanted: Plan) -> Verdict {
     fail match e {
       Unconfirmed(failure) => failure
       io.Error(failure) => Unconfirmed { reason: "{failure}" }
+      folder.Displaced(failure) => Unconfirmed { reason: "{failure}" }
       json.Error(failure) => Unconfirmed { reason: "the run's answer can't be read: {failure}" }
     }
   }
@@ -26,18 +27,22 @@ pub fn revise(path: Path, wanted: Plan) -> Verdict {
 
 fn deliver(path: Path, wanted: Plan) -> Verdict {
   if io.stat(path)?.kind is not some(:folder) { return :refused(no_callout) }
-  _turn = handover.take_turn(path)
-  store = folder.try_open(path) else return hand_over(path, wanted)
-  save_alone(store, wanted)
+  files = io.Folder.open_to_edit(path)
+  _turn = handover.take_turn(files)
+  lock = folder.try_lock(files) else return hand_over(path, files, wanted)
+  save_alone(Folder.new(path, files, lock), wanted)
 }
 
-fn hand_over(path: Path, wanted: Plan) -> Verdict {
+fn hand_over(path: Path, take files: io.Folder, wanted: Plan) -> Verdict {
   id = "{uuid.v4(Random.bytes(16))}"
-  handover.post(path, Request { id, plan: wanted })
+  handover.post(files, Request { id, plan: wanted })
   deadline = Clock.monotonic() + handover.patience
   loop {
-    if folder.try_open(path) is some(store) { return take_over(store, id, wanted) }
-    if handover.answer_to(path, id) is some(verdict) { return verdict }
+    if folder.try_lock(files) is some(lock) {
+      return take_over(Folder.new(path, files, lock), id, wanted)
+    }
+
+    if handover.answer_to(files, id) is some(verdict) { return verdict }
     if Clock.monotonic() > deadline or tasks.sleep(100ms) is not :woke {
       fail Unconfirmed { reason: "the run that's using that folder hasn't answered" }
     }
@@ -46,11 +51,11 @@ fn hand_over(path: Path, wanted: Plan) -> Verdict {
 
 // The run has ended since the request was posted.
 fn take_over(take store: Folder, id: Str, wanted: Plan) -> Verdict {
-  match handover.answer_to(store.path, id) {
+  match handover.answer_to(store.files, id) {
     some(:saved(lines, _)) => :saved(lines, needs_resuming: true)
     some(refusal) => refusal
     none => {
-      if not handover.withdraw(store.path) {
+      if not handover.withdraw(store.files) {
         fail Unconfirmed { reason: "the run ended as it took the revision" }
       }
 

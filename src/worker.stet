@@ -1,11 +1,12 @@
 // The loop that owns the state. Each round, it reads the replies, decides, and hands messages to
 // the senders, which work alongside it.
+import io
 import tasks
 import ./callout { Callout, Order }
 import ./contact { Contact, Reply }
 import ./dispatcher
 import ./display { Display }
-import ./folder { Folder }
+import ./folder { Displaced, Folder }
 import ./gateway { Gateway, Heard }
 import ./handover { Verdict }
 import ./lineup { Gap }
@@ -27,7 +28,13 @@ const patience = 5m
 const tries_per_turn = 2
 
 // `revised` is a call-off that a revision followed, which left crews open for the next run.
-pub type Ending = all_crewed | short | revised | unconfirmed | interrupted | cannot_save(Text)
+pub type Ending =
+  | all_crewed
+  | short
+  | revised
+  | unconfirmed
+  | interrupted
+  | cannot_save(reason: Text, is_displaced: Bool)
 
 type Worker {
   state: Callout,
@@ -106,7 +113,7 @@ fn Worker.work(edit self, edit store: Folder, phones: Gateway) -> Ending {
     // A call-off comes before any revision, and doesn't undo one.
     if not @is_calling_off or has_called_off {
       was_revised = @take_revision(edit store) catch e {
-        return @end_unsaved("{e}", @state.orders, Clock.now())
+        return @end_unsaved("{e}", e is Displaced(_), @state.orders, Clock.now())
       }
 
       if was_revised { last_busy = Clock.monotonic() }
@@ -126,7 +133,7 @@ fn Worker.work(edit self, edit store: Folder, phones: Gateway) -> Ending {
 
     @review_recalls(earlier_contacts, now)
     due = @save_and_send(edit store, gaps, now) catch e {
-      return @end_unsaved("{e}", saved_orders, now)
+      return @end_unsaved("{e}", e is Displaced(_), saved_orders, now)
     }
 
     @show_crews(now)
@@ -142,7 +149,7 @@ fn Worker.work(edit self, edit store: Folder, phones: Gateway) -> Ending {
   }
 }
 
-// Returns whether the plan was revised. It only fails if the new state can't be saved.
+// Returns whether the plan was revised. It only fails if the state can't be saved.
 fn Worker.take_revision(edit self, edit store: Folder) -> Bool {
   // --revise only hears that it's saved once the state that the run goes on with has been written.
   claim before Worker.answer(_, _, _, verdict) {
@@ -155,7 +162,11 @@ fn Worker.take_revision(edit self, edit store: Folder) -> Bool {
     identical(@state, old @state)
   }
 
-  waiting = handover.take_request(store.path) catch e {
+  // Stopping now, and not at the next save, frees a moved folder to be revised or resumed.
+  waiting = {
+    if not store.is_in_place() { fail Displaced.folder }
+    handover.take_request(store.files)
+  } catch io.Error(e) {
     @warn_once("can't take a revision: {e}")
     return false
   }
@@ -176,7 +187,7 @@ fn Worker.take_revision(edit self, edit store: Folder) -> Bool {
 }
 
 fn Worker.answer(edit self, store: Folder, id: Str, take verdict: Verdict) {
-  handover.answer(store.path, id, verdict) catch e { @warn_once("can't answer a revision: {e}") }
+  handover.answer(store.files, id, verdict) catch e { @warn_once("can't answer a revision: {e}") }
 }
 
 // No crew or answer has changed, and nor has the order of anyone who had one.
@@ -496,10 +507,16 @@ fn Worker.conclude(self, now: Moment) -> Ending {
   if sound == @state.crews.size { :all_crewed } else { :short }
 }
 
-fn Worker.end_unsaved(self, reason: Str, saved_orders: [Order?], now: Moment) -> Ending {
+fn Worker.end_unsaved(
+  self,
+  reason: Str,
+  is_displaced: Bool,
+  saved_orders: [Order?],
+  now: Moment,
+) -> Ending {
   if tasks.is_canceled() { return :interrupted }
   @name_the_untold(saved_orders, now)
-  :cannot_save(reason)
+  :cannot_save(reason, is_displaced)
 }
 
 // An order that may not have been saved isn't shown, since a later run could decide otherwise.
