@@ -2034,6 +2034,77 @@ test "a revision that names a pilot as another says yes is either heeded or refu
   })
 }
 
+// ## Naming someone who couldn't pilot the crew
+
+const eves_phone = "+447700900005"
+
+fn is_refusal_of(result: CommandResult, phone: Str, lack: Str) -> Bool {
+  is_refusal(result, "crew Alpha's pilot, \"{phone}\", {lack}\n")
+}
+
+const no_skill = "lacks the pilot skill"
+
+test "a new callout that names a handler as its pilot is refused, and saves nothing" {
+  with_plan(naming(kyle_plan(), eves_phone), () => {
+    process = start_command(command)
+    expect process.wait_for_exit(5s) == 2 and process.stdout() == ""
+    expect process.stderr() == "callout: plan: crew Alpha's pilot, \"{eves_phone}\", {no_skill}\n"
+    expect Peers.sent.is_empty() and read_file("state/callout.json") is none
+  })
+}
+
+test "a revision is refused if a named pilot lacks the skill or the way, but two crews may name one" {
+  with_unanswered_callout(() => {
+    expect is_refusal_of(revise_to(naming(kyle_plan(), eves_phone)), eves_phone, no_skill)
+    expect revise_to(kyle_plan()) == printing([same_roster, no_run])
+
+    by_di = naming(kyle_plan(), dis_phone)
+    expect revise_to(by_di) == printing(["Changed crew Alpha.", same_roster, no_run])
+
+    var unskilled = copy by_di, stranded = copy by_di, twice = copy by_di
+    unskilled.roster[3].skills = [:barrier]
+    stranded.crews[0].jetty = "Plockton"
+    stranded.roster[3] = kyle_person(4, "Di pilot", [("Kyle", 10)])
+    twice.crews[1].pilot = dis_phone
+    expect is_refusal_of(revise_to(unskilled), dis_phone, no_skill)
+    expect is_refusal_of(revise_to(stranded), dis_phone, "has no travel time to Plockton")
+    expect revise_to(twice) == printing(["Changed crew Bravo.", same_roster, no_run])
+  })
+}
+
+test "a revision can name someone whom it makes a pilot" {
+  with_unanswered_callout(() => {
+    var trained = naming(kyle_plan(), eves_phone)
+    trained.roster[4].skills.push(:pilot)
+    expect revise_to(trained)
+      == printing(["Changed crew Alpha.", "Roster: 0 added, 1 changed, 0 removed.", no_run])
+  })
+}
+
+test "a wrong number doesn't send a running callout's volunteers home" {
+  with_plan(hired_boat(), () => {
+    for person in 1..3 { says(person, "yes", 2s) }
+    while_running(_ => {
+      expect is_refusal_of(revise_to(naming(hired_boat(), "+1")), "+1", no_skill)
+      says_now(3, "yes")
+      wait(5s)
+      expect orders(4) == "nothing, {crewed_by_di}"
+    })
+  })
+}
+
+test "a callout that was saved with such a name still resumes, and a revision puts it right" {
+  with_plan(naming(kyle_plan(), eves_phone), () => {
+    with_eve = `"language":"Gaelic","pilot":"+447700900005"},`
+    write_file("state/callout.json", unanswered_callout.replace(`"language":"Gaelic"},`, with_eve))
+    resume: Str? = each(none, command, "--state state")
+    if resume is some(arguments) { expect output_of(arguments).contains("Alpha CAN'T SAIL") }
+
+    change = if resume is none { "Changed crew Alpha." } else { "Reopened crew Alpha." }
+    expect revise_to(naming(kyle_plan(), dis_phone)) == printing([change, same_roster, no_run])
+  })
+}
+
 // ## When crews need the same people
 
 test "one crew's last chance doesn't send off another that can wait" {
