@@ -39,6 +39,10 @@ claim never uses Callout.give_up except [
 
 claim never uses round.call_off except [worker.Worker.work]
 
+// No callout is begun or revised with a named pilot who lacks the skill, or a way to the jetty.
+claim before Callout.new(_, wanted) { wanted.names_able_pilots() }
+claim before reviser.revise(_, wanted) { wanted.names_able_pilots() }
+
 // A folder's name may come to mean another, so files are only changed through one that's open.
 claim never uses files except [
   files.read,

@@ -174,6 +174,18 @@ pub fn Plan.check_pilots(self) {
   }
 }
 
+pub spec fn Plan.names_able_pilots(self) -> Bool {
+  every crew in @crews {
+    if crew.pilot is some(phone) {
+      any responder in @roster {
+        responder.phone == phone
+          and responder.skills.has(:pilot)
+          and responder.travel_minutes.has(crew.jetty)
+      }
+    }
+  }
+}
+
 pub fn Plan.responder_with(self, phone: Str) -> read Responder? {
   @roster.first_where(responder => responder.phone == phone)
 }
