@@ -3,8 +3,6 @@
 ## Open questions
 - Should a held crew go early if it could only wait longer by taking another's named pilot? For now it
   waits, by rule 13. So if its own pilot runs out of time, and nobody else says yes, it takes them.
-- Should a plan be refused if its named pilot lacks the `pilot` skill, has no travel time to the
-  jetty, or is named by two crews? For now it's accepted, and rules 1 to 3 decide who sails.
 
 ## Rules that always hold
 1. Nobody fills two seats.
@@ -42,8 +40,8 @@
 - A crew can still wait if the volunteers who are left could complete it a minute later, even with
   other members, along with the other held crews. If two need the same replacement, the one that
   comes first waits.
-- Being named doesn't qualify a pilot or get them there. If they lack the `pilot` skill, can't reach
-  the jetty in time or have been dispatched with another crew, the crew that names them can't sail.
+- A named pilot who's too far away to get there in time isn't refused. Then, or if they've been
+  dispatched with another crew, the crew that names them can't sail.
 - A crew that needs another open crew's named pilot is held until someone frees them or until its last
   chance, even if it names them too. Meanwhile their own lists them as missing, though they've said
   yes. A named pilot who can no longer get to their own boat isn't kept for it.

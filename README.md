@@ -52,11 +52,11 @@ A crew may have a `pilot`, which is a phone number as the roster writes it:
 
 That crew only sails with that person as its pilot, and nobody else is called for the seat. The report
 says whom to chase, as in `Alpha is missing: pilot (Di), barrier handler`. A plan or a revision is
-refused, with exit code 2, if the number isn't on its roster.
+refused, with exit code 2, if the number isn't on its roster, or that person lacks the `pilot` skill or
+a travel time to the crew's jetty. A callout that was already saved with a pilot who lacks those still
+resumes, but that crew can't sail until a revision puts it right. Two crews may name one person.
 
-They still need the `pilot` skill, and time to reach the jetty.
-
-While their crew is open, another only goes with them if the volunteers can't complete it and the other
+A crew only goes with another open crew's named pilot if the volunteers can't complete it and the other
 complete crews without them. Then their own can't sail. If it must take one of several, the crew that
 departs first, or on a tie is listed first, keeps its own. **This can cost a short crew that names
 nobody its pilot,** since a complete crew takes that pilot before a named one.
@@ -157,13 +157,15 @@ only tested.
   whose latest answer is no isn't counted on. That someone whose latest answer is yes stays counted on
   is only tested, as are parsing the replies, skipping none, and finding a person by their phone.
 
-**Proved about a named pilot:** an assignment to pilot that crew is only ever addressed to the named
-number. A plan that's read names nobody who isn't on its roster. In the rules above, nobody else
-counts as able to fill that seat. A crew is only dispatched with another open crew's named pilot, who
-could still pilot their own, if every way to fill the complete crews without them takes the named pilot
-of an earlier crew, who would have been spared. That assumes that no two people in the callout have one
-number. That nobody else is called for the seat, the name in the report, and the refusal's words and
-exit code are only tested.
+**Proved about a named pilot:**
+- An assignment to pilot that crew is only ever addressed to the named number. In the rules above,
+  nobody else counts as able to fill that seat. That nobody else is called for it, and the name in the
+  report, are only tested.
+- No callout is begun, and `--revise` passes on no plan, unless each named pilot is on its roster, with
+  the `pilot` skill and a travel time to the jetty. The refusal's words and exit code are only tested.
+- A crew is only dispatched with another open crew's named pilot, who could still pilot their own, if
+  every way to fill the complete crews without them takes an earlier crew's named pilot, who would have
+  been spared. That assumes that no two people in the callout have one number.
 
 **Proved about a revision that isn't refused:**
 - It keeps every dispatched crew with its details and members, and dispatches no other. Everyone keeps

@@ -103,6 +103,7 @@ fn start_or_resume(options: Options) -> (Callout, Folder) {
 
   state = saved else {
     given = wanted else fail CannotStart { reason: "{options.state} has no callout to resume" }
+    given.check_pilots_are_able() catch e { fail CannotStart { reason: "{e}" } }
     return (Callout.new("{uuid.v4(Random.bytes(16))}", given), store)
   }
 
@@ -151,6 +152,7 @@ fn run(options: Options) -> u8 {
 fn revise(options: Options) -> u8 {
   file = options.plan else panic("--revise has a plan")
   wanted = read_plan(file) catch e { return complain(2, e.reason) }
+  wanted.check_pilots_are_able() catch e { return complain(2, "the revision is refused: {e}") }
   verdict = reviser.revise(options.state.path(), wanted) catch e {
     return complain(3, "the revision may not have been saved: {e.reason}. It's safe to repeat it.")
   }

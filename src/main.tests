@@ -2048,7 +2048,7 @@ test "a new callout that names a handler as its pilot is refused, and saves noth
   with_plan(naming(kyle_plan(), eves_phone), () => {
     process = start_command(command)
     expect process.wait_for_exit(5s) == 2 and process.stdout() == ""
-    expect process.stderr() == "callout: plan: crew Alpha's pilot, \"{eves_phone}\", {no_skill}\n"
+    expect process.stderr() == "callout: crew Alpha's pilot, \"{eves_phone}\", {no_skill}\n"
     expect Peers.sent.is_empty() and read_file("state/callout.json") is none
   })
 }

@@ -118,6 +118,7 @@ pub type Mistake =
   | repeated_phone(Text)
   | two_spellings(Text, Text)
   | unlisted_pilot(crew: Text, phone: Text)
+  | unable_pilot(crew: Text, phone: Text, lacks: List<Text>)
 
 pub Mistake is Shown {
   fn text(self) -> Text {
@@ -128,6 +129,7 @@ pub Mistake is Shown {
       :repeated_phone(phone) => "two responders have the phone number {phone}"
       :two_spellings(first, second) => "\"{first}\" is also spelled \"{second}\""
       :unlisted_pilot(crew, phone) => "crew {crew}'s pilot, \"{phone}\", isn't on the roster"
+      :unable_pilot(crew, phone, lacks) => "crew {crew}'s pilot, \"{phone}\", {lacks.join(" and ")}"
     }
   }
 }
@@ -183,6 +185,22 @@ pub spec fn Plan.names_able_pilots(self) -> Bool {
           and responder.travel_minutes.has(crew.jetty)
       }
     }
+  }
+}
+
+// This isn't part of `parse`, since a callout that was saved with such a pilot can still be resumed
+// with its plan.
+pub fn Plan.check_pilots_are_able(self) {
+  claim if succeeds { @names_able_pilots() }
+  claim if @names_able_pilots() and @roster.all_distinct(responder => responder.phone) { succeeds }
+
+  for crew in @crews {
+    phone = crew.pilot else continue
+    named = @responder_with(phone) else fail Mistake.unlisted_pilot(crew.name, phone)
+    var lacks = List<Text>()
+    if not named.skills.has(:pilot) { lacks.push("lacks the pilot skill") }
+    if named.travel_time(crew) is none { lacks.push("has no travel time to {crew.jetty}") }
+    if not lacks.is_empty() { fail Mistake.unable_pilot(crew.name, phone, lacks) }
   }
 }
 

@@ -73,3 +73,14 @@ test "a named pilot has to be on the roster, just as it writes the number" {
   expect mistake_with_pilot(json.quote(number))
     == "crew Bravo's pilot, \"{number}\", isn't on the roster"
 }
+
+test "all that a named pilot lacks is given" {
+  plan = parse(sample.replace(`"Polish"`, `"Polish", "pilot": "+442"`))
+  plan.check_pilots_are_able() catch e {
+    expect "{e}"
+      == `crew Bravo's pilot, "+442", lacks the pilot skill and has no travel time to Ferry Slip`
+    return
+  }
+
+  panic("Bo can't pilot Bravo")
+}
