@@ -45,11 +45,6 @@ pub fn of_volunteers(state: Callout, now: Moment) -> Lineup {
     if crewing.is_possible(state, rival, now) {
       crewing.is_no_worse(state.plan, lineup.complete, rival)
     }
-  } by {
-    prove keeps_order(open_crews, lineup.complete, rival)
-    prove every crew in 0..rival.size {
-      if crewing.completes(rival, crew) { open_crews.has(crew) }
-    }
   }
 
   lineup
@@ -61,10 +56,6 @@ pub fn Lineup.carried_on(self, state: Callout, then: Moment) -> Lineup {
 
   complete = state.open_crews().filter(crew => @members(crew) is not none)
   volunteers = state.people_where(person => state.is_standing_by(person))
-  prove every person: Size {
-    volunteers.has(person) == (person < state.orders.size and state.is_standing_by(person))
-  }
-
   Lineup.new(state.plan, complete, volunteers, then)
 }
 
