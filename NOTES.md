@@ -39,7 +39,7 @@
   seat that's filled.
 - A crew can still wait if the volunteers who are left could complete it a minute later, even with
   other members, along with the other held crews. If two need the same replacement, the one that
-  comes first waits.
+  comes first waits. That's judged as a crew goes, though the one that waits may then have to go too.
 - A named pilot who's too far away to get there in time isn't refused. Then, or if they've been
   dispatched with another crew, the crew that names them can't sail.
 - A crew that needs another open crew's named pilot is held until someone frees them or until its last

@@ -402,11 +402,16 @@ fn check_holds(was: Callout, state: Callout, has_replies: Bool) {
     }
   }
 
-  // None of the hurried could have waited along with those that were still waiting when it went,
-  // which may be any of those that were let go in the course of the round.
+  // None of the hurried could have waited along with those that were still waiting when it went.
+  // Those may be any that were let go in the course of the round, and then any that were hurried
+  // because one of those took its replacement.
   for gone in hurried {
     var groups: List<List<(Size, List<Size>)>> = [[gone]]
     for other in let_go { groups += groups.map(group => group + [other]) }
+    for other in hurried.filter(each => each != gone) {
+      groups += groups[1..].map(group => group + [other])
+    }
+
     expect groups.any(group => {
       people = volunteers_of(state) + group.flat_map(each => each.1)
       shortfall(state.plan, held + group.map(each => each.0), people, start + 1m) > 0
@@ -415,6 +420,14 @@ fn check_holds(was: Callout, state: Callout, has_replies: Bool) {
 }
 
 test "a crew is held for just as long as it's in another's way and can wait" (seed: u32) {
+  check_contests(seed)
+}
+
+test "that's so when one crew's going lets another go, with a third's replacement" {
+  check_contests(684737781)
+}
+
+fn check_contests(seed: u32) {
   var rng = random.new(Int(seed))
   for _ in 0..30 {
     was = contest(edit rng)
