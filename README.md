@@ -218,8 +218,8 @@ the one folder and takes revisions only from it, and how it stops, are only test
 **Only tested:**
 - Which skills are named as missing. The seating is compared with a search of every seating, to see
   that it leaves no needless gap in a crew that's short.
-- Whom it calls and when, and that it doesn't wait longer than it should to dispatch a crew, give one
-  up or stand someone down.
+- Whom it calls, when and in what order, and that it doesn't wait longer than it should to dispatch a
+  crew, give one up or stand someone down.
 - What the calls, stand-downs, reports and warnings say, reading the plan, and that a saved callout
   survives a crash and resumes as it was. Simulations add kills, power cuts, disk failures and lost
   requests.
@@ -230,7 +230,8 @@ the one folder and takes revisions only from it, and how it stops, are only test
 - That a run which can't save names everyone who's still waiting.
 - Size: 100 crews are filled from 5,000 people in about 5 seconds, and a round of decisions takes
   about half a second even if they're crews of 50 with too few volunteers. At 500 crews and 20,000
-  people a round has taken up to 14 seconds, or with crews of over 30, 31 seconds and 3 GB. That comes
+  people a round has taken up to 28 seconds, or with crews of over 30, 31 seconds and 3 GB. That comes
   out of the minute for the message, and so does the queue: at half a second for each, the gateway
-  takes about 1,900 assignments in a minute. A revision at that size is usually saved in about a
+  takes about 1,900 assignments in a minute, and far fewer while the rounds are that slow
+  ([REVIEWS.md](REVIEWS.md), bug 6). A revision at that size is usually saved in about a
   second. One that calls off a crew has added 5 seconds to the slowest kind of round.
